@@ -22,7 +22,7 @@ pub table Banner | text: Str {
   memory         | "Checking memory banks"
   loader         | "Loading firmware image"
   countdown      | "Press ESC for the service menu"
-  application    | "Starting engraver application"
+  application    | "Starting the main application"
 }
 
 pub const menu_key: u8 = 0x1b
