@@ -1,0 +1,86 @@
+// Which serial numbers are spent, and on which units.
+import ./protocol { Chip, Serial }
+
+pub type Numbers {
+  // The units that each number may be on. There are several if one turns up with another's number.
+  holders: Map<Serial, List<Chip>> = Map(),
+  latest_given: Map<Chip, Serial> = Map(),
+}
+  // A number is never freed.
+  claim every method {
+    every serial: Serial, chip: Chip {
+      if (old self).may_be_on(serial, chip) { @may_be_on(serial, chip) }
+    }
+  }
+
+pub spec fn Numbers.may_be_on(self, serial: Serial, chip: Chip) -> Bool {
+  @holders.get(serial) is some(chips) and chips.has(chip)
+}
+
+pub type Refusal = foreign_number | list_used_up
+
+pub fn Numbers.new() -> Numbers { Numbers {} }
+
+// Notes that the number may be on this unit. Returns false if that was already known.
+pub fn Numbers.note_seen(edit self, serial: Serial, chip: Chip) -> Bool {
+  claim @may_be_on(serial, chip)
+  claim result == not (old self).may_be_on(serial, chip)
+
+  edit chips = @holders.get_or_insert(serial, [])
+  if chips.has(chip) { return false }
+  chips.push(chip)
+  true
+}
+
+// Notes that the station set the number aside for this unit, and so may have written it.
+pub fn Numbers.note_given(edit self, serial: Serial, chip: Chip) {
+  claim @may_be_on(serial, chip)
+
+  _ = @note_seen(serial, chip)
+  @latest_given[chip] = serial
+}
+
+// Chooses a unit's number: the one that it was given before, or else the list's first free one.
+// `holds` is what the unit has now.
+pub fn Numbers.give(edit self, chip: Chip, holds: Serial?, list: [Serial]) -> Serial fails Refusal {
+  // No other unit has ever been given this number or been seen with it.
+  claim if succeeds {
+    every other: Chip { other == chip or not (old self).may_be_on(result, other) }
+  }
+
+  claim if succeeds { @may_be_on(result, chip) }
+  claim if succeeds { list.has(result) or (old @latest_given).get(chip) == result }
+
+  // A blank unit is refused only if the whole list is spent.
+  claim if fails and holds is none {
+    every serial in list { (old @holders).has(serial) }
+  }
+
+  earlier = copy @latest_given.get(chip)
+  if earlier is none and holds is not none { fail Refusal.foreign_number }
+  serial = if earlier is some(own) and not @is_on_another(own, chip) {
+    copy own
+  } else {
+    copy list.first_where(listed => not @holders.has(listed)) else fail Refusal.list_used_up
+  }
+
+  @note_given(serial, chip)
+  serial
+}
+
+fn Numbers.is_on_another(self, serial: Serial, chip: Chip) -> Bool {
+  @holders.get(serial) is some(chips) and chips.any(holder => holder != chip)
+}
+
+pub type BadLine { pub readonly line_number: Int }
+
+// Reads the day's list, which has a number on each line. A repeated number is only given once.
+pub fn parse_list(text: Str) -> List<Serial> fails BadLine {
+  var list = List<Serial>()
+  for index, line in text.trim_prefix("\u{feff}").lines() {
+    if line.is_blank() { continue }
+    list.push(Serial.of(line.trim()) else fail BadLine { line_number: index + 1 })
+  }
+
+  list
+}
