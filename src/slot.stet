@@ -1,0 +1,223 @@
+// The rules for one slot of the rack: what to send next, and what to make of what comes back.
+import ./boot { Boot, Place }
+import ./numbers { Refusal }
+import ./outcome { Fault, Outcome, Stage, Verdict }
+import ./protocol { Address, Chip, Command, Reply, Serial }
+import ./recognizer { Heard }
+
+const restarts_in_a_loop = 5
+const max_lost_writes = 3
+
+type Step = testing | numbering | writing(Serial) | checking(Serial, written_in: Address) | done
+
+// The work on one unit, which outlasts its boots. `restarts` counts the unit's own since the last
+// step that it finished, and `furthest` is how far those boots got.
+type Job {
+  chip: Chip? = none,
+  step: Step = :testing,
+  restarts: Int = 0,
+  furthest: Stage = :rom,
+  lost_writes: Int = 0,
+  missed_countdowns: Int = 0,
+}
+  claim @chip is not none or @step is :testing | :done
+
+pub type Notice =
+  | arrived(Chip)
+  | holds(Chip, Serial)
+  | restarted(Stage)
+  | missed_countdown(count: Int)
+  | out_of_reach  // It's silent after a missed countdown, so it can't be restarted.
+  | finished(Outcome)
+
+pub type Slot { boot: Boot = Boot.new(), job: Job = Job {} }
+  claim if @boot.address is some(address) { @job.chip == address.chip }
+
+pub fn Slot.new() -> Slot { Slot {} }
+
+// The key is pressed from the loader on, in case the countdown's prompt is too garbled to read.
+pub fn Slot.presses_key(self) -> Bool {
+  @job.step is not :done and @boot.place is :loader | :countdown
+}
+
+// Returns what to send, now and until it's answered. Any command is safe to repeat.
+pub fn Slot.command(self) -> Command {
+  // A number is only written to the unit that it was set aside for.
+  claim if result is :order(to, :write(serial)) {
+    @job.step == :writing(serial) and @job.chip == to.chip
+  }
+
+  // A missed countdown is retried, however many came before it.
+  claim if @boot.place is :application and @job.step is not :done and @boot.address is some(to) {
+    result == :order(to, :reboot)
+  }
+
+  address = copy @boot.address else return :hello
+  match (@boot.place, @job.step) {
+    (_, :done) => :hello
+    (:application, _) => :order(address, :reboot)
+    (:menu, :testing) if @boot.next_test() is some(which) => :order(address, :test(which))
+    (:menu, :writing(serial)) => :order(address, :write(serial))
+    (:menu, :checking(_, _)) => :order(address, :reboot)
+    else => :hello
+  }
+}
+
+pub fn Slot.hear(edit self, heard: Heard) -> List<Notice> {
+  // Whatever follows a missed countdown, it's no step toward a restart loop, and no failure.
+  claim if old @boot.place is :countdown | :application and @boot.place is not :menu {
+    @job.restarts <= max(old @job.restarts, 0) and result.all(notice => notice is not :finished(_))
+  }
+
+  // A unit only gets past testing when one boot has passed every test.
+  claim if old @job.step is :testing and @job.step is not :testing | :done {
+    @job.step is :numbering and @boot.next_test() is none
+  }
+
+  // Nothing that a unit says gives it a number, or the number of the unit before it.
+  claim if @job.step is :writing(_) { @job.step == old @job.step and @job.chip == old @job.chip }
+  claim if @job.chip != old @job.chip { @job.step is not :checking(_, _) }
+
+  // A unit passes only by showing its number in another boot than the one that stored it.
+  claim every notice in result {
+    if notice is :finished(outcome) and outcome.verdict is :passed(serial) {
+      old @job.step is :checking(given, written_in)
+        and heard is :reply(reply)
+        and reply.says == :in_menu(given)
+        and serial == given
+        and reply.from != written_in
+        and reply.from.chip == old @job.chip
+        and outcome.chip == old @job.chip
+    }
+  }
+
+  var notices = List<Notice>()
+  if @boot.is_ended_by(heard) and @job.count_restart(@boot.place) is some(notice) {
+    notices.push(notice)
+  }
+
+  @boot.hear(heard)
+  :reply(reply) = heard else return notices
+  if @job.chip != reply.from.chip {
+    @job.meet(reply.from.chip)
+    notices.push(:arrived(reply.from.chip))
+  }
+
+  if reply.says is :in_menu(some(serial)) { notices.push(:holds(reply.from.chip, serial)) }
+  if @boot.place is :menu and @job.hear_in_menu(reply, @boot) is some(notice) {
+    notices.push(notice)
+  }
+
+  notices
+}
+
+// Call this when the console has long been silent, in spite of the commands sent to it.
+pub fn Slot.fall_silent(edit self) -> Notice? {
+  // Silence after a missed countdown may be the station's cable, so the unit isn't blamed.
+  claim if old @boot.place is :countdown | :application { result is not some(:finished(_)) }
+  claim if result is some(:finished(outcome)) { outcome.verdict is :failed(_, :hang) }
+
+  stage = @job.stage_at(@boot.place)
+  if stage is none and @job.step is not :done {
+    return if @boot.place is :unknown { none } else { :out_of_reach }
+  }
+
+  // A boot that didn't give its ID may be another unit's, so it isn't put down to the job's chip.
+  chip = copy @boot.address?.chip
+  was_taken_out = @job.step is :done and chip is not none
+  missed_countdowns = if @job.step is :done { 0 } else { @job.missed_countdowns }
+
+  // Whatever speaks next is tested afresh, even if it's the same unit, back from repair.
+  self = Slot {}
+  if was_taken_out { return none }
+  :finished(Outcome { chip, verdict: :failed(try stage, :hang), missed_countdowns })
+}
+
+// Returns the unit that's waiting for a number, if one is, and the number that it holds now.
+pub fn Slot.wants_number(self) -> (Chip, Serial?)? {
+  if @job.step is :numbering { (copy try @job.chip, copy @boot.holds) } else { none }
+}
+
+// The number has to be in the ledger by now, since the next command writes it.
+pub fn Slot.give_number(edit self, serial: Serial) {
+  require @job.step is :numbering
+
+  @job.step = :writing(serial)
+}
+
+pub fn Slot.refuse_number(edit self, refusal: Refusal) -> Notice {
+  @job.finish(match refusal {
+    :foreign_number => :failed(:serial_write, :foreign_number)
+    :list_used_up => :unnumbered
+  })
+}
+
+// Returns none where nothing that happens can be the unit's fault.
+fn Job.stage_at(self, place: Place) -> Stage? {
+  match place {
+    :unknown | :countdown | :application => none
+    :rom => :rom
+    :memory => :memory
+    :loader => :loader
+    :menu => match @step {
+      :testing => :self_test
+      :numbering | :writing(_) => :serial_write
+      :checking(_, _) | :done => :serial_check
+    }
+  }
+}
+
+// Accounts for a boot that ended at this place.
+fn Job.count_restart(edit self, place: Place) -> Notice? {
+  was_asked_for = place is :menu and @step is :checking(_, _)
+  if was_asked_for or @step is :done { return none }
+  if place is :countdown | :application {
+    @missed_countdowns += 1
+    return :missed_countdown(@missed_countdowns)
+  }
+
+  stage = try @stage_at(place)
+  @restarts += 1
+  if Int(stage) > Int(@furthest) { @furthest = stage }
+  if @restarts < restarts_in_a_loop { :restarted(stage) } else { @blame(@furthest, :restart_loop) }
+}
+
+// A unit that had been nameless keeps its job. Any other change of chip is a new unit.
+fn Job.meet(edit self, chip: Chip) {
+  if @chip is not none or @step is :done { self = Job {} }
+  @chip = chip
+}
+
+fn Job.hear_in_menu(edit self, reply: Reply, boot: Boot) -> Notice? {
+  proved require @chip is not none
+
+  match (copy @step, reply.says) {
+    (:done, _) => {}
+    (_, :failed(which)) => return @blame(:self_test, :failed_test(which))
+    (:testing, _) => if boot.next_test() is none { @advance(:numbering) }
+    (:writing(serial), :written(stored)) if stored == serial =>
+      @advance(:checking(serial, reply.from))
+    (:checking(serial, written_in), :in_menu(holds)) if reply.from != written_in => {
+      if holds == serial { return @finish(:passed(serial)) }
+      @lost_writes += 1
+      if @lost_writes >= max_lost_writes { return @blame(:serial_check, :number_lost) }
+      @advance(:numbering)
+    }
+    else => {}
+  }
+
+  none
+}
+
+fn Job.advance(edit self, step: Step) {
+  proved require @chip is not none
+
+  (@step, @restarts, @furthest) = (step, 0, :rom)
+}
+
+fn Job.blame(edit self, stage: Stage, fault: Fault) -> Notice { @finish(:failed(stage, fault)) }
+
+fn Job.finish(edit self, verdict: Verdict) -> Notice {
+  @step = :done
+  :finished(Outcome { chip: @chip, verdict, missed_countdowns: @missed_countdowns })
+}

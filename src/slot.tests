@@ -1,0 +1,106 @@
+import ./protocol { Answer, Banner, Reply, SelfTest }
+
+const ann: Chip = "0000000a"
+const bo: Chip = "0000000b"
+
+fn at(boot: u32, chip: Chip = ann) -> Address { Address { chip, boot } }
+
+fn Slot.reply(edit self, from: Address, says: Answer) -> List<Notice> {
+  @hear(:reply(Reply { from, says }))
+}
+
+// Starts a boot, and takes it as far as the banner. Returns the notices of its start.
+fn Slot.boot_to(edit self, from: Address, last: Banner) -> List<Notice> {
+  notices = @hear(:banner(:rom)) + @reply(from, :in_rom)
+  for banner in Banner.all[1..Int(last) + 1] { expect @hear(:banner(banner)).is_empty() }
+  notices
+}
+
+// Returns a slot whose unit has passed its tests in boot 1, and is to be given LE-1.
+fn writing() -> Slot {
+  var slot = Slot.new()
+  _ = slot.reply(at(1), :in_menu(none))
+  for which in SelfTest.all {
+    expect slot.command() == :order(at(1), :test(which)) and slot.wants_number() is none
+    _ = slot.reply(at(1), :passed(which))
+  }
+
+  expect slot.wants_number() == (ann, none)
+  slot.give_number("LE-1")
+  slot
+}
+
+fn finished(verdict: Verdict, missed_countdowns: Int = 0) -> Notice {
+  :finished(Outcome { chip: ann, verdict, missed_countdowns })
+}
+
+test "a unit passes once it shows its number after a restart" {
+  var slot = writing()
+  expect slot.command() == :order(at(1), :write("LE-1"))
+  _ = slot.reply(at(1), :written("LE-1"))
+  expect slot.reply(at(1), :in_menu("LE-1")) == [:holds(ann, "LE-1")]
+  expect slot.command() == :order(at(1), :reboot)
+  expect slot.boot_to(at(2), :countdown).is_empty() and slot.presses_key()
+  expect slot.reply(at(2), :in_menu("LE-1")) == [:holds(ann, "LE-1"), finished(:passed("LE-1"))]
+  expect slot.fall_silent() is none
+}
+
+test "a restart during the write has it written again" {
+  var slot = writing()
+  expect slot.reply(at(2), :in_menu(none)) == [:restarted(:serial_write)]
+  expect slot.command() == :order(at(2), :write("LE-1"))
+}
+
+test "a unit that's swapped in during the write doesn't get the number" {
+  var slot = writing()
+  _ = slot.reply(at(1, bo), :in_menu(none))
+  expect slot.command() == :order(at(1, bo), :test(:interlock))
+}
+
+test "a number that's lost three times fails the unit" {
+  var slot = writing()
+  for boot in [u32(1), 2] {
+    _ = slot.reply(at(boot), :written("LE-1"))
+    expect slot.reply(at(boot + 1), :in_menu("LE-0")) == [:holds(ann, "LE-0")]
+    slot.give_number("LE-1")
+  }
+
+  _ = slot.reply(at(3), :written("LE-1"))
+  expect slot.reply(at(4), :in_menu(none)) == [finished(:failed(:serial_check, :number_lost))]
+}
+
+test "five restarts are a loop, at the furthest stage, and misses between them don't count" {
+  var slot = Slot.new()
+  for index, last in [Banner.loader, :application, :loader, :countdown, :loader, :loader, :memory] {
+    expect slot.boot_to(at(u32(index)), last).all(notice => notice is not :finished(_))
+  }
+
+  expect slot.boot_to(at(7), :loader) == [finished(:failed(:loader, :restart_loop), 2)]
+  for boot in 8..20 { expect slot.boot_to(at(u32(boot)), :loader).is_empty() }
+}
+
+test "a missed countdown is retried without end" {
+  var slot = Slot.new()
+  expect slot.boot_to(at(0), :application) == [:arrived(ann)]
+  for count in 1..1000 {
+    expect slot.command() == :order(at(u32(count - 1)), :reboot)
+    expect slot.fall_silent() == :out_of_reach
+    expect slot.boot_to(at(u32(count)), :application) == [:missed_countdown(count)]
+  }
+}
+
+test "silence is a hang at the last stage, unless nothing has been heard" {
+  var slot = Slot.new()
+  expect slot.fall_silent() is none
+  _ = slot.boot_to(at(1), :memory)
+  expect slot.fall_silent() == finished(:failed(:memory, :hang))
+  expect slot.fall_silent() is none
+}
+
+test "a hang with no ID isn't put down to the unit that was there before" {
+  var slot = writing()
+  _ = slot.refuse_number(:list_used_up)
+  _ = slot.hear(:banner(:memory))
+  expect slot.fall_silent()
+    == :finished(Outcome { chip: none, verdict: :failed(:memory, :hang), missed_countdowns: 0 })
+}
