@@ -88,4 +88,6 @@ fn Bay.garble(edit self, bytes: [u8]) -> List<u8> {
   garbled
 }
 
-fn new_chip(edit rng: random.Rng) -> Chip { rng.below(1 << 32).hex(8) }
+fn new_chip(edit rng: random.Rng) -> Chip {
+  Chip.of(rng.below(1 << 32).hex(8)) else panic("32 bits are eight hex digits")
+}
