@@ -28,12 +28,15 @@ pub type Notice =
   | restarted(Stage)
   | missed_countdown(count: Int)
   | out_of_reach  // It's silent after a missed countdown, so it can't be restarted.
+  | stalled  // It's talking, but the work isn't moving.
   | finished(Outcome)
 
 pub type Slot { boot: Boot = Boot.new(), job: Job = Job {} }
   claim if @boot.address is some(address) { @job.chip == address.chip }
 
 pub fn Slot.new() -> Slot { Slot {} }
+
+pub fn Slot.is_done(self) -> Bool { @job.step is :done }
 
 // The key is pressed from the loader on, in case the countdown's prompt is too garbled to read.
 pub fn Slot.presses_key(self) -> Bool {

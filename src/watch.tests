@@ -1,0 +1,139 @@
+// These tests wire a Watch to a simulated bay, and step the time by hand.
+import random
+import ./outcome { Outcome, Verdict }
+import ./simulator/bay { Bay, Conditions, Plan }
+import ./simulator/controller { Kind }
+import ./numbers { Numbers }
+
+type Bench {
+  bay: Bay,
+  watch: Watch = Watch.new(),
+  numbers: Numbers = Numbers.new(),
+  elapsed: Duration = 0s,
+  unread: List<u8> = [],
+  notices: List<Notice> = [],
+}
+
+fn Bench.new(plan: Plan, conditions: Conditions = Conditions {}, seed: u16 = 0) -> Bench {
+  Bench { bay: Bay.new(plan, conditions, random.new(seed)) }
+}
+
+// Time passes for the unit while the station does nothing.
+fn Bench.freeze(edit self, time: Duration) {
+  end = @elapsed + time
+  while @elapsed < end {
+    @elapsed += 20ms
+    @unread.append(@bay.run_until(@elapsed))
+  }
+}
+
+fn Bench.step(edit self) {
+  @freeze(20ms)
+  now = MonotonicTime.distant_past() + @elapsed
+  @notices.append(@watch.hear(replace(edit @unread, [])))
+  if @watch.check_time(now) is some(notice) { @notices.push(notice) }
+  if @watch.slot.wants_number() is some((chip, holds)) {
+    (@watch.slot.give_number(@numbers.give(chip, holds, ["LE-1", "LE-2"]))) catch refusal {
+      @notices.push(@watch.slot.refuse_number(refusal))
+    }
+  }
+
+  if @watch.message_due(now) is some(message) { @bay.receive(message, @elapsed) }
+}
+
+fn Bench.outcomes(self) -> List<Outcome> {
+  @notices.filter_map(notice => if notice is :finished(outcome) { outcome } else { none })
+}
+
+fn Bench.run(edit self, time: Duration) {
+  end = @elapsed + time
+  while @elapsed < end { @step() }
+}
+
+fn Bench.first_outcome(edit self) -> Outcome {
+  while @outcomes().is_empty() {
+    expect @elapsed < 10m
+    @step()
+  }
+
+  copy @outcomes()[0]
+}
+
+table Case        | kind: Kind            | verdict: Verdict {
+  healthy         | :healthy              | :passed("LE-1")
+  deaf            | :deaf(7)              | :passed("LE-1")
+  hangs_in_rom    | :hangs(:rom)          | :failed(:rom, :hang)
+  hangs_in_memory | :hangs(:memory)       | :failed(:memory, :hang)
+  hangs_in_loader | :hangs(:loader)       | :failed(:loader, :hang)
+  hangs_in_test   | :hangs(:self_test)    | :failed(:self_test, :hang)
+  hangs_in_write  | :hangs(:serial_write) | :failed(:serial_write, :hang)
+  hangs_in_reboot | :hangs(:serial_check) | :failed(:serial_check, :hang)
+  loops_in_rom    | :loops(:rom)          | :failed(:rom, :restart_loop)
+  loops_in_memory | :loops(:memory)       | :failed(:memory, :restart_loop)
+  loops_in_loader | :loops(:loader)       | :failed(:loader, :restart_loop)
+  loops_in_test   | :loops(:self_test)    | :failed(:self_test, :restart_loop)
+  loops_in_write  | :loops(:serial_write) | :failed(:serial_write, :restart_loop)
+  bad_laser       | :fails_test(:laser)   | :failed(:self_test, :failed_test(:laser))
+  forgets         | :forgets              | :failed(:serial_check, :number_lost)
+  numbered        | :holds("OLD-1")       | :failed(:serial_write, :foreign_number)
+}
+
+test "each kind of unit gets its verdict, once" {
+  case = each(Case.all)
+  var bench = Bench.new([case.kind])
+  bench.run(40s)
+  missed_countdowns = if case is :deaf { 7 } else { 0 }
+  chip = bench.bay.unit.address.chip
+  expect bench.outcomes() == [Outcome { chip, verdict: case.verdict, missed_countdowns }]
+  expect not bench.notices.has(:stalled)
+}
+
+test "noise doesn't change a verdict" (case: Case, seed: u16) {
+  var bench = Bench.new([case.kind], Conditions { noise: 2.0 }, seed)
+  expect bench.first_outcome().verdict == case.verdict
+}
+
+test "a station that keeps freezing doesn't blame a healthy unit" (pauses: List<(u8, u8)>) {
+  var bench = Bench.new([:healthy])
+  for (running, frozen) in pauses.first_items(12) {
+    bench.run(10ms * Int(running))
+    bench.freeze(40ms * Int(frozen))
+  }
+
+  expect bench.first_outcome().verdict == :passed("LE-1")
+}
+
+test "a station that sleeps through ten countdowns counts ten misses" {
+  var bench = Bench.new([:healthy])
+  for _ in 0..10 {
+    bench.freeze(20s)
+    bench.step()
+  }
+
+  expect bench.first_outcome() is Outcome { verdict: :passed(_), missed_countdowns: 10, .. }
+}
+
+test "a unit that passes amid surprises really has its number" (seed: u16) {
+  var bench = Bench.new([:healthy], Conditions { noise: 1.0, surprise: 2s }, seed)
+  verdict = bench.first_outcome().verdict
+  if verdict is :passed(serial) {
+    expect bench.bay.unit.serial == serial
+  } else {
+    expect verdict is :failed(_, :restart_loop)
+    expect bench.bay.take_events().count(event => event is :restarted(_)) >= 5
+  }
+}
+
+test "the next unit in a slot is taken up, however the last one ended" {
+  case = each(Case.all)
+  var bench = Bench.new([case.kind, :fails_test(:fan)], Conditions { swap: 20s })
+  bench.run(25s)
+  expect bench.outcomes().map(outcome => outcome.verdict)
+    == [case.verdict, :failed(:self_test, :failed_test(:fan))]
+}
+
+test "a line that's all noise gets a warning, and no verdict" {
+  var bench = Bench.new([:healthy], Conditions { noise: 100.0, surprise: 1s })
+  bench.run(2m)
+  expect bench.notices == [:stalled]
+}
