@@ -11,7 +11,7 @@ const max_lost_writes = 3
 type Step = testing | numbering | writing(Serial) | checking(Serial, written_in: Address) | done
 
 // The work on one unit, which outlasts its boots. `restarts` counts the unit's own since the last
-// step that it finished, and `furthest` is how far those boots got.
+// finished step or missed countdown, and `furthest` is how far those boots got.
 type Job {
   chip: Chip? = none,
   step: Step = :testing,
@@ -28,7 +28,7 @@ pub type Notice =
   | restarted(Stage)
   | missed_countdown(count: Int)
   | out_of_reach  // It's silent after a missed countdown, so it can't be restarted.
-  | stalled  // It's talking, but the work isn't moving.
+  | stalled       // It's talking, but the work isn't moving.
   | finished(Outcome)
 
 pub type Slot { boot: Boot = Boot.new(), job: Job = Job {} }
@@ -175,6 +175,7 @@ fn Job.count_restart(edit self, place: Place) -> Notice? {
   was_asked_for = place is :menu and @step is :checking(_, _)
   if was_asked_for or @step is :done { return none }
   if place is :countdown | :application {
+    (@restarts, @furthest) = (0, :rom)
     @missed_countdowns += 1
     return :missed_countdown(@missed_countdowns)
   }

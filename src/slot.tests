@@ -69,14 +69,23 @@ test "a number that's lost three times fails the unit" {
   expect slot.reply(at(4), :in_menu(none)) == [finished(:failed(:serial_check, :number_lost))]
 }
 
-test "five restarts are a loop, at the furthest stage, and misses between them don't count" {
+test "five restarts in a row are a loop, at the furthest stage that they reached" {
   var slot = Slot.new()
-  for index, last in [Banner.loader, :application, :loader, :countdown, :loader, :loader, :memory] {
+  for index, last in [Banner.loader, :loader, :rom, :loader, :memory] {
     expect slot.boot_to(at(u32(index)), last).all(notice => notice is not :finished(_))
   }
 
-  expect slot.boot_to(at(7), :loader) == [finished(:failed(:loader, :restart_loop), 2)]
-  for boot in 8..20 { expect slot.boot_to(at(u32(boot)), :loader).is_empty() }
+  expect slot.boot_to(at(5), :loader) == [finished(:failed(:loader, :restart_loop))]
+  for boot in 6..20 { expect slot.boot_to(at(u32(boot)), :loader).is_empty() }
+}
+
+test "restarts with missed countdowns between them don't add up to a loop" {
+  miss = each(Banner.countdown, :application)
+  var slot = Slot.new()
+  for boot in 0..50 {
+    last: Banner = if boot % 5 == 4 { miss } else { :loader }
+    expect slot.boot_to(at(u32(boot)), last).all(notice => notice is not :finished(_))
+  }
 }
 
 test "a missed countdown is retried without end" {
