@@ -1,0 +1,59 @@
+// The ledger's format: a header, and then a line of JSON and its checksum for each entry.
+import crc
+import json { Json }
+import ./outcome { Outcome }
+import ./protocol { Chip, Serial }
+
+pub const header = "countdown ledger 1\n"
+
+pub type Fact =
+  | given(Chip, Serial)  // This is saved before the number is sent.
+  | seen(Chip, Serial)
+  | finished(Outcome)
+
+pub data Entry { at: Moment, console: Text, fact: Fact }
+
+pub Entry is Json { is_saved = true }
+
+pub data Damaged { line_number: Int }
+
+Damaged is Shown {
+  fn text(self) -> LogLine { "line {@line_number} of the ledger is damaged" }
+}
+
+pub fn Entry.line(self) -> Text {
+  body = json.encode(self)
+  "{body} {checksum(body)}\n"
+}
+
+// `size` is how many bytes the header and the entries take up, without the last line's end.
+pub data Contents { entries: List<Entry>, size: Size }
+
+// A crash can leave the last line unfinished, or with zeros in it. That line was never synced, so
+// nothing was done on the strength of it, and it's left out. Any other damage may hide a spent
+// number, so it's refused.
+pub fn parse(file: [u8]) -> Contents fails Damaged {
+  rest = file.strip_prefix(header) else fail Damaged { line_number: 1 }
+  var contents = Contents { entries: [], size: header.size - 1 }
+  for line in rest.split('\n') {
+    end = contents.size + 1 + line.size
+    entry = parse_line(line) else {
+      is_torn = end == file.size or (end == file.size - 1 and line.has(0))
+      if is_torn { break }
+      fail Damaged { line_number: contents.entries.size + 2 }
+    }
+
+    contents.entries.push(entry)
+    contents.size = end
+  }
+
+  contents
+}
+
+fn parse_line(line: [u8]) -> Entry? {
+  (body, some(sum)) = line.cut_last(' ') else return none
+  if sum != checksum(body).bytes { return none }
+  json.decode_saved<Entry>(body) catch _ { return none }
+}
+
+fn checksum(body: [u8]) -> Text { crc.crc32(0, body).hex(8) }

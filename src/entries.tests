@@ -1,0 +1,43 @@
+fn entry(fact: Fact) -> Entry { Entry { at: Moment.epoch(), console: "rack/slot 1\n", fact } }
+
+fn sample() -> List<Entry> {
+  [
+    entry(:given("0000000a", "LE-1")),
+    entry(:seen("0000000b", "OLD-7")),
+    entry(:finished(Outcome { chip: none, verdict: :failed(:rom, :hang), missed_countdowns: 2 })),
+  ]
+}
+
+fn file_of(entries: [Entry]) -> List<u8> {
+  concat([header, entries.map(entry => entry.line()).join("")])
+}
+
+test "a ledger that's cut anywhere keeps its whole entries" {
+  file = file_of(sample())
+  for cut in header.size..=file.size {
+    whole = [1, 2, 3].count(count => file_of(sample()[..count]).size - 1 <= cut)
+    kept = copy sample()[..whole]
+    expect parse(file[..cut]) == Contents { entries: kept, size: file_of(kept).size - 1 }
+  }
+}
+
+test "a last line that a power cut left zeros in is left out" {
+  var file = file_of(sample())
+  for at in file_of(sample()[..2]).size..file.size - 20 { file[at] = 0 }
+  expect parse(file).entries == sample()[..2]
+}
+
+test "any other change to a byte is refused" {
+  file = file_of(sample())
+  for at in 0..file.size - 1 {
+    var damaged = copy file
+    damaged[at] ^= 1
+    expect parse(damaged) fails Damaged { line_number }
+      and line_number == file[..at].count(b => b == '\n') + 1
+  }
+}
+
+test "an emptied ledger isn't taken for a new one" {
+  expect parse([]) fails Damaged { line_number: 1 }
+  expect parse(header).entries.is_empty()
+}
