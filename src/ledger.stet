@@ -1,0 +1,112 @@
+// The ledger on disk, which the consoles' tasks share. It's one folder that's kept from day to day.
+import error
+import io
+import ./entries { Entry, Fact }
+import ./numbers { Numbers, Refusal }
+import ./protocol { Chip, Serial }
+
+pub shared port Book = OpenBook { give, note_seen, size, set_size }
+
+// What the station remembers of the ledger. `file_size` shows whether anything else has changed it.
+pub type OpenBook { numbers: Numbers, list: List<Serial>, file_size: Size }
+
+type Choice = chosen(Serial) | refused(Refusal)
+
+fn OpenBook.give(edit self, chip: Chip, holds: Serial?) -> Choice {
+  :chosen(@numbers.give(chip, holds, @list)) catch refusal { :refused(refusal) }
+}
+
+fn OpenBook.note_seen(edit self, chip: Chip, serial: Serial) -> Bool {
+  @numbers.note_seen(serial, chip)
+}
+
+fn OpenBook.size(self) -> Size { @file_size }
+
+fn OpenBook.set_size(edit self, size: Size) { @file_size = size }
+
+fn file_in(folder: Path) -> Path { "{folder}/ledger.log" }
+
+// This is a command of its own, so that a mistyped folder can't start the numbers over.
+pub fn create(folder: Path) {
+  io.make_folders(folder)
+  io.save_new(file_in(folder), entries.header)
+}
+
+pub fn read(folder: Path) -> List<Entry> { entries.parse(io.read(file_in(folder))).entries }
+
+// Hold this for as long as the ledger is open.
+pub fn lock(folder: Path) -> io.Lock {
+  if not io.exists(file_in(folder)) {
+    fail error.other("{folder.display()} has no ledger. If this is the first day, run init")
+  }
+
+  io.lock("{folder}/", 0s) catch io.Error { reason: :busy, .. } {
+    fail error.other("another station is using {folder.display()}")
+  }
+}
+
+pub fn open(folder: Path, take list: List<Serial>) -> OpenBook {
+  file = io.read(file_in(folder))
+  contents = entries.parse(file)
+
+  // A new copy drops a torn end. It's made even if there's none, since lines whose sync failed can
+  // read back as whole and still be missing from the disk.
+  intact = concat([file[..contents.size], "\n"])
+  io.save(file_in(folder), intact)
+  OpenBook { numbers: replay(contents.entries), list, file_size: intact.size }
+}
+
+fn replay(saved: [Entry]) -> Numbers {
+  // Every number in the ledger is still spent after the station restarts.
+  claim every entry in saved {
+    match entry.fact {
+      :given(chip, serial) | :seen(chip, serial) => result.may_be_on(serial, chip)
+      :finished(_) => true
+    }
+  }
+
+  var numbers = Numbers.new()
+  for entry in saved {
+    match entry.fact {
+      :given(chip, serial) => numbers.note_given(serial, chip)
+      :seen(chip, serial) => _ = numbers.note_seen(serial, chip)
+      :finished(_) => {}
+    }
+  }
+
+  numbers
+}
+
+// Returns a number that may now be written to this unit.
+pub fn reserve(folder: Path, console: Str, chip: Chip, holds: Serial?) -> Serial {
+  claim if succeeds {
+    any record(_, _, fact) returned _ { fact == :given(chip, result) }
+  }
+
+  serial = match Book.give(chip, holds) {
+    :chosen(chosen) => chosen
+    :refused(refusal) => fail refusal
+  }
+
+  // Even a unit's old number is saved again, since another console's task may not have synced it.
+  record(folder, console, :given(chip, serial))
+  serial
+}
+
+pub fn note_seen(folder: Path, console: Str, chip: Chip, serial: Serial) {
+  if Book.note_seen(chip, serial) { record(folder, console, :seen(chip, serial)) }
+}
+
+// Once this returns, the entry survives a power cut. Other consoles are served during the sync.
+pub fn record(folder: Path, console: Str, fact: Fact) {
+  claim if succeeds { io.Appender.sync returned _ }
+
+  // What has already happened to a unit is saved even if the station is being stopped.
+  as_cleanup(() => {
+    var log = io.open_appender(file_in(folder))
+    if log.size != Book.size() { fail io.error(file_in(folder), :changed) }
+    log.add(Entry { at: Clock.now(), console, fact }.line())
+    log.sync()
+    Book.set_size(log.size)
+  })
+}

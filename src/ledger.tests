@@ -1,0 +1,64 @@
+import system { FakeDisk }
+import tasks
+
+with Fs, Disk, FileInfo, FileControl = FakeDisk.new()
+
+const list: List<Serial> = ["LE-1", "LE-2", "LE-3"]
+const chips: List<Chip> = ["0000000a", "0000000b", "0000000c"]
+
+// Starts a station, and has it reserve one number.
+fn reserve_once(chip: Chip) -> Serial {
+  with Book = open("books", list) { reserve("books", "slot1", chip, none) }
+}
+
+test "numbers that were given or seen are still spent after a power cut" {
+  create("books")
+  with Book = open("books", list) {
+    expect reserve("books", "slot1", chips[0], none) == "LE-1"
+    note_seen("books", "slot2", chips[1], "LE-2")
+  }
+
+  Disk.restart(each(0..5))
+  expect reserve_once(chips[2]) == "LE-3"
+  expect reserve_once(chips[0]) == "LE-1"
+}
+
+test "a power cut at any point leaves a ledger that opens, with any number that was returned" {
+  create("books")
+  Disk.power_loss_after = each(0..14)
+  first: Serial? = reserve_once(chips[0]) catch _ { none }
+  Disk.restart(each(0..10))
+  expect reserve_once(chips[1]) != first
+}
+
+test "consoles that ask at the same time get different numbers" {
+  create("books")
+  with Book = open("books", list) {
+    given = simulate(only: [], () => tasks.map(chips, chip => reserve("books", "s", chip, none)))
+    expect given.sorted() == list
+  }
+
+  expect read("books").size == 3
+}
+
+test "no number is returned if it can't be saved" {
+  create("books")
+  with Book = open("books", list) {
+    Fs.free_bytes = 0
+    expect reserve("books", "slot1", chips[0], none) fails io.Error { reason: :full, .. }
+  }
+}
+
+test "a ledger that's replaced while it's open isn't added to" {
+  create("books")
+  with Book = open("books", list) {
+    _ = reserve("books", "slot1", chips[0], none)
+    io.save("books/ledger.log", entries.header)
+    expect reserve("books", "slot1", chips[1], none) fails io.Error { reason: :changed, .. }
+  }
+}
+
+test "a ledger isn't created over another" {
+  create("books")
+  expect create("books") fails io.Error { reason: :exists, .. }
+}
