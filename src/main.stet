@@ -4,12 +4,16 @@ import error
 import io
 import sockets
 import system
+import ./ledger
+import ./report
 import ./simulator/bay { Conditions, Interval, Percent, Plan }
 import ./simulator/controller { Kind }
 import ./simulator/rack
 
 // Tests and numbers a rack of booting engraver controllers.
 type Command =
+  | init(ledger: cli.File)  // start a new ledger
+  | report(ledger: cli.File)  // list the verdicts, and the numbers that need explaining
   | rack(folder: cli.File, slots: Slots, RackOptions)  // simulate controllers on pseudo-terminals
 
 Command is cli.Cli
@@ -51,6 +55,15 @@ fn run_rack(folder: Path, slots: [Text], options: RackOptions) -> u8 {
 
 fn run(command: Command) -> u8 {
   match command {
+    :init(folder) => {
+      ledger.create(folder.path())
+      0
+    }
+    :report(folder) => {
+      entries = ledger.read(folder.path())
+      io.write_stdout(report.verdicts(entries) + report.stray_numbers(entries))
+      0
+    }
     :rack(folder, slots, options) => run_rack(folder.path(), slots, options)
   }
 }

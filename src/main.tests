@@ -1,5 +1,5 @@
 // These tests run the real main on a simulated machine. The scripts in test/ have real terminals.
-import server/scenarios { CommandResult, run_command }
+import server/scenarios { CommandResult, run_command, write_file }
 
 with scenarios
 
@@ -15,5 +15,17 @@ test "the rack refuses a plan that it can't carry out" {
     expect run_command("rack r healthy,forgets")
       == refusal("a slot has several units, so --swap is needed")
     expect run_command("rack r healthy --noise 101").exit_code == 2
+  })
+}
+
+test "a ledger is created once, and a damaged one is refused" {
+  with_tool(() => {
+    expect run_command("report books") == refusal(`"books/ledger.log": no such file or folder`)
+    expect run_command("init books") == CommandResult {}
+    expect run_command("init books").exit_code == 2
+    expect run_command("report books") == CommandResult { stdout: "No unit has a verdict.\n" }
+
+    write_file("books/ledger.log", "countdown ledger 1\nLE-1 is free\n")
+    expect run_command("report books") == refusal("line 2 of the ledger is damaged")
   })
 }
