@@ -38,6 +38,10 @@ pub fn Slot.new() -> Slot { Slot {} }
 
 pub fn Slot.is_done(self) -> Bool { @job.step is :done }
 
+pub fn Slot.is_busy(self) -> Bool {
+  not @is_done() and (@job.chip is not none or @boot.place is not :unknown)
+}
+
 // The key is pressed from the loader on, in case the countdown's prompt is too garbled to read.
 pub fn Slot.presses_key(self) -> Bool {
   @job.step is not :done and @boot.place is :loader | :countdown

@@ -1,0 +1,110 @@
+// Watches the consoles, each in a task of its own, so that none waits on another's countdown.
+import tasks
+import ./entries { Entry }
+import ./ledger { Book }
+import ./numbers { Refusal }
+import ./outcome { Outcome }
+import ./protocol { Serial }
+import ./slot { Notice }
+import ./watch { Watch }
+
+// The consoles are numbered in the order of `Station.consoles`.
+pub port Consoles {
+  read(console: Size) within forever -> received(List<u8>) | closed
+
+  // What the line has no room for is dropped, since every message is repeated.
+  write(console: Size, bytes: [u8])
+}
+
+// With `once`, each console is left alone after its first verdict.
+pub data Station { ledger: Path, consoles: List<Text>, once: Bool }
+
+// `unfinished` has the consoles that were left partway through a unit, or with `once`, before one.
+pub data Summary { verdicts: List<Entry> = [], unfinished: List<Text> = [] }
+
+// Runs until every console has finished or closed, or until it's canceled. If the ledger can't be
+// written, it stops them all and fails.
+pub fn Station.run(self, take list: List<Serial>) -> Summary {
+  _lock = ledger.lock(@ledger)
+  with Book = ledger.open(@ledger, list) {
+    parts = tasks.map_index(@consoles.size, index => @mind(index))
+    Summary {
+      verdicts: parts.flat_map(part => copy part.verdicts),
+      unfinished: parts.flat_map(part => copy part.unfinished),
+    }
+  }
+}
+
+fn Station.mind(self, index: Size) -> Summary {
+  name = @consoles[index]
+  var watch = Watch.new(), summary = Summary {}, received = List<u8>()
+  loop {
+    var notices = watch.hear(received)
+    if watch.check_time(Clock.monotonic()) is some(notice) { notices.push(notice) }
+    for notice in notices { @note(name, notice, edit summary) }
+    if @once and not summary.verdicts.is_empty() { return summary }
+    if not tasks.yield_now() { break }
+
+    if watch.slot.wants_number() is some((chip, holds)) {
+      serial = ledger.reserve(@ledger, name, chip, holds) catch Refusal(refusal) {
+        @note(name, watch.slot.refuse_number(refusal), edit summary)
+        received = []
+        continue
+      }
+
+      watch.slot.give_number(serial)
+      Console.print("{name}: passed its self-tests, and is given {serial}")
+    }
+
+    if watch.message_due(Clock.monotonic()) is some(message) { Consoles.write(index, message) }
+    received = receive(index, until: watch.repeat_at) else {
+      Console.print("{name}: the console has closed")
+      break
+    }
+  }
+
+  if @once or watch.slot.is_busy() { summary.unfinished.push(name) }
+  summary
+}
+
+// Returns no bytes if the time runs out, and none if the console has closed.
+fn receive(console: Size, until: MonotonicTime) -> List<u8>? {
+  match tasks.limit_waits(until - Clock.monotonic(), () => Consoles.read(console)) {
+    :received(bytes) => bytes
+    :timed_out | :canceled => []
+    :closed | :malformed => none
+  }
+}
+
+// Saves what has to be saved, and then tells the operator.
+fn Station.note(self, console: Str, notice: Notice, edit summary: Summary) {
+  if notice is :holds(chip, serial) { ledger.note_seen(@ledger, console, chip, serial) }
+  if notice is :finished(outcome) {
+    ledger.record(@ledger, console, :finished(outcome))
+    summary.verdicts.push(Entry { at: Clock.now(), console, fact: :finished(outcome) })
+  }
+
+  if describe(notice) is some(text) { Console.print("{console}: {text}") }
+}
+
+fn describe(notice: Notice) -> Text? {
+  match notice {
+    :arrived(chip) => "found unit {chip}"
+    :holds(_, _) => none
+    :restarted(:self_test) => "restarted during the self-test, which is void"
+    :restarted(stage) => "restarted during the {stage.title}"
+    :missed_countdown(count) => "the station missed the countdown ({count} so far); trying again"
+    :out_of_reach => "no answer since a missed countdown; check the cable, or cycle the power"
+    :stalled => "the unit is talking but making no progress; check the cable and its speed"
+    :finished(outcome) => describe_outcome(outcome)
+  }
+}
+
+fn describe_outcome(outcome: Outcome) -> Text {
+  unit = "unit {outcome.chip else "unknown"}"
+  match outcome.verdict {
+    :passed(serial) => "PASS {unit} is {serial}"
+    :failed(stage, fault) => "FAIL {unit} at the {stage.title}: {fault.description()}"
+    :unnumbered => "HOLD {unit} is good, but the day's list has run out"
+  }
+}

@@ -1,0 +1,142 @@
+// These tests run the station's tasks against simulated bays, on a simulated disk and clock.
+import io
+import random
+import sim
+import system { FakeDisk }
+import ./outcome { Verdict }
+import ./protocol { Chip }
+import ./simulator/bay { Bay, Conditions, Plan }
+
+shared port Rack = FakeRack { take_output, receive, stored, fill }
+
+// The rack runs on while the station is down, and keeps every number that a unit ever stored.
+type FakeRack {
+  start: MonotonicTime = MonotonicTime.distant_past(),
+  bays: List<Bay> = [],
+  writes: List<(Chip, Serial)> = [],
+}
+
+fn FakeRack.fill(edit self, plans: List<Plan>, conditions: Conditions, now: MonotonicTime) {
+  @start = now
+  for index, plan in plans {
+    @bays.push(Bay.new(plan, conditions, random.stream(1, index)))
+  }
+}
+
+fn FakeRack.take_output(edit self, index: Size, now: MonotonicTime) -> List<u8> {
+  @bays[index].run_until(now - @start)
+}
+
+fn FakeRack.receive(edit self, index: Size, bytes: List<u8>, now: MonotonicTime) {
+  @bays[index].receive(bytes, now - @start)
+  for event in @bays[index].take_events() {
+    if event is :stored(chip, serial) { @writes.push((chip, serial)) }
+  }
+}
+
+fn FakeRack.stored(self) -> List<(Chip, Serial)> { @writes }
+
+type Cables {}
+
+Cables is Consoles {
+  fn read(self, console: Size) -> Consoles.read {
+    while tasks.sleep(50ms) is :woke {
+      output = Rack.take_output(console, Clock.monotonic())
+      if not output.is_empty() { return :received(output) }
+    }
+
+    :received([])
+  }
+
+  fn write(self, console: Size, bytes: [u8]) { Rack.receive(console, bytes, Clock.monotonic()) }
+}
+
+with Fs, Disk, FileInfo, FileControl = FakeDisk.new(), Rack = FakeRack {}, Consoles = Cables {}
+
+fn station_for(plans: List<Plan>, conditions: Conditions = Conditions {}) -> Station {
+  ledger.create("books")
+  Rack.fill(plans, conditions, Clock.monotonic())
+  Station { ledger: "books", consoles: List.filled_by(plans.size, at => "slot{at}"), once: true }
+}
+
+fn day_list(size: Size) -> List<Serial> {
+  List.filled_by(size, at => Serial.of("LE-{at + 1}") else panic("that's a serial number"))
+}
+
+fn Summary.only_verdicts(self) -> List<Verdict> {
+  @verdicts.filter_map(entry => if entry.fact is :finished(outcome) {
+    outcome.verdict
+  } else {
+    none
+  })
+}
+
+fn no_number_is_shared() -> Bool {
+  writes = Rack.stored()
+  writes.all(first => writes.all(second => first.1 != second.1 or first.0 == second.0))
+}
+
+test "a rack of units is judged side by side" {
+  station = station_for([[:healthy], [:loops(:memory)], [:deaf(1)], [:holds("LE-1")], [:deaf(2)]])
+  start = Clock.monotonic()
+  summary = station.run(day_list(3))
+  expect summary.only_verdicts() == [
+    :passed("LE-2"),
+    :failed(:memory, :restart_loop),
+    :passed("LE-3"),
+    :failed(:serial_write, :foreign_number),
+    :unnumbered,
+  ]
+
+  expect summary.unfinished.is_empty() and Clock.monotonic() - start < 8s
+  expect ledger.read("books").count(entry => entry.fact is :finished(_)) == 5
+}
+
+test "a station that's stopped names the unfinished consoles, and the next one carries on" {
+  station = station_for([[:healthy], [:healthy]])
+  summary = tasks.limit_waits(100ms * each(10..22), () => station.run(day_list(2)))
+  expect summary.unfinished == ["slot0", "slot1"]
+  expect station.run(day_list(2)).only_verdicts().all(verdict => verdict is :passed(_))
+  expect no_number_is_shared()
+}
+
+test "a power cut at any change to the disk doesn't put a number on two units" {
+  conditions = Conditions { swap: 3s }
+  station = station_for([[:healthy, :healthy], [:healthy, :healthy]], conditions)
+  Disk.power_loss_after = each(0..16)
+  _ = tasks.limit_waits(3s, () => station.run(day_list(4))) catch _ { Summary {} }
+  Disk.restart(each(0..3))
+
+  // Other units are in the rack by the time that the power is back.
+  _ = tasks.sleep(3s)
+  verdicts = station.run(day_list(4)).only_verdicts()
+  expect verdicts is [:passed(_), :passed(_)]
+  expect no_number_is_shared()
+}
+
+test "whatever crashes or fails, no number is put on two units" {
+  conditions = Conditions { noise: 0.5, swap: 3s }
+  station = station_for([[:healthy, :healthy], [:healthy, :healthy]], conditions)
+  simulate(() => sim.with_crashes(() => {
+    _ = tasks.limit_waits(3s, () => station.run(day_list(4))) catch _ { Summary {} }
+  }))
+
+  Disk.restart(0)
+  _ = tasks.sleep(3s)
+  expect station.run(day_list(4)).only_verdicts() is [:passed(_), :passed(_)]
+  expect no_number_is_shared()
+}
+
+test "a full disk stops the station before it writes a number" {
+  station = station_for([[:healthy], [:healthy]])
+  Fs.free_bytes = 40
+  expect station.run(day_list(2)) fails io.Error { reason: :full, .. }
+  expect Rack.stored().is_empty()
+}
+
+test "a console that closes doesn't stop the others" {
+  station = station_for([[:healthy], [:healthy]])
+  Consoles.read.answer_next(:closed)
+  summary = station.run(day_list(2))
+  expect summary.only_verdicts() == [:passed("LE-1")] and summary.unfinished.size == 1
+}
