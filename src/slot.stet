@@ -140,9 +140,11 @@ pub fn Slot.fall_silent(edit self) -> Notice? {
   :finished(Outcome { chip, verdict: :failed(try stage, :hang), missed_countdowns })
 }
 
-// Returns the unit that's waiting for a number, if one is, and the number that it holds now.
+// Returns the unit that's waiting for a number, if one is, and the number that it holds now. That's
+// only known at the menu.
 pub fn Slot.wants_number(self) -> (Chip, Serial?)? {
-  if @job.step is :numbering { (copy try @job.chip, copy @boot.holds) } else { none }
+  if @job.step is not :numbering or @boot.place is not :menu { return none }
+  (copy try @job.chip, copy @boot.holds)
 }
 
 // The number has to be in the ledger by now, since the next command writes it.

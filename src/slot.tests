@@ -113,3 +113,13 @@ test "a hang with no ID isn't put down to the unit that was there before" {
   expect slot.fall_silent()
     == :finished(Outcome { chip: none, verdict: :failed(:memory, :hang), missed_countdowns: 0 })
 }
+
+test "a restart straight after the last test doesn't hide the number that a unit came with" {
+  var slot = Slot.new()
+  _ = slot.reply(at(1), :in_menu("OLD-1"))
+  for which in SelfTest.all { _ = slot.reply(at(1), :passed(which)) }
+  _ = slot.boot_to(at(2), :countdown)
+  expect slot.wants_number() is none
+  _ = slot.reply(at(2), :in_menu("OLD-1"))
+  expect slot.wants_number() == (ann, "OLD-1")
+}
