@@ -5,18 +5,32 @@ import io
 import sockets
 import system
 import ./ledger
+import ./numbers
 import ./report
 import ./simulator/bay { Conditions, Interval, Percent, Plan }
 import ./simulator/controller { Kind }
 import ./simulator/rack
+import ./station { Consoles, Station }
+import ./terminals { Lines }
 
 // Tests and numbers a rack of booting engraver controllers.
 type Command =
   | init(ledger: cli.File)  // start a new ledger
+  | station(consoles: Terminals, StationOptions)  // test and number the units on these consoles
   | report(ledger: cli.File)  // list the verdicts, and the numbers that need explaining
   | rack(folder: cli.File, slots: Slots, RackOptions)  // simulate controllers on pseudo-terminals
 
 Command is cli.Cli
+
+type Terminals = List<cli.File> where it.size > 0
+
+data StationOptions {
+  ledger: cli.File,   // the folder that init made
+  serials: cli.File,  // the day's serial numbers, one on each line
+  once: Bool,         // stop when each console has had a verdict
+}
+
+StationOptions is cli.Cli { ledger as "--ledger FOLDER" }
 
 type Slots = List<Text> where it.size > 0
 
@@ -31,6 +45,22 @@ RackOptions is cli.Cli {
   noise as "--noise PERCENT"
   surprise as "--surprise DURATION"
   swap as "--swap DURATION"
+}
+
+// Returns 1 unless every unit passed.
+fn run_station(consoles: [cli.File], options: StationOptions) -> u8 {
+  list = numbers.parse_list(io.read_text(options.serials.path())) catch numbers.BadLine(bad) {
+    fail error.other("line {bad.line_number} of {options.serials} isn't a serial number")
+  }
+
+  names = consoles.map(console => Text(console.text()))
+  bench = Station { ledger: options.ledger.path(), consoles: names, once: options.once }
+  with Consoles = Lines.open(consoles.map(console => console.path())) {
+    summary = bench.run(list)
+    Console.print("\n{report.verdicts(summary.verdicts).trim_end()}")
+    for name in summary.unfinished { Console.print("Unfinished: {name}") }
+    if summary.is_all_passed() { 0 } else { 1 }
+  }
 }
 
 fn parse_plan(slot: Str) -> Plan {
@@ -59,6 +89,7 @@ fn run(command: Command) -> u8 {
       ledger.create(folder.path())
       0
     }
+    :station(consoles, options) => run_station(consoles, options)
     :report(folder) => {
       entries = ledger.read(folder.path())
       io.write_stdout(report.verdicts(entries) + report.stray_numbers(entries))

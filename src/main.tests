@@ -29,3 +29,11 @@ test "a ledger is created once, and a damaged one is refused" {
     expect run_command("report books") == refusal("line 2 of the ledger is damaged")
   })
 }
+
+test "the station refuses a list with a bad line, before it touches a console" {
+  with_tool(() => {
+    write_file("today", "LE-1\nLE 2\n")
+    expect run_command("station tty --ledger books --serials today")
+      == refusal("line 2 of today isn't a serial number")
+  })
+}

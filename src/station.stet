@@ -22,6 +22,11 @@ pub data Station { ledger: Path, consoles: List<Text>, once: Bool }
 // `unfinished` has the consoles that were left partway through a unit, or with `once`, before one.
 pub data Summary { verdicts: List<Entry> = [], unfinished: List<Text> = [] }
 
+pub fn Summary.is_all_passed(self) -> Bool {
+  @unfinished.is_empty()
+    and @verdicts.all(entry => entry.fact is :finished(Outcome { verdict: :passed(_), .. }))
+}
+
 // Runs until every console has finished or closed, or until it's canceled. If the ledger can't be
 // written, it stops them all and fails.
 pub fn Station.run(self, take list: List<Serial>) -> Summary {

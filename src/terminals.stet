@@ -1,10 +1,12 @@
 // Pseudo-terminals and serial lines.
 import error
+import io
 import net
+import ./station { Consoles }
 
 // Has the terminal pass every byte on at once, with no echo, editing or flow control. Noise could
 // otherwise stop its output, or a controller could hear its own banners. The speed is left alone.
-pub fn make_raw(terminal: net.Conn) -> Bool {
+fn make_raw(terminal: net.Conn) -> Bool {
   :ok(found) = Exec.modes(terminal) else return false
   var modes = copy found
   modes.set([:ignbrk, :brkint, :parmrk, :istrip, :inlcr, :igncr, :icrnl, :ixon, :ixoff], false)
@@ -27,4 +29,45 @@ pub fn Pseudo.open() -> Pseudo {
   :ok(name) = Exec.terminal_name(device) else fail error.other("a pseudo-terminal has no name")
   if not make_raw(device) { fail error.other("can't set the modes of {name}") }
   Pseudo { master, name, device }
+}
+
+pub type Lines { terminals: List<net.Conn> = [] }
+
+pub fn Lines.open(paths: [Path]) -> Lines {
+  var lines = Lines {}
+  for index, path in paths {
+    terminal = match Exec.open_stream(path, :both) {
+      :ok(opened) => opened
+      :failed(:invalid) => fail not_a_terminal(path)
+      :failed(reason) => fail io.error(path, reason)
+    }
+
+    if not make_raw(terminal) { fail not_a_terminal(path) }
+
+    // Two readers would each get part of the unit's output.
+    if paths[..index].any(earlier => io.is_same_file(earlier, path)) {
+      fail error.other("{path.display()} is named twice")
+    }
+
+    lines.terminals.push(terminal)
+  }
+
+  lines
+}
+
+fn not_a_terminal(path: Path) -> error.Error { error.other("{path.display()} isn't a terminal") }
+
+pub Lines is Consoles {
+  fn read(self, console: Size) -> Consoles.read {
+    var bytes = List<u8>()
+    match Net.read(@terminals[console], edit bytes, 4096) {
+      :ok(_) => :received(bytes)
+      :closed | :malformed => :closed
+      :timed_out => :timed_out
+      :canceled => :canceled
+    }
+  }
+
+  // If the terminal has closed, the next read says so.
+  fn write(self, console: Size, bytes: [u8]) { _ = Net.write_some(@terminals[console], bytes) }
 }
