@@ -2,7 +2,7 @@
 import ./boot { Boot, Place }
 import ./numbers { Refusal }
 import ./outcome { Fault, Outcome, Stage, Verdict }
-import ./protocol { Address, Chip, Command, Reply, Serial }
+import ./protocol { Address, Chip, Command, Reply, SelfTest, Serial }
 import ./recognizer { Heard }
 
 const restarts_in_a_loop = 5
@@ -76,14 +76,22 @@ pub fn Slot.hear(edit self, heard: Heard) -> List<Notice> {
     @job.restarts <= max(old @job.restarts, 0) and result.all(notice => notice is not :finished(_))
   }
 
-  // A unit only gets past testing when one boot has passed every test.
-  claim if old @job.step is :testing and @job.step is not :testing | :done {
-    @job.step is :numbering and @boot.next_test() is none
+  // A unit only gets past testing when one of its own boots has passed every test.
+  claim if @job.step is not :testing | :done {
+    (old @job.step is not :testing | :done and @job.chip == old @job.chip)
+      or (@job.step is :numbering and @boot.tests_passed >= SelfTest.all.size)
   }
 
-  // Nothing that a unit says gives it a number, or the number of the unit before it.
-  claim if @job.step is :writing(_) { @job.step == old @job.step and @job.chip == old @job.chip }
-  claim if @job.chip != old @job.chip { @job.step is not :checking(_, _) }
+  // Nothing that a unit says gives it a number.
+  claim if @job.step is :writing(_) { @job.step == old @job.step }
+
+  // The number that's checked is the one that was given, and `written_in` is who stored it.
+  claim if @job.step is :checking(serial, written_in) and @job.step != old @job.step {
+    old @job.step == :writing(serial)
+      and heard is :reply(reply)
+      and reply.from == written_in
+      and reply.says == :written(serial)
+  }
 
   // A unit passes only by showing its number in another boot than the one that stored it.
   claim every notice in result {
@@ -143,6 +151,8 @@ pub fn Slot.fall_silent(edit self) -> Notice? {
 // Returns the unit that's waiting for a number, if one is, and the number that it holds now. That's
 // only known at the menu.
 pub fn Slot.wants_number(self) -> (Chip, Serial?)? {
+  claim if result is some((chip, _)) { @job.step is :numbering and @job.chip == chip }
+
   if @job.step is not :numbering or @boot.place is not :menu { return none }
   (copy try @job.chip, copy @boot.holds)
 }

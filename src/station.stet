@@ -5,7 +5,7 @@ import ./ledger { Book }
 import ./numbers { Refusal }
 import ./outcome { Outcome }
 import ./protocol { Serial }
-import ./slot { Notice }
+import ./slot { Notice, Slot }
 import ./watch { Watch }
 
 // The consoles are numbered in the order of `Station.consoles`.
@@ -41,6 +41,14 @@ pub fn Station.run(self, take list: List<Serial>) -> Summary {
 }
 
 fn Station.mind(self, index: Size) -> Summary {
+  // A slot only gets a number that has just been saved for the unit that's asking.
+  claim before Slot.give_number(asking, serial) {
+    last ledger.reserve(_, _, chip, _) returned reserved
+      and reserved == serial
+      and asking.wants_number() is some((wanted_by, _))
+      and wanted_by == chip
+  }
+
   name = @consoles[index]
   var watch = Watch.new(), summary = Summary {}, received = List<u8>()
   loop {
