@@ -19,3 +19,27 @@
 3. A countdown that the station missed is retried, and is never counted as the unit's fault.
 4. A unit passes only if it shows its number after a restart.
 5. A failure is filed under the last stage that the unit reached.
+
+## Other rules
+- A restart loop is five restarts in a row that the station didn't ask for. Finishing the tests or
+  the write, or a missed countdown, starts the count again. It's filed under the furthest stage that
+  those five boots reached.
+- A boot that ends during the countdown or in the application is a missed countdown.
+- A unit has hung if it sends nothing through five seconds of being asked. Time in which the station
+  was held up doesn't count. A unit that's pulled out partway, or whose watchdog takes longer than
+  that, looks the same.
+- Silence after a missed countdown gets a warning and no verdict, and so do 30 seconds of output
+  without progress. A console that has never spoken is taken to be empty. `--once` waits for all of
+  these.
+- One failed self-test fails the unit. No number is spent on a unit until it has passed them all.
+- A number that doesn't stick is written three times before the unit fails, and stays spent.
+- A unit that comes back is tested again and gets its own number back, even on another day. If that
+  number has since been seen on another unit, it gets a new one.
+- After a verdict, a unit is left alone until another takes its place, or until its console has been
+  silent for five seconds.
+- The day's list is read once, at the start. Repeated and spent numbers in it are skipped. When it
+  runs out, good units are put on hold, and aren't failed.
+- One station uses a ledger at a time. It stops if the ledger can't be written or is changed under
+  it, and won't start on one that's damaged, apart from a last line that a crash left unfinished.
+- The station puts each console in raw mode, and leaves its speed as it was.
+- A rack that's killed outright leaves its links behind, until the next rack in that folder starts.
