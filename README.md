@@ -60,9 +60,9 @@ another unit. src/protocol.stet defines them, and src/slot.stet has the station'
 
 - **Numbers.** The number that's chosen for a unit has never been given to another or seen on one,
   as far as the ledger knows. No number is ever freed, and all those read from the ledger stay
-  spent. A number is only written to the unit that it was chosen for, after it has been saved and
-  synced. That the file reads back after a crash, and that numbers seen on units get into it, is
-  only tested.
+  spent. The order to write a number is only addressed to the unit that it was chosen for, and only
+  after the ledger has been added to and synced. That the entry reads back after a crash, and that
+  numbers seen on units get into the ledger, is only tested.
 - **Restarts.** A boot banner, or a reply from another boot, voids the tests so far. A unit only
   goes on to be numbered when one of its boots has passed all four.
 - **Missed countdowns.** Once the countdown or the application has been recognized, neither a restart

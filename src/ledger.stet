@@ -80,6 +80,10 @@ fn replay(saved: [Entry]) -> Numbers {
 // Returns a number that may now be written to this unit.
 pub fn reserve(folder: Path, console: Str, chip: Chip, holds: Serial?) -> Serial {
   claim if succeeds {
+    last Book.give(chip: chip) returned :chosen(chosen) and chosen == result
+  }
+
+  claim if succeeds {
     any record(_, _, fact) returned _ { fact == :given(chip, result) }
   }
 
@@ -100,6 +104,7 @@ pub fn note_seen(folder: Path, console: Str, chip: Chip, serial: Serial) {
 // Once this returns, the entry survives a power cut. Other consoles are served during the sync.
 pub fn record(folder: Path, console: Str, fact: Fact) {
   claim if succeeds { io.Appender.sync returned _ }
+  claim before io.Appender.sync(_) { io.Appender.add returned _ }
 
   // What has already happened to a unit is saved even if the station is being stopped.
   as_cleanup(() => {
