@@ -123,3 +123,39 @@ test "a restart straight after the last test doesn't hide the number that a unit
   _ = slot.reply(at(2), :in_menu("OLD-1"))
   expect slot.wants_number() == (ann, "OLD-1")
 }
+
+test "finishing the tests starts the count of restarts again" {
+  var slot = Slot.new()
+  for boot in 0..3 { _ = slot.boot_to(at(u32(boot)), :loader) }
+  expect slot.boot_to(at(3), :countdown) == [:restarted(:loader)]
+  _ = slot.reply(at(3), :in_menu(none))
+  for which in SelfTest.all { _ = slot.reply(at(3), :passed(which)) }
+  for boot in 4..8 {
+    expect slot.reply(at(u32(boot)), :in_menu(none)) == [:restarted(:serial_write)]
+  }
+
+  expect slot.reply(at(8), :in_menu(none)) == [finished(:failed(:serial_write, :restart_loop))]
+}
+
+test "finishing the write starts the count again, and a later loop is filed by its own boots" {
+  var slot = writing()
+  for boot in 2..6 {
+    expect slot.reply(at(u32(boot)), :in_menu(none)) == [:restarted(:serial_write)]
+  }
+
+  _ = slot.reply(at(5), :written("LE-1"))
+  expect slot.boot_to(at(6), :memory).is_empty()
+  for boot in 7..11 {
+    expect slot.boot_to(at(u32(boot)), :memory) == [:restarted(:memory)]
+  }
+
+  expect slot.boot_to(at(11), :memory) == [finished(:failed(:memory, :restart_loop))]
+}
+
+test "a loop after a missed countdown isn't filed under a stage that was reached before it" {
+  var slot = Slot.new()
+  _ = slot.boot_to(at(0), :loader)
+  _ = slot.boot_to(at(1), each(Banner.countdown, :application))
+  for boot in 2..7 { _ = slot.boot_to(at(u32(boot)), :memory) }
+  expect slot.boot_to(at(7), :memory) == [finished(:failed(:memory, :restart_loop), 1)]
+}

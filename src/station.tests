@@ -6,6 +6,7 @@ import system { FakeDisk }
 import ./outcome { Verdict }
 import ./protocol { Chip }
 import ./simulator/bay { Bay, Conditions, Plan }
+import ./simulator/controller { Kind }
 
 shared port Rack = FakeRack { take_output, receive, stored, fill }
 
@@ -139,4 +140,24 @@ test "a console that closes doesn't stop the others" {
   Consoles.read.answer_next(:closed)
   summary = station.run(day_list(2))
   expect summary.only_verdicts() == [:passed("LE-1")] and summary.unfinished.size == 1
+}
+
+test "without --once, a station that's stopped names just the consoles that were partway" {
+  station = Station { ..station_for([[:fails_test(:interlock)], [:deaf(99)]]), once: false }
+  summary = tasks.limit_waits(3s, () => station.run(day_list(2)))
+  expect summary.only_verdicts() == [:failed(:self_test, :failed_test(:interlock))]
+  expect summary.unfinished == ["slot1"]
+}
+
+test "without --once, all is well only if no unit has begun, or it has passed" {
+  (time, is_all_passed) = each((20ms, true), (400ms, false), (1500ms, false), (4s, true))
+  station = Station { ..station_for([[:healthy]]), once: false }
+  expect tasks.limit_waits(time, () => station.run(day_list(1))).is_all_passed() == is_all_passed
+}
+
+test "a unit that fails or is put on hold isn't counted as passed" {
+  station = station_for([[:healthy], [each(Kind.healthy, :hangs(:rom))]])
+  summary = station.run(day_list(1))
+  expect summary.verdicts.size == 2 and summary.unfinished.is_empty()
+  expect not summary.is_all_passed()
 }

@@ -1,6 +1,7 @@
 // These tests wire a Watch to a simulated bay, and step the time by hand.
 import random
-import ./outcome { Outcome, Verdict }
+import ./outcome { Outcome, Stage, Verdict }
+import ./protocol { Banner }
 import ./simulator/bay { Bay, Conditions, Plan }
 import ./simulator/controller { Kind }
 import ./numbers { Numbers }
@@ -12,6 +13,7 @@ type Bench {
   elapsed: Duration = 0s,
   unread: List<u8> = [],
   notices: List<Notice> = [],
+  unreadable: List<Banner> = [],
 }
 
 fn Bench.new(plan: Plan, conditions: Conditions = Conditions {}, seed: u16 = 0) -> Bench {
@@ -23,7 +25,12 @@ fn Bench.freeze(edit self, time: Duration) {
   end = @elapsed + time
   while @elapsed < end {
     @elapsed += 20ms
-    @unread.append(@bay.run_until(@elapsed))
+    var output = @bay.run_until(@elapsed)
+    for banner in @unreadable {
+      output = output.replace(banner.text, "#".repeat(banner.text.size))
+    }
+
+    @unread.append(output)
   }
 }
 
@@ -136,4 +143,63 @@ test "a line that's all noise gets a warning, and no verdict" {
   var bench = Bench.new([:healthy], Conditions { noise: 100.0, surprise: 1s })
   bench.run(2m)
   expect bench.notices == [:stalled]
+}
+
+test "a countdown whose prompts can't be read is caught" {
+  var bench = Bench.new([:healthy])
+  bench.unreadable = [:countdown]
+  expect bench.first_outcome() is Outcome { verdict: :passed(_), missed_countdowns: 0, .. }
+}
+
+test "a missed countdown that can't be read is retried, once the application answers" {
+  var bench = Bench.new([:deaf(7)])
+  bench.unreadable = [:countdown, :application]
+  expect bench.first_outcome() is Outcome { verdict: :passed(_), missed_countdowns: 7, .. }
+  expect not bench.notices.any(notice => notice is :restarted(_))
+}
+
+// Asks for that long, with a look at the time every 10 ms. Returns the notices, and when each came.
+fn Watch.ask(edit self, from: Duration, to: Duration, noise: Str = "") -> List<(Duration, Notice)> {
+  var notices = List<(Duration, Notice)>()
+  for ms in from.ms()..to.ms() by 10 {
+    now = MonotonicTime.distant_past() + 1ms * ms
+    expect @hear(noise).is_empty()
+    if @check_time(now) is some(notice) { notices.push((1ms * ms, notice)) }
+    _ = @message_due(now)
+  }
+
+  notices
+}
+
+// Returns a watch that has just read this banner and asked its first question, at time 0.
+fn watch_at(banner: Banner) -> Watch {
+  var watch = Watch.new()
+  _ = watch.hear(banner.text)
+  _ = watch.message_due(MonotonicTime.distant_past())
+  watch
+}
+
+fn hang_at(stage: Stage) -> Notice {
+  :finished(Outcome { chip: none, verdict: :failed(stage, :hang), missed_countdowns: 0 })
+}
+
+test "a hang takes five seconds of being asked, and is reported once" {
+  (banner, stage) = each((Banner.memory, Stage.memory), (:loader, :loader))
+  var watch = watch_at(banner)
+  expect watch.ask(0s, 1m) == [(5s, hang_at(stage))]
+}
+
+test "an hour in which the station was held up counts as one question" {
+  var watch = watch_at(:memory)
+  expect watch.ask(1h, 1h + 1m) == [(1h + 4750ms, hang_at(:memory))]
+}
+
+test "silence after a missed countdown gets one warning, and no verdict" {
+  var watch = watch_at(each(Banner.countdown, :application))
+  expect watch.ask(0s, 1m) == [(5s, :out_of_reach)]
+}
+
+test "a unit that only sends noise gets one warning after 30 seconds, and hasn't hung" {
+  var watch = watch_at(:memory)
+  expect watch.ask(0s, 1m, noise: "#") == [(30s, :stalled)]
 }
