@@ -11,16 +11,24 @@ const max_lost_writes = 3
 type Step = testing | numbering | writing(Serial) | checking(Serial, written_in: Address) | done
 
 // The work on one unit, which outlasts its boots. `restarts` counts the unit's own since the last
-// finished step or missed countdown, and `furthest` is how far those boots got.
+// finished step or missed countdown, and `furthest` is how far those boots got. For proofs,
+// `cut_off_at` has the stage that each of them reached.
 type Job {
   chip: Chip? = none,
   step: Step = :testing,
   restarts: Int = 0,
   furthest: Stage = :rom,
+  cut_off_at: ProofOnly<List<Stage>> = proof_only([]),
   lost_writes: Int = 0,
   missed_countdowns: Int = 0,
 }
   claim @chip is not none or @step is :testing | :done
+  claim @restarts == @cut_off_at.size
+  claim if @cut_off_at.is_empty() { @furthest is :rom } else { is_furthest(@furthest, @cut_off_at) }
+
+spec fn is_furthest(stage: Stage, reached: [Stage]) -> Bool {
+  reached.has(stage) and every other in reached { Int(other) <= Int(stage) }
+}
 
 pub type Notice =
   | arrived(Chip)
@@ -33,8 +41,37 @@ pub type Notice =
 
 pub type Slot { boot: Boot = Boot.new(), job: Job = Job {} }
   claim if @boot.address is some(address) { @job.chip == address.chip }
+  claim @job.restarts < 5 or @job.step is :done
 
 pub fn Slot.new() -> Slot { Slot {} }
+
+// The stage that this boot has reached. After a missed countdown there's none to blame.
+spec fn Slot.stage_reached(self) -> Stage? {
+  match (@boot.place, @job.step) {
+    (:rom, _) => :rom
+    (:memory, _) => :memory
+    (:loader, _) => :loader
+    (:menu, :testing) => :self_test
+    (:menu, :numbering | :writing(_)) => :serial_write
+    (:menu, :checking(_, _)) => :serial_check
+    else => none
+  }
+}
+
+// If this shows a restart that's the unit's own, returns the stage that it cut off. The restart
+// that checks a number is the station's.
+spec fn Slot.own_restart(self, heard: Heard) -> Stage? {
+  is_own = @boot.is_ended_by(heard) and not @is_done() and @stage_reached() != :serial_check
+  if is_own { @stage_reached() } else { none }
+}
+
+spec fn Slot.is_miss(self, heard: Heard) -> Bool {
+  @boot.is_ended_by(heard) and not @is_done() and @boot.place is :countdown | :application
+}
+
+spec fn is_loop(notice: Notice) -> Bool {
+  notice is :finished(outcome) and outcome.verdict is :failed(_, :restart_loop)
+}
 
 pub fn Slot.is_done(self) -> Bool { @job.step is :done }
 
@@ -74,6 +111,50 @@ pub fn Slot.hear(edit self, heard: Heard) -> List<Notice> {
   // Whatever follows a missed countdown, it's no step toward a restart loop, and no failure.
   claim if old @boot.place is :countdown | :application and @boot.place is not :menu {
     @job.restarts <= max(old @job.restarts, 0) and result.all(notice => notice is not :finished(_))
+  }
+
+  // Each miss is reported as one.
+  claim result.any(notice => notice is :missed_countdown(_)) == (old self).is_miss(heard)
+
+  // The unit's own restarts add up, until a miss, a finished step or another unit.
+  claim if not (old self).is_done() and result.all(notice => notice is not :finished(_)) {
+    if (old self).is_miss(heard)
+        or @job.step != old @job.step
+        or (old @job.chip is not none and @job.chip != old @job.chip) {
+      @job.cut_off_at.is_empty()
+    } else if (old self).own_restart(heard) is some(stage) {
+      @job.cut_off_at == old @job.cut_off_at + [stage]
+    } else {
+      @job.cut_off_at == old @job.cut_off_at
+    }
+  }
+
+  // The fifth is a restart loop, and nothing else is.
+  claim result.any(notice => is_loop(notice))
+    == ((old self).own_restart(heard) is not none and (old @job.cut_off_at).size == 4)
+
+  // Each failure has its cause, and is filed under the stage that the unit reached.
+  claim every notice in result {
+    if notice is :finished(outcome) and outcome.verdict is :failed(stage, fault) {
+      match fault {
+        :restart_loop => (old self).own_restart(heard) is some(fifth)
+          and is_furthest(stage, old @job.cut_off_at + [fifth])
+          and outcome.chip == old @job.chip
+        :failed_test(which) => stage is :self_test
+          and heard is :reply(reply)
+          and reply.says == :failed(which)
+          and outcome.chip == reply.from.chip
+        :number_lost => stage is :serial_check
+          and old @job.lost_writes >= 2
+          and old @job.step is :checking(given, written_in)
+          and heard is :reply(reply)
+          and reply.says is :in_menu(holds)
+          and holds != given
+          and reply.from != written_in
+          and outcome.chip == reply.from.chip
+        :hang | :foreign_number => false
+      }
+    }
   }
 
   // A unit only gets past testing when one of its own boots has passed every test.
@@ -132,6 +213,28 @@ pub fn Slot.fall_silent(edit self) -> Notice? {
   claim if old @boot.place is :countdown | :application { result is not some(:finished(_)) }
   claim if result is some(:finished(outcome)) { outcome.verdict is :failed(_, :hang) }
 
+  // A unit that's being worked on fails at the stage that it reached, under the ID that it gave.
+  claim if not (old self).is_done() and (old self).stage_reached() is some(stage) {
+    result is some(:finished(outcome))
+      and outcome.verdict == :failed(stage, :hang)
+      and outcome.chip == (old @boot.address)?.chip
+  }
+
+  // A unit that's had its verdict doesn't get another for being taken out.
+  claim if (old self).is_done() and old @boot.address is not none { result is none }
+
+  // Otherwise a verdict is for a unit that never gave its ID.
+  claim if (old self).is_done() and result is some(:finished(outcome)) {
+    outcome.chip is none
+      and outcome.verdict is :failed(stage, _)
+      and (old self).stage_reached() == stage
+  }
+
+  // Nothing is forgotten after a missed countdown, so it's still retried if the unit speaks again.
+  claim if not (old self).is_done() and old @boot.place is :countdown | :application {
+    result == :out_of_reach and identical(self, old self)
+  }
+
   stage = @job.stage_at(@boot.place)
   if stage is none and @job.step is not :done {
     return if @boot.place is :unknown { none } else { :out_of_reach }
@@ -160,11 +263,18 @@ pub fn Slot.wants_number(self) -> (Chip, Serial?)? {
 // The number has to be in the ledger by now, since the next command writes it.
 pub fn Slot.give_number(edit self, serial: Serial) {
   require @job.step is :numbering
+  claim identical(self, Slot { ..old self, job: Job { ..old @job, step: :writing(serial) } })
 
   @job.step = :writing(serial)
 }
 
 pub fn Slot.refuse_number(edit self, refusal: Refusal) -> Notice {
+  // It's no fault of the unit's that the list ran out.
+  claim result is :finished(outcome) and match refusal {
+    :foreign_number => outcome.verdict is :failed(:serial_write, :foreign_number)
+    :list_used_up => outcome.verdict is :unnumbered
+  }
+
   @job.finish(match refusal {
     :foreign_number => :failed(:serial_write, :foreign_number)
     :list_used_up => :unnumbered
@@ -191,13 +301,14 @@ fn Job.count_restart(edit self, place: Place) -> Notice? {
   was_asked_for = place is :menu and @step is :checking(_, _)
   if was_asked_for or @step is :done { return none }
   if place is :countdown | :application {
-    (@restarts, @furthest) = (0, :rom)
+    (@restarts, @furthest, @cut_off_at) = (0, :rom, proof_only([]))
     @missed_countdowns += 1
     return :missed_countdown(@missed_countdowns)
   }
 
   stage = try @stage_at(place)
   @restarts += 1
+  @cut_off_at = proof_only(@cut_off_at + [stage])
   if Int(stage) > Int(@furthest) { @furthest = stage }
   if @restarts < restarts_in_a_loop { :restarted(stage) } else { @blame(@furthest, :restart_loop) }
 }
@@ -232,7 +343,7 @@ fn Job.hear_in_menu(edit self, reply: Reply, boot: Boot) -> Notice? {
 fn Job.advance(edit self, step: Step) {
   proved require @chip is not none
 
-  (@step, @restarts, @furthest) = (step, 0, :rom)
+  (@step, @restarts, @furthest, @cut_off_at) = (step, 0, :rom, proof_only([]))
 }
 
 fn Job.blame(edit self, stage: Stage, fault: Fault) -> Notice { @finish(:failed(stage, fault)) }
