@@ -1,5 +1,5 @@
 // Follows one boot of one unit, and tells when another has begun.
-import ./protocol { Address, SelfTest, Serial }
+import ./protocol { Address, Reply, SelfTest, Serial }
 import ./recognizer { Heard }
 
 // A boot goes through these in order, and ends in either the application or the menu.
@@ -21,12 +21,47 @@ pub fn Boot.next_test(self) -> SelfTest? { copy SelfTest.all.get(@tests_passed) 
 
 // Any part of a boot's output may be lost, so anything that this boot can't have said is a restart.
 pub fn Boot.is_ended_by(self, heard: Heard) -> Bool {
+  // A restart is seen in a reply from another boot, or a banner that this one is past.
+  claim if heard is :reply(reply) and @address is some(known) and known != reply.from { result }
+  claim if heard is :banner(banner) {
+    result == match @place {
+      :unknown => false
+      :rom => banner is :rom
+      :memory => banner is :rom | :memory
+      :loader | :countdown => banner is :rom | :memory | :loader
+      :application | :menu => true
+    }
+  }
+
+  // A boot that carries on isn't taken for a restart, which would count against the unit.
+  claim if heard is :reply(reply) and (@address is none or @address == reply.from) {
+    result == match reply.says {
+      :in_rom => @place is not :unknown | :rom
+      :in_application => @place is :menu
+      :in_menu(_) => @place is :application
+      :passed(_) | :failed(_) | :written(_) => false
+    }
+  }
+
   match heard {
     :banner(:countdown) if @place is :countdown => false  // It's repeated as the time runs down.
     :banner(_) => place_shown_by(heard) is some(next) and not leads_to(@place, next)
     :reply(reply) if @address is some(known) and known != reply.from => true
     :reply(_) =>
       place_shown_by(heard) is some(next) and next != @place and not leads_to(@place, next)
+  }
+}
+
+// The boot is where this says that it is.
+pub spec fn Boot.is_at(self, heard: Heard) -> Bool {
+  match heard {
+    :banner(:rom) | :reply(Reply { says: :in_rom, .. }) => @place is :rom
+    :banner(:memory) => @place is :memory
+    :banner(:loader) => @place is :loader
+    :banner(:countdown) => @place is :countdown
+    :banner(:application) | :reply(Reply { says: :in_application, .. }) => @place is :application
+    :reply(Reply { says: :in_menu(holds), .. }) => @place is :menu and @holds == holds
+    :reply(_) => true
   }
 }
 
@@ -45,6 +80,7 @@ pub fn Boot.hear(edit self, heard: Heard) {
   }
 
   claim if heard is :reply(reply) { @address == reply.from }
+  claim @is_at(heard)
 
   if @is_ended_by(heard) { self = Boot {} }
   if place_shown_by(heard) is some(next) { @place = next }

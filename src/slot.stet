@@ -69,6 +69,14 @@ spec fn Slot.is_miss(self, heard: Heard) -> Bool {
   @boot.is_ended_by(heard) and not @is_done() and @boot.place is :countdown | :application
 }
 
+spec fn Slot.is_at_menu_of(self, address: Address) -> Bool {
+  not @is_done() and @boot.place is :menu and @boot.address == address
+}
+
+spec fn is_verdict(notice: Notice, verdict: Verdict) -> Bool {
+  notice is :finished(outcome) and outcome.verdict == verdict
+}
+
 spec fn is_loop(notice: Notice) -> Bool {
   notice is :finished(outcome) and outcome.verdict is :failed(_, :restart_loop)
 }
@@ -81,6 +89,8 @@ pub fn Slot.is_busy(self) -> Bool {
 
 // The key is pressed from the loader on, in case the countdown's prompt is too garbled to read.
 pub fn Slot.presses_key(self) -> Bool {
+  claim if not @is_done() and @boot.place is :loader | :countdown { result }
+
   @job.step is not :done and @boot.place is :loader | :countdown
 }
 
@@ -108,6 +118,24 @@ pub fn Slot.command(self) -> Command {
 }
 
 pub fn Slot.hear(edit self, heard: Heard) -> List<Notice> {
+  // The slot is at the stage that was last heard, and any sign of a restart voids its tests.
+  claim @boot.is_at(heard)
+  claim if heard is :banner(_) or @boot.address != old @boot.address { @boot.tests_passed == 0 }
+  claim if heard is :reply(reply) { @boot.address == reply.from }
+
+  // A test counts only when this boot says that it passed, in its turn.
+  claim if @boot.tests_passed > old @boot.tests_passed {
+    @boot.tests_passed == old @boot.tests_passed + 1
+      and heard is :reply(Reply { says: :passed(which), .. })
+      and Int(which) == old @boot.tests_passed
+  }
+
+  // One failed test fails the unit.
+  claim if heard is :reply(Reply { from, says: :failed(which) })
+      and (old self).is_at_menu_of(from) {
+    result.any(notice => is_verdict(notice, :failed(:self_test, :failed_test(which))))
+  }
+
   // Whatever follows a missed countdown, it's no step toward a restart loop, and no failure.
   claim if old @boot.place is :countdown | :application and @boot.place is not :menu {
     @job.restarts <= max(old @job.restarts, 0) and result.all(notice => notice is not :finished(_))
@@ -185,6 +213,15 @@ pub fn Slot.hear(edit self, heard: Heard) -> List<Notice> {
         and reply.from.chip == old @job.chip
         and outcome.chip == old @job.chip
     }
+  }
+
+  // And one that shows it does pass, unless the restart before it was the fifth of a loop.
+  claim if old @job.step is :checking(given, written_in)
+      and heard is :reply(reply)
+      and reply.says == :in_menu(given)
+      and reply.from != written_in
+      and reply.from.chip == old @job.chip {
+    result.any(notice => is_verdict(notice, :passed(given)) or is_loop(notice))
   }
 
   var notices = List<Notice>()
