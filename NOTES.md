@@ -41,5 +41,6 @@
   runs out, good units are put on hold, and aren't failed.
 - One station uses a ledger at a time. It stops if the ledger can't be written or is changed under
   it, and won't start on one that's damaged, apart from a last line that a crash left unfinished.
+  A last entry that has only lost its line's end is kept.
 - The station puts each console in raw mode, and leaves its speed as it was.
 - A rack that's killed outright leaves its links behind, until the next rack in that folder starts.

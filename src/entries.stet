@@ -5,6 +5,7 @@ import ./outcome { Outcome }
 import ./protocol { Chip, Serial }
 
 pub const header = "countdown ledger 1\n"
+const checksum_size = 8
 
 pub type Fact =
   | given(Chip, Serial)  // This is saved before the number is sent.
@@ -38,8 +39,15 @@ pub fn parse(file: [u8]) -> Contents fails Damaged {
   for line in rest.split('\n') {
     end = contents.size + 1 + line.size
     entry = parse_line(line) else {
+      // An entry that has only lost its line's end may have been synced, so it's kept.
+      if end == file.size and parse_line(line.first_items(max(line.size - 1, 0))) is some(whole) {
+        contents.entries.push(whole)
+        contents.size = end - 1
+        break
+      }
+
       is_torn = end == file.size or (end == file.size - 1 and line.has(0))
-      if is_torn { break }
+      if is_torn and not starts_with_entry(line) { break }
       fail Damaged { line_number: contents.entries.size + 2 }
     }
 
@@ -50,10 +58,17 @@ pub fn parse(file: [u8]) -> Contents fails Damaged {
   contents
 }
 
+// Only one line is ever unsynced, so an entry with more after it isn't the work of a crash.
+fn starts_with_entry(line: [u8]) -> Bool {
+  any at, byte in line {
+    byte == '}' and parse_line(line.first_items(at + 2 + checksum_size)) is not none
+  }
+}
+
 fn parse_line(line: [u8]) -> Entry? {
   (body, some(sum)) = line.cut_last(' ') else return none
   if sum != checksum(body).bytes { return none }
   json.decode_saved<Entry>(body) catch _ { return none }
 }
 
-fn checksum(body: [u8]) -> Text { crc.crc32(0, body).hex(8) }
+fn checksum(body: [u8]) -> Text { crc.crc32(0, body).hex(checksum_size) }

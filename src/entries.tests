@@ -41,3 +41,20 @@ test "an emptied ledger isn't taken for a new one" {
   expect parse([]) fails Damaged { line_number: 1 }
   expect parse(header).entries.is_empty()
 }
+
+test "a whole entry isn't dropped for a changed byte in place of the last line's end" {
+  var file = file_of(sample())
+  file[file.size - 1] = each(u8(0), 0x0b, 'x', ' ')
+  expect parse(file) == Contents { entries: sample(), size: file.size - 1 }
+}
+
+test "a whole entry that runs on into the last line isn't taken for a torn end" {
+  var file = file_of(sample())
+  end = file_of(sample()[..2]).size - 1
+  for at in end..end + each(1, 30, file.size - 1 - end) { file[at] = 0 }
+  expect parse(file[..file.size - each(0, 1, 5)]) fails Damaged { line_number: 3 }
+}
+
+test "any entries read back" (entries: List<Entry>) {
+  expect parse(file_of(entries)).entries == entries
+}

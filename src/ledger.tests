@@ -62,3 +62,14 @@ test "a ledger isn't created over another" {
   create("books")
   expect create("books") fails io.Error { reason: :exists, .. }
 }
+
+test "a spent number isn't given again after damage to the last line's end" {
+  create("books")
+  expect reserve_once(chips[0]) == "LE-1"
+  var file = io.read("books/ledger.log")
+  file[file.size - 1] ^= 1
+  io.save("books/ledger.log", file)
+  expect reserve_once(chips[1]) == "LE-2"
+  expect read("books").map(entry => copy entry.fact)
+    == [:given(chips[0], "LE-1"), :given(chips[1], "LE-2")]
+}
