@@ -30,13 +30,68 @@ pub fn Entry.line(self) -> Text {
 // `size` is how many bytes the header and the entries take up, without the last line's end.
 pub data Contents { entries: List<Entry>, size: Size }
 
+// The lines after the header. The last is empty if the file ends as it should.
+spec fn lines_of(file: [u8]) -> [[u8]] { file[min(header.size, file.size)..].parts('\n') }
+
+spec fn size_of(lines: [[u8]]) -> Int { lines.sum(line => line.size + 1) }
+
+proof fn lines_fill(text: [u8]) { claim size_of(text.parts('\n')) == text.size + 1 }
+
+proof fn few_lines_fit(lines: [[u8]]) {
+  claim size_of(lines) >= lines.size
+  claim if size_of(lines) == 1 { lines[0].is_empty() }
+}
+
 // A crash can leave the last line unfinished, or with zeros in it. That line was never synced, so
 // nothing was done on the strength of it, and it's left out. Any other damage may hide a spent
 // number, so it's refused.
 pub fn parse(file: [u8]) -> Contents fails Damaged {
+  // Every line that can be read is an entry, in its place.
+  claim if succeeds {
+    every at, line in lines_of(file) {
+      if parse_line(line) is some(entry) {
+        at < result.entries.size and result.entries[at] == entry
+      }
+    }
+  }
+
+  // No entry is made up.
+  claim if succeeds {
+    every at, entry in result.entries {
+      lines_of(file).get(at) is some(line)
+        and (parse_line(line) == entry
+          or parse_line(line.first_items(max(line.size - 1, 0))) == entry)
+    }
+  }
+
+  // Only the last line is ever left out.
+  claim if succeeds {
+    every at in result.entries.size + 1..lines_of(file).size {
+      at == lines_of(file).size - 1 and lines_of(file)[at].is_empty()
+    }
+  }
+
+  // `size` is where the last entry ends, so a copy that's cut there has them all.
+  claim if succeeds {
+    result.entries.size <= lines_of(file).size
+      and (result.size + size_of(lines_of(file)[result.entries.size..]) == file.size
+        or (result.entries.size == lines_of(file).size and result.size == file.size - 1))
+  }
+
   rest = file.strip_prefix(header) else fail Damaged { line_number: 1 }
   var contents = Contents { entries: [], size: header.size - 1 }
+  spec lines = lines_of(file)
+  prove lines == rest.parts('\n')
+  proof lines_fill(rest)
   for line in rest.split('\n') {
+    invariant contents.entries.size <= lines.size
+    invariant _rest.remaining() == lines[contents.entries.size..]
+    invariant contents.size + size_of(_rest.remaining()) == file.size
+    invariant every at, entry in contents.entries { parse_line(lines[at]) == entry }
+
+    spec later = lines[contents.entries.size + 1..]
+    prove contents.size + 1 + line.size + size_of(later) == file.size
+    proof few_lines_fit(later)
     end = contents.size + 1 + line.size
     entry = parse_line(line) else {
       // An entry that has only lost its line's end may have been synced, so it's kept.

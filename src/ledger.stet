@@ -9,14 +9,27 @@ pub shared port Book = OpenBook { give, note_seen, size, set_size }
 
 // What the station remembers of the ledger. `file_size` shows whether anything else has changed it.
 pub type OpenBook { numbers: Numbers, list: List<Serial>, file_size: Size }
+  claim every method {
+    every serial: Serial, chip: Chip {
+      if (old @numbers).may_be_on(serial, chip) { @numbers.may_be_on(serial, chip) }
+    }
+  }
 
 type Choice = chosen(Serial) | refused(Refusal)
 
 fn OpenBook.give(edit self, chip: Chip, holds: Serial?) -> Choice {
+  claim if result is :chosen(serial) {
+    @numbers.may_be_on(serial, chip)
+      and every other: Chip { other == chip or not (old @numbers).may_be_on(serial, other) }
+  }
+
   :chosen(@numbers.give(chip, holds, @list)) catch refusal { :refused(refusal) }
 }
 
 fn OpenBook.note_seen(edit self, chip: Chip, serial: Serial) -> Bool {
+  claim @numbers.may_be_on(serial, chip)
+  claim result == not (old @numbers).may_be_on(serial, chip)
+
   @numbers.note_seen(serial, chip)
 }
 
@@ -46,6 +59,24 @@ pub fn lock(folder: Path) -> io.Lock {
 }
 
 pub fn open(folder: Path, take list: List<Serial>) -> OpenBook {
+  // The numbers that the station starts with as spent are just those in the ledger's file.
+  claim if succeeds {
+    last io.read(path, _) returned file
+      and path == file_in(folder)
+      and entries.parse(file) returns contents
+      and has_just(result.numbers, contents.entries)
+  }
+
+  // The new copy has the old one's bytes, as far as the end of its entries.
+  claim before io.save(path, bytes, _) {
+    path == file_in(folder)
+      and last io.read returned file
+      and entries.parse(file) returns contents
+      and bytes == file[..contents.size] + ['\n']
+  }
+
+  claim if succeeds { io.save returned _ }
+
   file = io.read(file_in(folder))
   contents = entries.parse(file)
 
@@ -56,6 +87,16 @@ pub fn open(folder: Path, take list: List<Serial>) -> OpenBook {
   OpenBook { numbers: replay(contents.entries), list, file_size: intact.size }
 }
 
+spec fn has_just(numbers: Numbers, saved: [Entry]) -> Bool {
+  every serial: Serial, chip: Chip {
+    numbers.may_be_on(serial, chip) == any entry in saved { spends(entry.fact, serial, chip) }
+  }
+}
+
+spec fn spends(fact: Fact, serial: Serial, chip: Chip) -> Bool {
+  fact is :given(holder, spent) | :seen(holder, spent) and holder == chip and spent == serial
+}
+
 fn replay(saved: [Entry]) -> Numbers {
   // Every number in the ledger is still spent after the station restarts.
   claim every entry in saved {
@@ -64,6 +105,8 @@ fn replay(saved: [Entry]) -> Numbers {
       :finished(_) => true
     }
   }
+
+  claim has_just(result, saved)
 
   var numbers = Numbers.new()
   for entry in saved {
@@ -84,7 +127,7 @@ pub fn reserve(folder: Path, console: Str, chip: Chip, holds: Serial?) -> Serial
   }
 
   claim if succeeds {
-    any record(_, _, fact) returned _ { fact == :given(chip, result) }
+    any record(into, _, fact) returned _ { into == folder and fact == :given(chip, result) }
   }
 
   serial = match Book.give(chip, holds) {
@@ -98,6 +141,14 @@ pub fn reserve(folder: Path, console: Str, chip: Chip, holds: Serial?) -> Serial
 }
 
 pub fn note_seen(folder: Path, console: Str, chip: Chip, serial: Serial) {
+  // The number is spent from now on, and is saved unless the book already had it on this unit.
+  claim Book.note_seen(chip: chip, serial: serial) called
+  claim if succeeds {
+    after Book.note_seen(_, _) returned true {
+      any record(into, _, fact) returned _ { into == folder and fact == :seen(chip, serial) }
+    }
+  }
+
   if Book.note_seen(chip, serial) { record(folder, console, :seen(chip, serial)) }
 }
 
@@ -105,6 +156,12 @@ pub fn note_seen(folder: Path, console: Str, chip: Chip, serial: Serial) {
 pub fn record(folder: Path, console: Str, fact: Fact) {
   claim if succeeds { io.Appender.sync returned _ }
   claim before io.Appender.sync(_) { io.Appender.add returned _ }
+
+  // What's synced is this fact's line, at the end of this ledger's file.
+  claim before io.open_appender(path, _, _, _) { path == file_in(folder) }
+  claim before io.Appender.sync(log) {
+    last Clock.now returned at and log.added == Entry { at, console, fact }.line().bytes
+  }
 
   // What has already happened to a unit is saved even if the station is being stopped.
   as_cleanup(() => {

@@ -17,6 +17,14 @@ pub spec fn Numbers.may_be_on(self, serial: Serial, chip: Chip) -> Bool {
   @holders.get(serial) is some(chips) and chips.has(chip)
 }
 
+spec fn Numbers.adds_at_most(self, before: Numbers, serial: Serial, chip: Chip) -> Bool {
+  every spent: Serial, holder: Chip {
+    if @may_be_on(spent, holder) {
+      before.may_be_on(spent, holder) or (spent == serial and holder == chip)
+    }
+  }
+}
+
 pub type Refusal = foreign_number | list_used_up
 
 pub fn Numbers.new() -> Numbers { Numbers {} }
@@ -25,6 +33,7 @@ pub fn Numbers.new() -> Numbers { Numbers {} }
 pub fn Numbers.note_seen(edit self, serial: Serial, chip: Chip) -> Bool {
   claim @may_be_on(serial, chip)
   claim result == not (old self).may_be_on(serial, chip)
+  claim @adds_at_most(old self, serial, chip)
 
   edit chips = @holders.get_or_insert(serial, [])
   if chips.has(chip) { return false }
@@ -35,6 +44,7 @@ pub fn Numbers.note_seen(edit self, serial: Serial, chip: Chip) -> Bool {
 // Notes that the station set the number aside for this unit, and so may have written it.
 pub fn Numbers.note_given(edit self, serial: Serial, chip: Chip) {
   claim @may_be_on(serial, chip)
+  claim @adds_at_most(old self, serial, chip)
 
   _ = @note_seen(serial, chip)
   @latest_given[chip] = serial
