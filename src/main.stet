@@ -10,8 +10,23 @@ import ./report
 import ./simulator/bay { Conditions, Interval, Percent, Plan }
 import ./simulator/controller { Kind }
 import ./simulator/rack
+import ./slot { Slot }
 import ./station { Consoles, Station }
 import ./terminals { Lines }
+
+// Nothing goes round the functions whose claims keep a number to one unit.
+claim never uses Consoles.write except [Station.mind]
+claim never uses Slot.give_number except [Station.mind]
+
+claim never uses files except [
+  files.read,
+  ledger.create,
+  ledger.lock,
+  ledger.open,
+  ledger.record,
+  Lines.open,
+  rack.run,
+]
 
 // Tests and numbers a rack of booting engraver controllers.
 type Command =

@@ -39,6 +39,15 @@ test "every reply reads back, and isn't taken for a command" {
   expect frames_in(reply.frame()).all(body => Command.parse(body) is none)
 }
 
+test "any command reads back as itself, after the key" (command: Command) {
+  sent = concat([[menu_key], command.frame()])
+  expect frames_in(sent).map(body => Command.parse(body)) == [command]
+}
+
+test "any reply reads back as itself" (reply: Reply) {
+  expect frames_in(reply.frame()).map(body => Reply.parse(body)) == [reply]
+}
+
 test "a frame with any one byte changed or lost is dropped" {
   frame = Command.order(unit, :write("LE-1")).frame().trim_end().bytes.map(byte => byte)
   for at, original in frame {

@@ -81,6 +81,20 @@ spec fn is_loop(notice: Notice) -> Bool {
   notice is :finished(outcome) and outcome.verdict is :failed(_, :restart_loop)
 }
 
+// The number that the slot may order to be written, and the unit that it's for.
+pub spec fn Slot.number_to_write(self) -> (Chip, Serial)? {
+  if @job.step is :writing(serial) and @job.chip is some(chip) { (chip, serial) } else { none }
+}
+
+// The number that a unit says it has, if this says so, is among the notices.
+pub spec fn reports_number(notices: [Notice], heard: Heard) -> Bool {
+  if heard is :reply(Reply { from, says: :in_menu(some(serial)) }) {
+    notices.has(:holds(from.chip, serial))
+  } else {
+    true
+  }
+}
+
 pub fn Slot.is_done(self) -> Bool { @job.step is :done }
 
 pub fn Slot.is_busy(self) -> Bool {
@@ -190,6 +204,8 @@ pub fn Slot.hear(edit self, heard: Heard) -> List<Notice> {
     (old @job.step is not :testing | :done and @job.chip == old @job.chip)
       or (@job.step is :numbering and @boot.tests_passed >= SelfTest.all.size)
   }
+
+  claim reports_number(result, heard)
 
   // Nothing that a unit says gives it a number.
   claim if @job.step is :writing(_) { @job.step == old @job.step }

@@ -4,7 +4,7 @@ import ./entries { Entry }
 import ./ledger { Book }
 import ./numbers { Refusal }
 import ./outcome { Outcome }
-import ./protocol { Serial }
+import ./protocol { Chip, Serial }
 import ./slot { Notice, Slot }
 import ./watch { Watch }
 
@@ -30,6 +30,8 @@ pub fn Summary.is_all_passed(self) -> Bool {
 // Runs until every console has finished or closed, or until it's canceled. If the ledger can't be
 // written, it stops them all and fails.
 pub fn Station.run(self, take list: List<Serial>) -> Summary {
+  claim before ledger.open(opened, _) { opened == @ledger and ledger.lock(@ledger) returned _ }
+
   _lock = ledger.lock(@ledger)
   with Book = ledger.open(@ledger, list) {
     parts = tasks.map_index(@consoles.size, index => @mind(index))
@@ -38,6 +40,16 @@ pub fn Station.run(self, take list: List<Serial>) -> Summary {
       unfinished: parts.flat_map(part => copy part.unfinished),
     }
   }
+}
+
+spec fn was_saved_for(books: Path, chip: Chip, serial: Serial) -> Bool {
+  any ledger.reserve(folder, _, unit, _) returned reserved {
+    folder == books and unit == chip and reserved == serial
+  }
+}
+
+spec fn was_noted(notice: Notice) -> Bool {
+  any Station.note(_, _, noted, _) returned _ { noted == notice }
 }
 
 fn Station.mind(self, index: Size) -> Summary {
@@ -49,12 +61,37 @@ fn Station.mind(self, index: Size) -> Summary {
       and wanted_by == chip
   }
 
+  // All that's sent is the watch's message, to its own console.
+  claim before Consoles.write(console, bytes) {
+    console == index and last Watch.message_due returned some(message) and bytes == message.bytes
+  }
+
+  // If that's an order to write a number, the number has been saved for the unit that it names.
+  claim before Watch.message_due(sender, _) {
+    if sender.slot.command() is :order(to, :write(serial)) {
+      was_saved_for(@ledger, to.chip, serial)
+    }
+  }
+
+  // All that's received is taken in, even if the station is being stopped.
+  claim if succeeds {
+    after receive(_, _) returned some(bytes) {
+      any Station.take_in(_, _, given, _, _) returned _ { given == bytes }
+    }
+  }
+
   name = @consoles[index]
   var watch = Watch.new(), summary = Summary {}, received = List<u8>()
   loop {
-    var notices = watch.hear(received)
-    if watch.check_time(Clock.monotonic()) is some(notice) { notices.push(notice) }
-    for notice in notices { @note(name, notice, edit summary) }
+    invariant if watch.slot.number_to_write() is some((chip, serial)) {
+      was_saved_for(@ledger, chip, serial)
+    }
+
+    invariant after receive(_, _) returned some(bytes) {
+      bytes == received or any Station.take_in(_, _, given, _, _) returned _ { given == bytes }
+    }
+
+    @take_in(name, received, edit watch, edit summary)
     if @once and not summary.verdicts.is_empty() { return summary }
     if not tasks.yield_now() { break }
 
@@ -80,6 +117,28 @@ fn Station.mind(self, index: Size) -> Summary {
   summary
 }
 
+fn Station.take_in(self, console: Str, bytes: [u8], edit watch: Watch, edit summary: Summary) {
+  // No notice is passed over, so each number that's seen and each verdict goes to the ledger.
+  claim if succeeds {
+    last Watch.hear(_, given) returned heard
+      and given == bytes
+      and every notice in heard { was_noted(notice) }
+  }
+
+  claim if succeeds {
+    last Watch.check_time returned timed
+      and (timed is none or (timed is some(notice) and was_noted(notice)))
+  }
+
+  var notices = watch.hear(bytes)
+  if watch.check_time(Clock.monotonic()) is some(notice) { notices.push(notice) }
+  for at, notice in notices {
+    invariant every earlier in notices[..at] { was_noted(earlier) }
+
+    @note(console, notice, edit summary)
+  }
+}
+
 // Returns no bytes if the time runs out, and none if the console has closed.
 fn receive(console: Size, until: MonotonicTime) -> List<u8>? {
   match tasks.limit_waits(until - Clock.monotonic(), () => Consoles.read(console)) {
@@ -91,6 +150,16 @@ fn receive(console: Size, until: MonotonicTime) -> List<u8>? {
 
 // Saves what has to be saved, and then tells the operator.
 fn Station.note(self, console: Str, notice: Notice, edit summary: Summary) {
+  claim if succeeds and notice is :holds(chip, serial) {
+    ledger.note_seen(folder: @ledger, chip: chip, serial: serial) returned _
+  }
+
+  claim if succeeds and notice is :finished(outcome) {
+    any ledger.record(folder, _, fact) returned _ {
+      folder == @ledger and fact == :finished(outcome)
+    }
+  }
+
   if notice is :holds(chip, serial) { ledger.note_seen(@ledger, console, chip, serial) }
   if notice is :finished(outcome) {
     ledger.record(@ledger, console, :finished(outcome))

@@ -1,7 +1,7 @@
 // Adds bytes and time to a slot's rules: when to send, when to repeat, and when to stop waiting.
 import ./protocol
 import ./recognizer { Recognizer }
-import ./slot { Notice, Slot }
+import ./slot { Notice, Slot, reports_number }
 
 const key_interval = 100ms
 const retry_interval = 250ms
@@ -23,12 +23,27 @@ pub fn Watch.new() -> Watch { Watch {} }
 
 // Even bytes that can't be read show that the unit hasn't hung.
 pub fn Watch.hear(edit self, bytes: [u8]) -> List<Notice> {
+  claim if not bytes.is_empty() { @unanswered == 0s }
+  claim @slot.number_to_write() is none or @slot.number_to_write() == (old @slot).number_to_write()
+
+  // Every number that's recognized in these bytes is reported.
+  claim last Recognizer.read(_, given) returned recognized
+    and given == bytes
+    and every heard in recognized { reports_number(result, heard) }
+
   if not bytes.is_empty() { @unanswered = 0s }
   @recognizer.read(bytes).flat_map(heard => @slot.hear(heard))
 }
 
 // Counts a wait that has run out. Call this before `message_due`.
 pub fn Watch.check_time(edit self, now: MonotonicTime) -> Notice? {
+  claim @slot.number_to_write() is none or @slot.number_to_write() == (old @slot).number_to_write()
+
+  // However long the station was held up, that counts as one question, and a hang takes 5 s of
+  // them.
+  claim @unanswered <= old @unanswered + 250ms
+  claim if result is some(:finished(_)) { @unanswered >= 5s }
+
   if now < @repeat_at or @unanswered >= silence_limit { return none }
   was_stalled = @unchanged >= stall_limit
   @unanswered += @interval()
@@ -47,6 +62,19 @@ pub fn Watch.check_time(edit self, now: MonotonicTime) -> Notice? {
 
 // Returns what to send now, if it's new or due to be repeated.
 pub fn Watch.message_due(edit self, now: MonotonicTime) -> Text? {
+  // What's sent is the slot's command, after the key if the slot is pressing it.
+  claim identical(@slot, old @slot)
+  claim if result is some(sent) {
+    key: [u8] = if @slot.presses_key() { [0x1b] } else { [] }
+    sent.bytes == key + @slot.command().frame().bytes
+  }
+
+  // It's repeated every 100 ms while the key is pressed, and otherwise every 250 ms.
+  claim if now >= old @repeat_at { result is not none }
+  claim if result is not none {
+    @repeat_at == now + if @slot.presses_key() { 100ms } else { 250ms }
+  }
+
   var message = ""
   if @slot.presses_key() { message.push(protocol.menu_key) }
   message.add(@slot.command().frame())
