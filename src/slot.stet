@@ -32,6 +32,7 @@ spec fn is_furthest(stage: Stage, reached: [Stage]) -> Bool {
 
 pub type Notice =
   | arrived(Chip)
+  | taken_out(Chip)  // Another unit has its place, and it never got a verdict.
   | holds(Chip, Serial)
   | restarted(Stage)
   | missed_countdown(count: Int)
@@ -207,6 +208,11 @@ pub fn Slot.hear(edit self, heard: Heard) -> List<Notice> {
 
   claim reports_number(result, heard)
 
+  // No unit is dropped without a word.
+  claim if not (old self).is_done() and old @job.chip is some(earlier) and @job.chip != earlier {
+    result.has(:taken_out(earlier)) or result.any(notice => is_loop(notice))
+  }
+
   // Nothing that a unit says gives it a number.
   claim if @job.step is :writing(_) { @job.step == old @job.step }
 
@@ -248,6 +254,7 @@ pub fn Slot.hear(edit self, heard: Heard) -> List<Notice> {
   @boot.hear(heard)
   :reply(reply) = heard else return notices
   if @job.chip != reply.from.chip {
+    if @job.chip is some(earlier) and @job.step is not :done { notices.push(:taken_out(earlier)) }
     @job.meet(reply.from.chip)
     notices.push(:arrived(reply.from.chip))
   }

@@ -19,7 +19,8 @@ pub port Consoles {
 // With `once`, each console is left alone after its first verdict.
 pub data Station { ledger: Path, consoles: List<Text>, once: Bool }
 
-// `unfinished` has the consoles that were left partway through a unit, or with `once`, before one.
+// `unfinished` has the consoles that were left partway through a unit, or with `once`, before one,
+// and those where a unit was swapped out with no verdict.
 pub data Summary { verdicts: List<Entry> = [], unfinished: List<Text> = [] }
 
 pub fn Summary.is_all_passed(self) -> Bool {
@@ -80,6 +81,11 @@ fn Station.mind(self, index: Size) -> Summary {
     }
   }
 
+  // A console that's left partway through a unit is listed, with or without `once`.
+  claim if succeeds and not @once {
+    last Slot.is_busy returned is_busy and (not is_busy or result.unfinished.has(@consoles[index]))
+  }
+
   name = @consoles[index]
   var watch = Watch.new(), summary = Summary {}, received = List<u8>()
   loop {
@@ -113,7 +119,7 @@ fn Station.mind(self, index: Size) -> Summary {
     }
   }
 
-  if @once or watch.slot.is_busy() { summary.unfinished.push(name) }
+  if @once or watch.slot.is_busy() { _ = summary.unfinished.push_unique(name) }
   summary
 }
 
@@ -161,6 +167,7 @@ fn Station.note(self, console: Str, notice: Notice, edit summary: Summary) {
   }
 
   if notice is :holds(chip, serial) { ledger.note_seen(@ledger, console, chip, serial) }
+  if notice is :taken_out(_) { _ = summary.unfinished.push_unique(console) }
   if notice is :finished(outcome) {
     ledger.record(@ledger, console, :finished(outcome))
     summary.verdicts.push(Entry { at: Clock.now(), console, fact: :finished(outcome) })
@@ -172,6 +179,7 @@ fn Station.note(self, console: Str, notice: Notice, edit summary: Summary) {
 fn describe(notice: Notice) -> Text? {
   match notice {
     :arrived(chip) => "found unit {chip}"
+    :taken_out(chip) => "unit {chip} was taken out before it had a verdict"
     :holds(_, _) => none
     :restarted(:self_test) => "restarted during the self-test, which is void"
     :restarted(stage) => "restarted during the {stage.title}"

@@ -161,3 +161,20 @@ test "a unit that fails or is put on hold isn't counted as passed" {
   expect summary.verdicts.size == 2 and summary.unfinished.is_empty()
   expect not summary.is_all_passed()
 }
+
+test "a unit that's swapped out before its verdict leaves its console unfinished" {
+  // The first unit is in its tests, or has just missed a countdown.
+  (kind, swap) = each((Kind.healthy, 1s), (Kind.deaf(99), 3s))
+  once = each(true, false)
+  station = Station { ..station_for([[kind, :healthy]], Conditions { swap }), once }
+  summary = tasks.limit_waits(8s, () => station.run(day_list(2)))
+  expect summary.only_verdicts() == [:passed("LE-1")]
+  expect summary.unfinished == ["slot0"] and not summary.is_all_passed()
+}
+
+test "a unit that's swapped out after its verdict doesn't" {
+  plan: Plan = [:healthy, :healthy]
+  station = Station { ..station_for([plan], Conditions { swap: 4s }), once: false }
+  summary = tasks.limit_waits(8s, () => station.run(day_list(2)))
+  expect summary.only_verdicts() == [:passed("LE-1"), :passed("LE-2")] and summary.is_all_passed()
+}
