@@ -1,19 +1,27 @@
 // The ledger on disk, which the consoles' tasks share. It's one folder that's kept from day to day.
 import error
 import io
+import system { FileTime }
 import ./entries { Entry, Fact }
 import ./numbers { Numbers, Refusal }
 import ./protocol { Chip, Serial }
 
-pub shared port Book = OpenBook { give, note_seen, size, set_size }
+pub shared port Book = OpenBook { give, note_seen, stamp, set_stamp }
 
-// What the station remembers of the ledger. `file_size` shows whether anything else has changed it.
-pub type OpenBook { numbers: Numbers, list: List<Serial>, file_size: Size }
+// What the station remembers of the ledger. `last_stamp` shows whether anything else has changed
+// it.
+pub type OpenBook { numbers: Numbers, list: List<Serial>, last_stamp: Stamp }
   claim every method {
     every serial: Serial, chip: Chip {
       if (old @numbers).may_be_on(serial, chip) { @numbers.may_be_on(serial, chip) }
     }
   }
+
+data Stamp { size: Size, modified: FileTime }
+
+fn stamp_of(log: io.Appender) -> Stamp {
+  Stamp { size: log.size, modified: log.file.stat().modified }
+}
 
 type Choice = chosen(Serial) | refused(Refusal)
 
@@ -33,9 +41,9 @@ fn OpenBook.note_seen(edit self, chip: Chip, serial: Serial) -> Bool {
   @numbers.note_seen(serial, chip)
 }
 
-fn OpenBook.size(self) -> Size { @file_size }
+fn OpenBook.stamp(self) -> Stamp { @last_stamp }
 
-fn OpenBook.set_size(edit self, size: Size) { @file_size = size }
+fn OpenBook.set_stamp(edit self, stamp: Stamp) { @last_stamp = stamp }
 
 fn file_in(folder: Path) -> Path { "{folder}/ledger.log" }
 
@@ -84,7 +92,8 @@ pub fn open(folder: Path, take list: List<Serial>) -> OpenBook {
   // read back as whole and still be missing from the disk.
   intact = concat([file[..contents.size], "\n"])
   io.save(file_in(folder), intact)
-  OpenBook { numbers: replay(contents.entries), list, file_size: intact.size }
+  last_stamp = Stamp { size: intact.size, modified: io.open(file_in(folder)).stat().modified }
+  OpenBook { numbers: replay(contents.entries), list, last_stamp }
 }
 
 spec fn has_just(numbers: Numbers, saved: [Entry]) -> Bool {
@@ -166,9 +175,9 @@ pub fn record(folder: Path, console: Str, fact: Fact) {
   // What has already happened to a unit is saved even if the station is being stopped.
   as_cleanup(() => {
     var log = io.open_appender(file_in(folder))
-    if log.size != Book.size() { fail io.error(file_in(folder), :changed) }
+    if stamp_of(log) != Book.stamp() { fail io.error(file_in(folder), :changed) }
     log.add(Entry { at: Clock.now(), console, fact }.line())
     log.sync()
-    Book.set_size(log.size)
+    Book.set_stamp(stamp_of(log))
   })
 }

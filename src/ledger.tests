@@ -73,3 +73,13 @@ test "a spent number isn't given again after damage to the last line's end" {
   expect read("books").map(entry => copy entry.fact)
     == [:given(chips[0], "LE-1"), :given(chips[1], "LE-2")]
 }
+
+test "a ledger that's edited while it's open isn't added to, even if its size is the same" {
+  create("books")
+  with Book = open("books", list) {
+    if each(true, false) { _ = reserve("books", "slot1", chips[0], none) }
+    _ = tasks.sleep(1s)
+    io.open_to_write("books/ledger.log").write_at(0, "C")
+    expect reserve("books", "slot1", chips[1], none) fails io.Error { reason: :changed, .. }
+  }
+}
