@@ -83,3 +83,21 @@ test "a ledger that's edited while it's open isn't added to, even if its size is
     expect reserve("books", "slot1", chips[1], none) fails io.Error { reason: :changed, .. }
   }
 }
+
+test "a number that was only seen on a unit isn't taken for its own on another day" {
+  create("books")
+  with Book = open("books", list) { note_seen("books", "slot1", chips[0], "OLD-1") }
+  with Book = open("books", list) {
+    expect reserve("books", "slot1", chips[0], "OLD-1") fails Refusal.foreign_number
+  }
+}
+
+test "an entry is saved even if the station is being stopped" {
+  create("books")
+  with Book = open("books", list) {
+    tasks.limit_waits(0s, () => note_seen("books", "slot1", chips[0], "LE-1"))
+  }
+
+  Disk.restart(each(0..5))
+  expect reserve_once(chips[1]) == "LE-2"
+}

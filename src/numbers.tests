@@ -39,3 +39,12 @@ test "a line that isn't a serial number is refused" {
   line = each("le-2", "LE 2", "LE*2", "LE-000000000000000000000000000002")
   expect parse_list("LE-1\n\n{line}\n") fails BadLine { line_number: 3 }
 }
+
+test "a unit whose number was replaced keeps the new one" {
+  var numbers = Numbers.new()
+  _ = numbers.give(ann, none, list)
+  _ = numbers.note_seen("LE-1", bo)
+  for _ in 0..2 {
+    expect numbers.give(ann, none, ["LE-1", "LE-2", "LE-3"]) == "LE-2"
+  }
+}

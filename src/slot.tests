@@ -159,3 +159,51 @@ test "a loop after a missed countdown isn't filed under a stage that was reached
   for boot in 2..7 { _ = slot.boot_to(at(u32(boot)), :memory) }
   expect slot.boot_to(at(7), :memory) == [finished(:failed(:memory, :restart_loop), 1)]
 }
+
+test "a slot is busy from a unit's first banner until its verdict" {
+  var slot = Slot.new()
+  expect not slot.is_busy()
+  _ = slot.hear(:banner(:rom))
+  expect slot.is_busy()
+  _ = slot.fall_silent()
+  expect not slot.is_busy()
+}
+
+// Returns a slot whose unit failed its first test in boot 1, after one missed countdown.
+fn failed() -> Slot {
+  var slot = Slot.new()
+  _ = slot.boot_to(at(0), :application)
+  _ = slot.reply(at(1), :in_menu(none))
+  expect slot.reply(at(1), :failed(:interlock))
+    == [finished(:failed(:self_test, :failed_test(:interlock)), 1)]
+
+  slot
+}
+
+test "after its verdict, a unit gets no key and no order" {
+  var slot = failed()
+  expect slot.command() == :hello
+  expect slot.boot_to(at(2), each(Banner.all)).is_empty()
+  expect slot.command() == :hello and not slot.presses_key()
+}
+
+test "a unit that comes back after five silent seconds is tested afresh" {
+  var slot = failed()
+  expect slot.fall_silent() is none
+  expect slot.reply(at(2), :in_menu(none)) == [:arrived(ann)]
+  expect slot.command() == :order(at(2), :test(:interlock))
+}
+
+test "a unit with no ID isn't given the misses of the one before" {
+  var slot = failed()
+  _ = slot.hear(:banner(:rom))
+  expect slot.fall_silent()
+    == :finished(Outcome { chip: none, verdict: :failed(:rom, :hang), missed_countdowns: 0 })
+}
+
+test "the next unit is taken up after one that looped without giving its ID" {
+  var slot = Slot.new()
+  for _ in 0..6 { _ = slot.hear(:banner(:rom)) }
+  expect slot.is_done()
+  expect slot.boot_to(at(1), :loader) == [:arrived(ann)] and slot.presses_key()
+}

@@ -4,7 +4,7 @@ import random
 import sim
 import system { FakeDisk }
 import ./outcome { Verdict }
-import ./protocol { Chip }
+import ./protocol { Banner, Chip }
 import ./simulator/bay { Bay, Conditions, Plan }
 import ./simulator/controller { Kind }
 
@@ -177,4 +177,50 @@ test "a unit that's swapped out after its verdict doesn't" {
   station = Station { ..station_for([plan], Conditions { swap: 4s }), once: false }
   summary = tasks.limit_waits(8s, () => station.run(day_list(2)))
   expect summary.only_verdicts() == [:passed("LE-1"), :passed("LE-2")] and summary.is_all_passed()
+}
+
+test "a second station can't use the ledger while the first is running" {
+  station = station_for([[:healthy]])
+  has_run = tasks.map([0s, 500ms], delay => {
+    _ = tasks.sleep(delay)
+    station.run(day_list(2)).is_all_passed() catch e {
+      expect "{e}".contains("another station is using")
+      false
+    }
+  })
+
+  expect has_run == [true, false]
+}
+
+test "a number that a unit arrived with is still spent on the next day" {
+  station = station_for([[:holds("LE-1"), :healthy]], Conditions { swap: 10s })
+  expect station.run([]).only_verdicts() == [:failed(:serial_write, :foreign_number)]
+  Disk.restart(0)
+  _ = tasks.sleep(10s)
+  expect station.run(day_list(2)).only_verdicts() == [:passed("LE-2")]
+}
+
+test "a broken console counts as closed" {
+  station = station_for([[:healthy]])
+  Consoles.read.answer_next(:malformed)
+  expect station.run(day_list(1)) == Summary { unfinished: ["slot0"] }
+}
+
+type CutCables {}
+
+CutCables is Consoles {
+  fn read(self, _console: Size) -> Consoles.read {
+    _ = tasks.sleep(1h)
+    :received([])
+  }
+
+  fn write(self, _console: Size, _bytes: [u8]) {}
+}
+
+test "a cable that's cut after a missed countdown gets a warning" with Consoles = CutCables {} {
+  station = station_for([[:healthy]])
+  Consoles.read.answer_next(:received(copy Banner.application.text.bytes))
+  expect tasks.limit_waits(1m, () => station.run(day_list(1))) == Summary { unfinished: ["slot0"] }
+  expect Console.print.calls.map(call => Text(call.args.t))
+    == ["slot0: no answer since a missed countdown; check the cable, or cycle the power"]
 }

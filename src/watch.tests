@@ -203,3 +203,38 @@ test "a unit that only sends noise gets one warning after 30 seconds, and hasn't
   var watch = watch_at(:memory)
   expect watch.ask(0s, 1m, noise: "#") == [(30s, :stalled)]
 }
+
+test "a missed countdown of which nothing can be read is put down to the last stage that was" {
+  (banner, stage) = each((Banner.memory, Stage.memory), (:loader, :loader))
+  var watch = watch_at(banner)
+  expect watch.ask(0s, 1s, noise: "#").is_empty()
+  if each(true, false) {
+    expect watch.hear(Banner.rom.text) == [:restarted(stage)]
+  } else {
+    expect watch.ask(1s, 1m).map(timed => copy timed.1) == [hang_at(stage)]
+  }
+}
+
+test "the key is pressed as soon as the loader is heard, and then every 100 ms" {
+  var watch = watch_at(:memory)
+  _ = watch.hear(Banner.loader.text)
+  presses = List.filled_by(30, tick => 10 + 10 * tick).filter(ms => {
+    message = watch.message_due(MonotonicTime.distant_past() + 1ms * ms) else ""
+    message.has(0x1b)
+  })
+
+  expect presses == [10, 110, 210]
+}
+
+test "progress or a silence starts the 30 seconds before a warning again" {
+  var watch = watch_at(:application)
+  expect watch.ask(0s, 20s, noise: "#").is_empty()
+  if each(true, false) {
+    _ = watch.hear(Banner.loader.text)
+  } else {
+    expect watch.ask(20s, 26s).size == 1
+  }
+
+  expect watch.ask(26s, 55s, noise: "#").is_empty()
+  expect watch.ask(55s, 57s, noise: "#") is [(_, :stalled)]
+}
