@@ -280,6 +280,8 @@ pub fn Slot.fall_silent(edit self) -> Notice? {
       and outcome.chip == (old @boot.address)?.chip
   }
 
+  claim if old @boot.place is :unknown { result is none }
+
   // A unit that's had its verdict doesn't get another for being taken out.
   claim if (old self).is_done() and old @boot.address is not none { result is none }
 
