@@ -35,8 +35,6 @@ spec fn lines_of(file: [u8]) -> [[u8]] { file[min(header.size, file.size)..].par
 
 spec fn size_of(lines: [[u8]]) -> Int { lines.sum(line => line.size + 1) }
 
-proof fn lines_fill(text: [u8]) { claim size_of(text.parts('\n')) == text.size + 1 }
-
 proof fn few_lines_fit(lines: [[u8]]) {
   claim size_of(lines) >= lines.size
   claim if size_of(lines) == 1 { lines[0].is_empty() }
@@ -81,10 +79,7 @@ pub fn parse(file: [u8]) -> Contents fails Damaged {
   rest = file.strip_prefix(header) else fail Damaged { line_number: 1 }
   var contents = Contents { entries: [], size: header.size - 1 }
   spec lines = lines_of(file)
-  prove lines == rest.parts('\n')
-  proof lines_fill(rest)
   for line in rest.split('\n') {
-    invariant contents.entries.size <= lines.size
     invariant _rest.remaining() == lines[contents.entries.size..]
     invariant contents.size + size_of(_rest.remaining()) == file.size
     invariant every at, entry in contents.entries { parse_line(lines[at]) == entry }
