@@ -92,10 +92,16 @@ test "a number that was only seen on a unit isn't taken for its own on another d
   }
 }
 
-test "an entry is saved even if the station is being stopped" {
+test "an entry is saved even if the station is stopped while it waits for its turn" {
   create("books")
   with Book = open("books", list) {
-    tasks.limit_waits(0s, () => note_seen("books", "slot1", chips[0], "LE-1"))
+    _ = tasks.map_index(2, console => if console == 0 {
+      _turn = io.open_appender("books/ledger.log")
+      _ = tasks.sleep(1s)
+    } else {
+      _ = tasks.sleep(100ms)
+      tasks.limit_waits(100ms, () => note_seen("books", "slot1", chips[0], "LE-1"))
+    })
   }
 
   Disk.restart(each(0..5))
