@@ -10,6 +10,9 @@
   keeps that number, which is then never given out.
 - **Is there a limit on retrying a missed countdown?** Here there's none, since giving up would
   count the misses against the unit. A unit that can't hear the key never gets a verdict.
+- **What of a missed countdown of which nothing could be read?** If no answer from the application
+  gets through either, it looks just like a fault at the last stage that was recognized, and is
+  counted as one. Keeping rule 3 there would mean never failing a unit at the loader or before it.
 
 ## Rules that must always hold
 1. A serial number that may have been written to one unit is never given to another, even if the
@@ -21,9 +24,9 @@
 5. A failure is filed under the last stage that the unit reached.
 
 ## Other rules
-- A restart loop is five restarts in a row that the station didn't ask for. Finishing the tests or
-  the write, or a missed countdown, starts the count again. It's filed under the furthest stage that
-  those five boots reached.
+- A restart loop is five restarts in a row that the station didn't ask for. Finishing the tests,
+  the write or a check that finds the number lost starts the count again, and so does a missed
+  countdown. It's filed under the furthest stage that those five boots reached.
 - A boot that ends during the countdown or in the application is a missed countdown.
 - A unit has hung if it sends nothing through five seconds of being asked. Time in which the station
   was held up doesn't count. A unit that's pulled out partway, or whose watchdog takes longer than

@@ -58,25 +58,67 @@ another unit. src/protocol.stet defines them, and src/slot.stet has the station'
 
 ## What's proved
 
-- **Numbers.** The number that's chosen for a unit has never been given to another or seen on one,
-  as far as the ledger knows. No number is ever freed, and all those read from the ledger stay
-  spent. The order to write a number is only addressed to the unit that it was chosen for, and only
-  after the ledger has been added to and synced. That the entry reads back after a crash, and that
-  numbers seen on units get into the ledger, is only tested.
+The proofs start from the banners and replies that were recognized, and end at the bytes that are
+handed to a console or to the ledger's file.
+
+- **Choosing a number.** The number that's chosen for a unit has never been given to another or seen
+  on one, as far as the ledger knows. No number is ever freed.
+- **Writing it.** All that the station sends is the slot's command and the key, to that slot's
+  console. If the command writes a number, that number was chosen for the unit that it names, and
+  its line was added to the ledger and synced first. That a frame or a line reads back as it was
+  meant, and that a synced line survives a power cut, is only tested.
+- **Numbers seen on units.** Each number that a unit is recognized to show at its menu is spent from
+  then on. If the ledger didn't have it on that unit, it's added and synced, or the station stops.
+- **Opening the ledger.** The numbers that a station starts with as spent are exactly those in the
+  file's entries. Every line that can be read is an entry, and only the last line is ever left out.
+  Telling whether that one was torn by a crash or damaged later is only tested.
 - **Restarts.** A boot banner, or a reply from another boot, voids the tests so far. A unit only
-  goes on to be numbered when one of its boots has passed all four.
-- **Missed countdowns.** Once the countdown or the application has been recognized, neither a restart
-  nor silence gives the unit a verdict or counts toward a loop, until it has been heard at another
+  goes on to be numbered when one of its boots has passed all four. A test that fails in the boot
+  that's at the menu fails the unit.
+- **Missed countdowns.** The key is part of every message from the loader's banner to the end of the
+  countdown. Once the countdown or the application has been recognized, neither a restart nor
+  silence gives the unit a verdict or counts toward a loop, until it has been heard at another
   stage. A unit that has identified itself and is in its application is told to restart, however
   many countdowns were missed.
+- **Restart loops.** A unit's fifth restart of its own is a loop, and nothing else is. The count
+  starts again at a missed countdown, a finished step or another unit.
+- **Stages.** A loop is filed under the furthest stage that its five boots were heard to reach, and a
+  hang under the stage that its boot had reached. A failed test, a number from elsewhere and a number
+  that didn't stick are filed under the self-test, the write and the check. That the slot's verdicts
+  all reach the ledger and the report is only tested.
 - **Passes.** A unit passes only by showing its number in another boot than the one that stored it.
+  One that does so passes, unless that restart was the fifth of a loop.
+
+### A missed countdown that couldn't be read
+
+If the countdown's prompts and the application's banner are all too garbled to read, the station
+still takes the unit to be at the last stage that it recognized, which is usually the loader. It
+goes on asking, and the application's first readable answer shows that the countdown was missed. So
+it's retried, and the unit isn't blamed.
+
+But if no answer gets through either, the station can't tell the miss from a fault at that stage. A
+restart then counts toward a loop, and five seconds of silence fail the unit as having gone silent
+there. A cable that comes loose just after the loader's banner does that. No number is spent on a
+unit that hadn't passed its tests, and a unit that's put back is tested again. Both cases are
+tested, and neither is proved.
 
 ## What's only tested
 
-Recognizing banners and frames, timing, which stage a failure is filed under, the report, the
-simulator and the terminals. The tests run every kind of unit with noise, and the station through
-crashes, power cuts and a failing disk. The scripts in test/ freeze and kill the built program on
-real pseudo-terminals, and run 128 consoles against a ledger of 100,000 units.
+Recognizing banners and frames, the limit of three writes, the warnings, the exit codes, the lock on
+the ledger, the report, the simulator and the terminals. So is timing, apart from how often a
+message is due, and that a pause of the station's counts as at most 250 ms of a hang's five seconds.
 
-Each ledger line's checksum is checked whenever it's read. The station has only met the simulator,
-and no real controller.
+The tests run every kind of unit with noise, and the station through crashes, power cuts and a
+failing disk. They compare a slot with a separate model of the rules, on mixed runs of restarts,
+misses, lost writes and hangs. The scripts in test/ freeze and kill the built program on real
+pseudo-terminals, and run 128 consoles against a ledger of 100,000 units. The station has only met
+the simulator, and no real controller.
+
+## What's checked as it runs
+
+Each ledger line's checksum is checked whenever it's read, and each frame's as it arrives. Before
+each entry is added, the file's size and time are compared with what the station left.
+
+No check can tell that a ledger was cut short or put back from a backup between two runs. A last
+line with a zero byte in it is taken for a torn one. The numbers on lines that are lost in those
+ways can be given again, unless they're seen on a unit first.
