@@ -75,17 +75,17 @@ handed to a console or to the ledger's file.
 - **Restarts.** A boot banner, or a reply from another boot, voids the tests so far. A unit only
   goes on to be numbered when one of its boots has passed all four. A test that fails in the boot
   that's at the menu fails the unit.
-- **Missed countdowns.** The key is part of every message from the loader's banner to the end of the
-  countdown. Once the countdown or the application has been recognized, neither a restart nor
-  silence gives the unit a verdict or counts toward a loop, until it has been heard at another
-  stage. A unit that has identified itself and is in its application is told to restart, however
-  many countdowns were missed.
+- **Missed countdowns.** Until a unit has its verdict, the key is part of every message from the
+  loader's banner to the end of the countdown. Once the countdown or the application has been
+  recognized, neither a restart nor silence gives the unit a verdict or counts toward a loop, until
+  it has been heard at another stage. A unit that has identified itself and is in its application is
+  told to restart, however many countdowns were missed.
 - **Restart loops.** A unit's fifth restart of its own is a loop, and nothing else is. The count
   starts again at a missed countdown, a finished step or another unit.
-- **Stages.** A loop is filed under the furthest stage that its five boots were heard to reach, and a
-  hang under the stage that its boot had reached. A failed test, a number from elsewhere and a number
-  that didn't stick are filed under the self-test, the write and the check. That the slot's verdicts
-  all reach the ledger and the report is only tested.
+- **Stages.** A loop is filed under the furthest stage that its five boots were heard to reach, and
+  a hang under the stage that its boot had reached. A failed test, a number from elsewhere and a
+  number that didn't stick are filed under the self-test, the write and the check. That the slot's
+  verdicts all reach the ledger and the report is only tested.
 - **Passes.** A unit passes only by showing its number in another boot than the one that stored it.
   One that does so passes, unless that restart was the fifth of a loop.
 
@@ -98,7 +98,7 @@ it's retried, and the unit isn't blamed.
 
 But if no answer gets through either, the station can't tell the miss from a fault at that stage. A
 restart then counts toward a loop, and five seconds of silence fail the unit as having gone silent
-there. A cable that comes loose just after the loader's banner does that. No number is spent on a
+there. A cable that comes loose just after the loader's banner does that. No number is given to a
 unit that hadn't passed its tests, and a unit that's put back is tested again. Both cases are
 tested, and neither is proved.
 
