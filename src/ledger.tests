@@ -107,3 +107,12 @@ test "an entry is saved even if the station is stopped while it waits for its tu
   Disk.restart(each(0..5))
   expect reserve_once(chips[1]) == "LE-2"
 }
+
+test "a spent number isn't given again after a flipped bit leaves a zero in the last line" {
+  create("books")
+  expect reserve_once(chips[0]) == "LE-1"
+  var file = io.read("books/ledger.log")
+  file[file.find_last(' ') else panic("a space comes before the checksum")] ^= 0x20
+  io.save("books/ledger.log", file)
+  expect reserve_once(chips[1]) fails entries.Damaged { line_number: 2 }
+}
