@@ -47,6 +47,7 @@
   runs out, good units are put on hold, and aren't failed.
 - One station uses a ledger at a time. It stops if the ledger can't be written or is changed under
   it, and won't start on one that's damaged, apart from a last line that a crash left unfinished.
-  A last entry that has only lost its line's end is kept.
+  A last entry that has only lost its line's end is kept. Zeros are put down to a crash only if
+  they fill the line's part of a 512-byte sector, and there are at least two.
 - The station puts each console in raw mode, and leaves its speed as it was.
 - A rack that's killed outright leaves its links behind, until the next rack in that folder starts.

@@ -120,5 +120,5 @@ Each ledger line's checksum is checked whenever it's read, and each frame's as i
 each entry is added, the file's size and time are compared with what the station left.
 
 No check can tell that a ledger was cut short or put back from a backup between two runs. A last
-line with a zero byte in it is taken for a torn one. The numbers on lines that are lost in those
-ways can be given again, unless they're seen on a unit first.
+line that has lost its end or a whole disk sector is taken for a torn one. The numbers on lines that
+are lost in those ways can be given again, unless they're seen on a unit first.

@@ -6,6 +6,7 @@ import ./protocol { Chip, Serial }
 
 pub const header = "countdown ledger 1\n"
 const checksum_size = 8
+const sector_size = 512  // No disk writes less at a time.
 
 pub type Fact =
   | given(Chip, Serial)  // This is saved before the number is sent.
@@ -40,8 +41,8 @@ proof fn few_lines_fit(lines: [[u8]]) {
   claim if size_of(lines) == 1 { lines[0].is_empty() }
 }
 
-// A crash can leave the last line unfinished, or with zeros in it. That line was never synced, so
-// nothing was done on the strength of it, and it's left out. Any other damage may hide a spent
+// A crash can leave the last line unfinished, or with sectors missing. That line was never synced,
+// so nothing was done on the strength of it, and it's left out. Any other damage may hide a spent
 // number, so it's refused.
 pub fn parse(file: [u8]) -> Contents fails Damaged {
   // Every line that can be read is an entry, in its place.
@@ -96,7 +97,7 @@ pub fn parse(file: [u8]) -> Contents fails Damaged {
         break
       }
 
-      is_torn = end == file.size or (end == file.size - 1 and line.has(0))
+      is_torn = end == file.size or (end == file.size - 1 and lost_sectors(file, end - line.size))
       if is_torn and not starts_with_entry(line) { break }
       fail Damaged { line_number: contents.entries.size + 2 }
     }
@@ -106,6 +107,13 @@ pub fn parse(file: [u8]) -> Contents fails Damaged {
   }
 
   contents
+}
+
+// A lost sector reads as zeros, from end to end. One zero alone could as well be later damage.
+fn lost_sectors(file: [u8], from: Size) -> Bool {
+  file[from..].count(byte => byte == 0) > 1 and every at in from + 1..file.size {
+    at % sector_size == 0 or (file[at] == 0) == (file[at - 1] == 0)
+  }
 }
 
 // Only one line is ever unsynced, so an entry with more after it isn't the work of a crash.

@@ -21,13 +21,7 @@ test "a ledger that's cut anywhere keeps its whole entries" {
   }
 }
 
-test "a last line that a power cut left zeros in is left out" {
-  var file = file_of(sample())
-  for at in file_of(sample()[..2]).size..file.size - 20 { file[at] = 0 }
-  expect parse(file).entries == sample()[..2]
-}
-
-test "any other change to a byte is refused" {
+test "a flipped bit is refused" {
   file = file_of(sample())
   for at in 0..file.size - 1 {
     var damaged = copy file
