@@ -200,6 +200,14 @@ test "a number that a unit arrived with is still spent on the next day" {
   expect station.run(day_list(2)).only_verdicts() == [:passed("LE-2")]
 }
 
+test "a unit gets another number if its own turns up on a second unit before it has passed" {
+  station = station_for([[:healthy], [:hangs(:rom), :holds("LE-1")]], Conditions { swap: 1500ms })
+  expect station.run(day_list(2)).only_verdicts()
+    == [:passed("LE-2"), :failed(:serial_write, :foreign_number)]
+
+  expect Rack.stored().map(write => copy write.1) == ["LE-1", "LE-2"]
+}
+
 test "a broken console counts as closed" {
   station = station_for([[:healthy]])
   Consoles.read.answer_next(:malformed)
