@@ -4,7 +4,7 @@ import random
 import sim
 import system { FakeDisk }
 import ./outcome { Verdict }
-import ./protocol { Banner, Chip }
+import ./protocol { Address, Banner, Chip, Reply }
 import ./simulator/bay { Bay, Conditions, Plan }
 import ./simulator/controller { Kind }
 
@@ -206,6 +206,42 @@ test "a unit gets another number if its own turns up on a second unit before it 
     == [:passed("LE-2"), :failed(:serial_write, :foreign_number)]
 
   expect Rack.stored().map(write => copy write.1) == ["LE-1", "LE-2"]
+}
+
+// From `arrives_at` on, the second console has a unit that shows LE-1 and does nothing else.
+type WithStray { arrives_at: MonotonicTime }
+
+WithStray is Consoles {
+  fn read(self, console: Size) -> Consoles.read {
+    if tasks.sleep(50ms) is not :woke { return :received([]) }
+    if console == 0 { return :received(Rack.take_output(0, Clock.monotonic())) }
+    shown = Reply { from: Address { chip: "0000000b", boot: 0 }, says: :in_menu("LE-1") }
+    :received(if Clock.monotonic() < @arrives_at { [] } else { copy shown.frame().bytes })
+  }
+
+  fn write(self, console: Size, bytes: [u8]) {
+    if console == 0 { Rack.receive(0, bytes, Clock.monotonic()) }
+  }
+}
+
+test "whenever a number turns up on a unit, no other is sent it or passes with it after that" {
+  kind = each(Kind.healthy, :loops(:serial_write), :forgets)
+  station = Station { ..station_for([[kind], [:healthy]]), once: false }
+  with Consoles = WithStray { arrives_at: Clock.monotonic() + 200ms * each(5..18) } {
+    _ = tasks.limit_waits(9s, () => station.run(day_list(2)))
+  }
+
+  sent = Consoles.write.calls.map(call => copy call.args.bytes)
+  answered_at = sent.find_where(bytes => bytes.contains("$0000000b")) else panic("it's tested")
+  expect not sent[answered_at..].any(bytes => bytes.contains("write LE-1"))
+
+  facts = ledger.read("books").map(entry => copy entry.fact)
+  seen_at = facts.find(:seen("0000000b", "LE-1")) else panic("it's in the ledger")
+  has_passed = facts.any(fact => fact is :finished(Outcome { verdict: :passed(_), .. }))
+  expect has_passed == (kind is :healthy)
+  expect not facts[seen_at..].any(fact => {
+    fact is :finished(Outcome { verdict: :passed("LE-1"), .. })
+  })
 }
 
 test "a broken console counts as closed" {
