@@ -37,7 +37,8 @@
 - One failed self-test fails the unit. No number is spent on a unit until it has passed them all.
 - A number that doesn't stick is written three times before the unit fails, and stays spent.
 - A unit that comes back is tested again and gets its own number back, even on another day. If that
-  number has since been seen on another unit, it gets a new one.
+  number has since been seen on another unit, it gets a new one. So does a unit whose number turns
+  up on another before it has passed.
 - After a verdict, a unit is left alone until another takes its place, or until its console has been
   silent for five seconds.
 - A unit that's swapped for another before its verdict gets none. The station names it, lists its

@@ -6,7 +6,7 @@ import ./entries { Entry, Fact }
 import ./numbers { Numbers, Refusal }
 import ./protocol { Chip, Serial }
 
-pub shared port Book = OpenBook { give, note_seen, stamp, set_stamp }
+pub shared port Book = OpenBook { give, note_seen, is_on_another, stamp, set_stamp }
 
 // What the station remembers of the ledger. `last_stamp` shows whether anything else has changed
 // it.
@@ -39,6 +39,12 @@ fn OpenBook.note_seen(edit self, chip: Chip, serial: Serial) -> Bool {
   claim result == not (old @numbers).may_be_on(serial, chip)
 
   @numbers.note_seen(serial, chip)
+}
+
+fn OpenBook.is_on_another(self, chip: Chip, serial: Serial) -> Bool {
+  claim result == any other: Chip { other != chip and @numbers.may_be_on(serial, other) }
+
+  @numbers.is_on_another(serial, chip)
 }
 
 fn OpenBook.stamp(self) -> Stamp { @last_stamp }

@@ -78,7 +78,9 @@ pub fn Numbers.give(edit self, chip: Chip, holds: Serial?, list: [Serial]) -> Se
   serial
 }
 
-fn Numbers.is_on_another(self, serial: Serial, chip: Chip) -> Bool {
+pub fn Numbers.is_on_another(self, serial: Serial, chip: Chip) -> Bool {
+  claim result == any other: Chip { other != chip and @may_be_on(serial, other) }
+
   @holders.get(serial) is some(chips) and chips.any(holder => holder != chip)
 }
 

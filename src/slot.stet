@@ -330,6 +330,24 @@ pub fn Slot.give_number(edit self, serial: Serial) {
   @job.step = :writing(serial)
 }
 
+// Returns the unit and the number that it's been given, until its verdict.
+pub fn Slot.given_number(self) -> (Chip, Serial)? {
+  claim if @job.step is :writing(serial) | :checking(serial, _) and @job.chip is some(chip) {
+    result == (chip, serial)
+  }
+
+  :writing(serial) | :checking(serial, _) = @job.step else return none
+  (copy try @job.chip, copy serial)
+}
+
+// The unit goes back to wanting a number, and its tests stand.
+pub fn Slot.withdraw_number(edit self) {
+  require @job.step is :writing(_) | :checking(_, _)
+  claim identical(self, Slot { ..old self, job: Job { ..old @job, step: :numbering } })
+
+  @job.step = :numbering
+}
+
 pub fn Slot.refuse_number(edit self, refusal: Refusal) -> Notice {
   // It's no fault of the unit's that the list ran out.
   claim result is :finished(outcome) and match refusal {

@@ -49,6 +49,14 @@ spec fn was_saved_for(books: Path, chip: Chip, serial: Serial) -> Bool {
   }
 }
 
+spec fn was_found_unshared(slot: Slot) -> Bool {
+  if slot.given_number() is some((chip, serial)) {
+    last Book.is_on_another(unit, number) returned false and unit == chip and number == serial
+  } else {
+    true
+  }
+}
+
 spec fn was_noted(notice: Notice) -> Bool {
   any Station.note(_, _, noted, _) returned _ { noted == notice }
 }
@@ -74,6 +82,10 @@ fn Station.mind(self, index: Size) -> Summary {
     }
   }
 
+  // Nothing is sent, and no unit can pass, until its number has been looked up again.
+  claim before Watch.message_due(sender, _) { was_found_unshared(sender.slot) }
+  claim before Station.take_in(_, _, _, hearer, _) { was_found_unshared(hearer.slot) }
+
   // All that's received is taken in, even if the station is being stopped.
   claim if succeeds {
     after receive(_, _) returned some(bytes) {
@@ -97,6 +109,7 @@ fn Station.mind(self, index: Size) -> Summary {
       bytes == received or any Station.take_in(_, _, given, _, _) returned _ { given == bytes }
     }
 
+    withdraw_shared_number(name, edit watch.slot)
     @take_in(name, received, edit watch, edit summary)
     if @once and not summary.verdicts.is_empty() { return summary }
     if not tasks.yield_now() { break }
@@ -112,6 +125,7 @@ fn Station.mind(self, index: Size) -> Summary {
       Console.print("{name}: passed its self-tests, and is given {serial}")
     }
 
+    withdraw_shared_number(name, edit watch.slot)
     if watch.message_due(Clock.monotonic()) is some(message) { Consoles.write(index, message) }
     received = receive(index, until: watch.repeat_at) else {
       Console.print("{name}: the console has closed")
@@ -121,6 +135,18 @@ fn Station.mind(self, index: Size) -> Summary {
 
   if @once or watch.slot.is_busy() { _ = summary.unfinished.push_unique(name) }
   summary
+}
+
+// Another console may see the slot's number on its own unit during any wait. So call this after the
+// last wait before the number is sent or passed.
+fn withdraw_shared_number(console: Str, edit slot: Slot) {
+  claim was_found_unshared(slot)
+  claim slot.number_to_write() is none or slot.number_to_write() == (old slot).number_to_write()
+
+  (chip, serial) = slot.given_number() else return
+  if not Book.is_on_another(chip, serial) { return }
+  slot.withdraw_number()
+  Console.print("{console}: {serial} has turned up on another unit, so this one needs a new number")
 }
 
 fn Station.take_in(self, console: Str, bytes: [u8], edit watch: Watch, edit summary: Summary) {
@@ -135,6 +161,9 @@ fn Station.take_in(self, console: Str, bytes: [u8], edit watch: Watch, edit summ
     last Watch.check_time returned timed
       and (timed is none or (timed is some(notice) and was_noted(notice)))
   }
+
+  claim watch.slot.number_to_write() is none
+    or watch.slot.number_to_write() == (old watch.slot).number_to_write()
 
   var notices = watch.hear(bytes)
   if watch.check_time(Clock.monotonic()) is some(notice) { notices.push(notice) }
