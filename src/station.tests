@@ -5,6 +5,7 @@ import sim
 import system { FakeDisk }
 import ./outcome { Verdict }
 import ./protocol { Address, Banner, Chip, Reply }
+import ./report
 import ./simulator/bay { Bay, Conditions, Plan }
 import ./simulator/controller { Kind }
 
@@ -242,6 +243,55 @@ test "whenever a number turns up on a unit, no other is sent it or passes with i
   expect not facts[seen_at..].any(fact => {
     fact is :finished(Outcome { verdict: :passed("LE-1"), .. })
   })
+}
+
+// The first bay's unit is plugged into a console for a time, and then left out for six seconds.
+data Visit { console: Size, time: Duration }
+type Moved { start: MonotonicTime, visits: List<Visit> }
+
+fn Moved.is_plugged_into(self, console: Size) -> Bool {
+  var from = @start
+  for visit in @visits {
+    if from <= Clock.monotonic() < from + visit.time { return visit.console == console }
+    from += visit.time + 6s
+  }
+
+  false
+}
+
+Moved is Consoles {
+  fn read(self, console: Size) -> Consoles.read {
+    if tasks.sleep(50ms) is not :woke or not @is_plugged_into(console) { return :received([]) }
+    :received(Rack.take_output(0, Clock.monotonic()))
+  }
+
+  fn write(self, console: Size, bytes: [u8]) {
+    if @is_plugged_into(console) { Rack.receive(0, bytes, Clock.monotonic()) }
+  }
+}
+
+const long_enough = 4s
+const too_short = 400ms
+
+fn summary_of(visits: [Visit]) -> Summary {
+  station = Station { ..station_for([[:healthy], [:healthy]]), once: false }
+  with Consoles = Moved { start: Clock.monotonic(), visits } {
+    tasks.limit_waits(10s * visits.size, () => station.run(day_list(1)))
+  }
+}
+
+test "a unit that passes and then fails on an earlier console is summed up as failed" {
+  summary =
+    summary_of([Visit { console: 1, time: long_enough }, Visit { console: 0, time: too_short }])
+
+  expect report.verdicts(summary.verdicts).starts_with("Failed at the self-test: 1\n")
+}
+
+test "all is well if a unit that was pulled out passes when it's put back" {
+  summary =
+    summary_of([Visit { console: 0, time: too_short }, Visit { console: 0, time: long_enough }])
+
+  expect report.verdicts(summary.verdicts).starts_with("Passed: 1\n") and summary.is_all_passed()
 }
 
 test "a broken console counts as closed" {
