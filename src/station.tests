@@ -294,6 +294,16 @@ test "all is well if a unit that was pulled out passes when it's put back" {
   expect report.verdicts(summary.verdicts).starts_with("Passed: 1\n") and summary.is_all_passed()
 }
 
+test "wherever a unit is moved, the summary and the exit code agree with the ledger's report" {
+  summary = summary_of(List.filled_by(3, _ => {
+    Visit { console: each(0, 1), time: each(long_enough, too_short) }
+  }))
+
+  reported = report.verdicts(ledger.read("books"))
+  expect report.verdicts(summary.verdicts) == reported
+  expect summary.is_all_passed() == not reported.contains("Failed")
+}
+
 test "a broken console counts as closed" {
   station = station_for([[:healthy]])
   Consoles.read.answer_next(:malformed)
