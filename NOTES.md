@@ -44,6 +44,7 @@
 - A unit that's swapped for another before its verdict gets none. The station names it, lists its
   console as unfinished and exits with 1. The swap looks like a restart, so it can be a loop's
   fifth.
+- The summary and the exit code go by each unit's latest verdict, on whichever console it was.
 - The day's list is read once, at the start. Repeated and spent numbers in it are skipped. When it
   runs out, good units are put on hold, and aren't failed.
 - One station uses a ledger at a time. It stops if the ledger can't be written or is changed under

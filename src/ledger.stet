@@ -6,11 +6,16 @@ import ./entries { Entry, Fact }
 import ./numbers { Numbers, Refusal }
 import ./protocol { Chip, Serial }
 
-pub shared port Book = OpenBook { give, note_seen, is_on_another, stamp, set_stamp }
+pub shared port Book = OpenBook { give, note_seen, is_on_another, stamp, note_added, added }
 
 // What the station remembers of the ledger. `last_stamp` shows whether anything else has changed
-// it.
-pub type OpenBook { numbers: Numbers, list: List<Serial>, last_stamp: Stamp }
+// it, and `new_entries` has what the station has added, in the file's order.
+pub type OpenBook {
+  numbers: Numbers,
+  list: List<Serial>,
+  last_stamp: Stamp,
+  new_entries: List<Entry> = [],
+}
   claim every method {
     every serial: Serial, chip: Chip {
       if (old @numbers).may_be_on(serial, chip) { @numbers.may_be_on(serial, chip) }
@@ -49,7 +54,12 @@ fn OpenBook.is_on_another(self, chip: Chip, serial: Serial) -> Bool {
 
 fn OpenBook.stamp(self) -> Stamp { @last_stamp }
 
-fn OpenBook.set_stamp(edit self, stamp: Stamp) { @last_stamp = stamp }
+fn OpenBook.note_added(edit self, entry: Entry, stamp: Stamp) {
+  @new_entries.push(entry)
+  @last_stamp = stamp
+}
+
+fn OpenBook.added(self) -> List<Entry> { @new_entries }
 
 fn file_in(folder: Path) -> Path { "{folder}/ledger.log" }
 
@@ -182,8 +192,9 @@ pub fn record(folder: Path, console: Str, fact: Fact) {
   as_cleanup(() => {
     var log = io.open_appender(file_in(folder))
     if stamp_of(log) != Book.stamp() { fail io.error(file_in(folder), :changed) }
-    log.add(Entry { at: Clock.now(), console, fact }.line())
+    entry = Entry { at: Clock.now(), console, fact }
+    log.add(entry.line())
     log.sync()
-    Book.set_stamp(stamp_of(log))
+    Book.note_added(entry, stamp_of(log))
   })
 }

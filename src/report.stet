@@ -4,19 +4,20 @@ import ./entries { Entry }
 import ./outcome { Outcome, Stage, Verdict }
 import ./protocol { Chip, Serial }
 
-data Judged { console: Text, outcome: Outcome }
-
 // Lists each unit under its latest verdict, with the failures sorted by the last stage reached.
 pub fn verdicts(entries: [Entry]) -> Text {
-  units = latest_verdicts(entries)
-  rows = units.map(unit => (heading_of(unit.outcome.verdict), row_of(unit)))
+  rows = latest_verdicts(entries).map(entry => {
+    :finished(outcome) = entry.fact else panic("these are all verdicts")
+    (heading_of(outcome.verdict), row_of(entry.console, outcome))
+  })
+
   headings = [passed_heading] + Stage.all.map(stage => failed_heading(stage)) + [unnumbered_heading]
   var text = ""
   for heading in headings {
     text.add(section(heading, rows.filter(row => row.0 == heading).map(row => copy row.1)))
   }
 
-  if units.is_empty() { "No unit has a verdict.\n" } else { text }
+  if rows.is_empty() { "No unit has a verdict.\n" } else { text }
 }
 
 // Lists the spent numbers that need explaining: all but those on exactly one unit that passed.
@@ -28,8 +29,8 @@ pub fn stray_numbers(entries: [Entry]) -> Text {
     }
   }
 
-  for unit in latest_verdicts(entries) {
-    if unit.outcome is Outcome { chip: some(chip), verdict: :passed(serial), .. } {
+  for entry in latest_verdicts(entries) {
+    if entry.fact is :finished(Outcome { chip: some(chip), verdict: :passed(serial), .. }) {
       passes.add((serial, chip))
     }
   }
@@ -49,12 +50,12 @@ pub fn stray_numbers(entries: [Entry]) -> Text {
 }
 
 // Units with no ID can't be told apart, so each of their verdicts is kept.
-fn latest_verdicts(entries: [Entry]) -> List<Judged> {
-  var units = List<Judged>(), met = Set<Chip>()
+pub fn latest_verdicts(entries: [Entry]) -> List<Entry> {
+  var units = List<Entry>(), met = Set<Chip>()
   for entry in reverse entries {
     :finished(outcome) = entry.fact else continue
     if outcome.chip is some(chip) and not met.add(chip) { continue }
-    units.push(Judged { console: entry.console, outcome })
+    units.push(entry)
   }
 
   units.reversed()
@@ -73,15 +74,15 @@ fn heading_of(verdict: Verdict) -> Text {
   }
 }
 
-fn row_of(unit: Judged) -> List<Text> {
-  var row: List<Text> = [unit.outcome.chip else "unknown", unit.console]
-  match unit.outcome.verdict {
+fn row_of(console: Str, outcome: Outcome) -> List<Text> {
+  var row: List<Text> = [outcome.chip else "unknown", console]
+  match outcome.verdict {
     :passed(serial) => row.push(serial)
     :failed(_, fault) => row.push(fault.description())
     :unnumbered => {}
   }
 
-  missed = unit.outcome.missed_countdowns
+  missed = outcome.missed_countdowns
   if missed > 0 {
     row.push("(the station missed {missed.with_noun("countdown", "countdowns")})")
   }

@@ -5,6 +5,7 @@ import ./ledger { Book }
 import ./numbers { Refusal }
 import ./outcome { Outcome }
 import ./protocol { Chip, Serial }
+import ./report
 import ./slot { Notice, Slot }
 import ./watch { Watch }
 
@@ -19,9 +20,12 @@ pub port Consoles {
 // With `once`, each console is left alone after its first verdict.
 pub data Station { ledger: Path, consoles: List<Text>, once: Bool }
 
-// `unfinished` has the consoles that were left partway through a unit, or with `once`, before one,
-// and those where a unit was swapped out with no verdict.
+// `verdicts` has each unit's latest, sorted by console.
 pub data Summary { verdicts: List<Entry> = [], unfinished: List<Text> = [] }
+
+// A console is unfinished if it's left partway through a unit, or with `once`, before one, or if a
+// unit there was swapped out with no verdict.
+type Progress { has_verdict: Bool = false, is_unfinished: Bool = false }
 
 pub fn Summary.is_all_passed(self) -> Bool {
   @unfinished.is_empty()
@@ -35,11 +39,14 @@ pub fn Station.run(self, take list: List<Serial>) -> Summary {
 
   _lock = ledger.lock(@ledger)
   with Book = ledger.open(@ledger, list) {
-    parts = tasks.map_index(@consoles.size, index => @mind(index))
-    Summary {
-      verdicts: parts.flat_map(part => copy part.verdicts),
-      unfinished: parts.flat_map(part => copy part.unfinished),
+    ends = tasks.map_index(@consoles.size, index => @mind(index))
+    var summary = Summary { verdicts: report.latest_verdicts(Book.added()) }
+    summary.verdicts.sort_by(entry => @consoles.find(entry.console) else panic("it's one of these"))
+    for index, name in @consoles {
+      if ends[index].is_unfinished { summary.unfinished.push(name) }
     }
+
+    summary
   }
 }
 
@@ -61,7 +68,7 @@ spec fn was_noted(notice: Notice) -> Bool {
   any Station.note(_, _, noted, _) returned _ { noted == notice }
 }
 
-fn Station.mind(self, index: Size) -> Summary {
+fn Station.mind(self, index: Size) -> Progress {
   // A slot only gets a number that has just been saved for the unit that's asking.
   claim before Slot.give_number(asking, serial) {
     last ledger.reserve(_, _, chip, _) returned reserved
@@ -93,13 +100,16 @@ fn Station.mind(self, index: Size) -> Summary {
     }
   }
 
-  // A console that's left partway through a unit is listed, with or without `once`.
+  // A console that's left partway through a unit is unfinished. With `once`, so is any that has had
+  // no verdict.
   claim if succeeds and not @once {
-    last Slot.is_busy returned is_busy and (not is_busy or result.unfinished.has(@consoles[index]))
+    last Slot.is_busy returned is_busy and (not is_busy or result.is_unfinished)
   }
 
+  claim if succeeds and @once { result.has_verdict or result.is_unfinished }
+
   name = @consoles[index]
-  var watch = Watch.new(), summary = Summary {}, received = List<u8>()
+  var watch = Watch.new(), progress = Progress {}, received = List<u8>()
   loop {
     invariant if watch.slot.number_to_write() is some((chip, serial)) {
       was_saved_for(@ledger, chip, serial)
@@ -110,13 +120,13 @@ fn Station.mind(self, index: Size) -> Summary {
     }
 
     withdraw_shared_number(name, edit watch.slot)
-    @take_in(name, received, edit watch, edit summary)
-    if @once and not summary.verdicts.is_empty() { return summary }
+    @take_in(name, received, edit watch, edit progress)
+    if @once and progress.has_verdict { return progress }
     if not tasks.yield_now() { break }
 
     if watch.slot.wants_number() is some((chip, holds)) {
       serial = ledger.reserve(@ledger, name, chip, holds) catch Refusal(refusal) {
-        @note(name, watch.slot.refuse_number(refusal), edit summary)
+        @note(name, watch.slot.refuse_number(refusal), edit progress)
         received = []
         continue
       }
@@ -133,8 +143,8 @@ fn Station.mind(self, index: Size) -> Summary {
     }
   }
 
-  if @once or watch.slot.is_busy() { _ = summary.unfinished.push_unique(name) }
-  summary
+  if @once or watch.slot.is_busy() { progress.is_unfinished = true }
+  progress
 }
 
 // Another console may see the slot's number on its own unit during any wait. So call this after the
@@ -149,7 +159,7 @@ fn withdraw_shared_number(console: Str, edit slot: Slot) {
   Console.print("{console}: {serial} has turned up on another unit, so this one needs a new number")
 }
 
-fn Station.take_in(self, console: Str, bytes: [u8], edit watch: Watch, edit summary: Summary) {
+fn Station.take_in(self, console: Str, bytes: [u8], edit watch: Watch, edit progress: Progress) {
   // No notice is passed over, so each number that's seen and each verdict goes to the ledger.
   claim if succeeds {
     last Watch.hear(_, given) returned heard
@@ -170,7 +180,7 @@ fn Station.take_in(self, console: Str, bytes: [u8], edit watch: Watch, edit summ
   for at, notice in notices {
     invariant every earlier in notices[..at] { was_noted(earlier) }
 
-    @note(console, notice, edit summary)
+    @note(console, notice, edit progress)
   }
 }
 
@@ -184,7 +194,7 @@ fn receive(console: Size, until: MonotonicTime) -> List<u8>? {
 }
 
 // Saves what has to be saved, and then tells the operator.
-fn Station.note(self, console: Str, notice: Notice, edit summary: Summary) {
+fn Station.note(self, console: Str, notice: Notice, edit progress: Progress) {
   claim if succeeds and notice is :holds(chip, serial) {
     ledger.note_seen(folder: @ledger, chip: chip, serial: serial) returned _
   }
@@ -196,10 +206,10 @@ fn Station.note(self, console: Str, notice: Notice, edit summary: Summary) {
   }
 
   if notice is :holds(chip, serial) { ledger.note_seen(@ledger, console, chip, serial) }
-  if notice is :taken_out(_) { _ = summary.unfinished.push_unique(console) }
+  if notice is :taken_out(_) { progress.is_unfinished = true }
   if notice is :finished(outcome) {
     ledger.record(@ledger, console, :finished(outcome))
-    summary.verdicts.push(Entry { at: Clock.now(), console, fact: :finished(outcome) })
+    progress.has_verdict = true
   }
 
   if describe(notice) is some(text) { Console.print("{console}: {text}") }
