@@ -4,7 +4,9 @@ one before printed."""
 import os, re, subprocess, time
 
 PROGRAM = os.environ["PROGRAM"]
-EARLIER = ["loops:loader", "healthy"]
+EARLIER = ["healthy", "deaf:9", "holds:OLD-1"] + [
+    f"{flaw}:{stage}" for flaw in ["loops", "hangs"] for stage in ["rom", "memory", "loader"]
+]
 
 open("today", "w").writelines(f"LE-{n}\n" for n in range(len(EARLIER)))
 subprocess.run([PROGRAM, "init", "ledger"], check=True)
