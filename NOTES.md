@@ -44,6 +44,9 @@
 - A unit that's swapped for another before its verdict gets none. The station names it, lists its
   console as unfinished and exits with 1. The swap looks like a restart, so it can be a loop's
   fifth.
+- Of what a console printed before the station started, only the last boot counts, though any number
+  shown in it is spent. If that's 4,095 bytes or more, the terminal may have dropped the end, so no
+  boot counts, and a unit that has hung by then looks like an empty slot.
 - The summary and the exit code go by each unit's latest verdict, on whichever console it was.
 - The day's list is read once, at the start. Repeated and spent numbers in it are skipped. When it
   runs out, good units are put on hold, and aren't failed.

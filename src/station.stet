@@ -11,6 +11,9 @@ import ./watch { Watch }
 
 // The consoles are numbered in the order of `Station.consoles`.
 pub port Consoles {
+  // Returns what has arrived so far, without waiting.
+  backlog(console: Size) -> List<u8>
+
   read(console: Size) within forever -> received(List<u8>) | closed
 
   // What the line has no room for is dropped, since every message is repeated.
@@ -100,6 +103,15 @@ fn Station.mind(self, index: Size) -> Progress {
     }
   }
 
+  // What came before the station started is taken in too.
+  claim if succeeds {
+    last Consoles.backlog(console) returned backlog
+      and console == index
+      and last Watch.catch_up(_, given) returned earlier
+      and given == backlog
+      and every notice in earlier { was_noted(notice) }
+  }
+
   // A console that's left partway through a unit is unfinished. With `once`, so is any that has had
   // no verdict.
   claim if succeeds and not @once {
@@ -110,6 +122,7 @@ fn Station.mind(self, index: Size) -> Progress {
 
   name = @consoles[index]
   var watch = Watch.new(), progress = Progress {}, received = List<u8>()
+  @note_all(name, watch.catch_up(Consoles.backlog(index)), edit progress)
   loop {
     invariant if watch.slot.number_to_write() is some((chip, serial)) {
       was_saved_for(@ledger, chip, serial)
@@ -177,6 +190,14 @@ fn Station.take_in(self, console: Str, bytes: [u8], edit watch: Watch, edit prog
 
   var notices = watch.hear(bytes)
   if watch.check_time(Clock.monotonic()) is some(notice) { notices.push(notice) }
+  @note_all(console, notices, edit progress)
+}
+
+fn Station.note_all(self, console: Str, notices: [Notice], edit progress: Progress) {
+  claim if succeeds {
+    every notice in notices { was_noted(notice) }
+  }
+
   for at, notice in notices {
     invariant every earlier in notices[..at] { was_noted(earlier) }
 

@@ -41,6 +41,8 @@ fn FakeRack.stored(self) -> List<(Chip, Serial)> { @writes }
 type Cables {}
 
 Cables is Consoles {
+  fn backlog(self, _console: Size) -> List<u8> { [] }
+
   fn read(self, console: Size) -> Consoles.read {
     while tasks.sleep(50ms) is :woke {
       output = Rack.take_output(console, Clock.monotonic())
@@ -213,6 +215,8 @@ test "a unit gets another number if its own turns up on a second unit before it 
 type WithStray { arrives_at: MonotonicTime }
 
 WithStray is Consoles {
+  fn backlog(self, _console: Size) -> List<u8> { [] }
+
   fn read(self, console: Size) -> Consoles.read {
     if tasks.sleep(50ms) is not :woke { return :received([]) }
     if console == 0 { return :received(Rack.take_output(0, Clock.monotonic())) }
@@ -260,6 +264,8 @@ fn Moved.is_plugged_into(self, console: Size) -> Bool {
 }
 
 Moved is Consoles {
+  fn backlog(self, _console: Size) -> List<u8> { [] }
+
   fn read(self, console: Size) -> Consoles.read {
     if tasks.sleep(50ms) is not :woke or not @is_plugged_into(console) { return :received([]) }
     :received(Rack.take_output(0, Clock.monotonic()))
@@ -304,6 +310,21 @@ test "wherever a unit is moved, the summary and the exit code agree with the led
   expect summary.is_all_passed() == not reported.contains("Failed")
 }
 
+test "a unit that left before the station started is passed over, but its number is spent" {
+  station = station_for([[:healthy]])
+  gone = Address { chip: "0000000b", boot: 0 }
+  printed = [
+    Reply { from: gone, says: :in_menu("LE-1") },
+    Reply { from: gone, says: :failed(:fan) },
+  ]
+
+  // Either the next unit's boot follows, or the terminal was too full to take it.
+  rest = each(Text(Banner.rom.text), ">".repeat(4096))
+  Consoles.backlog.answer_next(concat([printed[0].frame(), printed[1].frame(), rest]))
+  summary = station.run(day_list(2))
+  expect summary.only_verdicts() == [:passed("LE-2")] and summary.is_all_passed()
+}
+
 test "a broken console counts as closed" {
   station = station_for([[:healthy]])
   Consoles.read.answer_next(:malformed)
@@ -313,6 +334,8 @@ test "a broken console counts as closed" {
 type CutCables {}
 
 CutCables is Consoles {
+  fn backlog(self, _console: Size) -> List<u8> { [] }
+
   fn read(self, _console: Size) -> Consoles.read {
     _ = tasks.sleep(1h)
     :received([])

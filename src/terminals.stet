@@ -57,7 +57,20 @@ pub fn Lines.open(paths: [Path]) -> Lines {
 
 fn not_a_terminal(path: Path) -> error.Error { error.other("{path.display()} isn't a terminal") }
 
+// No terminal holds this much, so only one that never pauses is cut off.
+const max_backlog = 1 << 20
+
 pub Lines is Consoles {
+  // If the terminal has closed, the next read says so.
+  fn backlog(self, console: Size) -> List<u8> {
+    var bytes = List<u8>()
+    while bytes.size < max_backlog {
+      if Net.read_some(@terminals[console], edit bytes, 4096) is not :ok(1..) { break }
+    }
+
+    bytes
+  }
+
   fn read(self, console: Size) -> Consoles.read {
     var bytes = List<u8>()
     match Net.read(@terminals[console], edit bytes, 4096) {

@@ -7,6 +7,7 @@ const key_interval = 100ms
 const retry_interval = 250ms
 const silence_limit = 5s
 const stall_limit = 30s
+const terminal_buffer_size = 4095  // A terminal keeps at least this much, and may drop the rest.
 
 // `unanswered` and `unchanged` grow by one interval for each repeat, and not by the clock. So time
 // in which the station itself was held up, and asked nothing, isn't counted against the unit.
@@ -20,6 +21,30 @@ pub type Watch {
 }
 
 pub fn Watch.new() -> Watch { Watch {} }
+
+// Takes in what was printed before the station started. Only its last boot counts, since the unit
+// of any other may be long gone, but every number that it shows is reported.
+pub fn Watch.catch_up(edit self, backlog: [u8]) -> List<Notice> {
+  claim @slot.number_to_write() is none or @slot.number_to_write() == (old @slot).number_to_write()
+  claim last Recognizer.read(_, given) returned recognized
+    and given == backlog
+    and every heard in recognized { reports_number(result, heard) }
+
+  var notices = List<Notice>()
+  for heard in @recognizer.read(backlog) {
+    if @slot.is_restart(heard) { @forget_unit(edit notices) }
+    notices.append(@slot.hear(heard))
+  }
+
+  // If the terminal filled up, even the last boot may be an old one.
+  if backlog.size >= terminal_buffer_size { @forget_unit(edit notices) }
+  notices
+}
+
+fn Watch.forget_unit(edit self, edit notices: List<Notice>) {
+  @slot = Slot.new()
+  notices.retain(notice => notice is :holds(_, _))
+}
 
 // Even bytes that can't be read show that the unit hasn't hung.
 pub fn Watch.hear(edit self, bytes: [u8]) -> List<Notice> {

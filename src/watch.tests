@@ -139,6 +139,15 @@ test "the next unit in a slot is taken up, however the last one ended" {
     == [case.verdict, :failed(:self_test, :failed_test(:fan))]
 }
 
+test "a unit that's still there gets its own verdict, however late the station starts" {
+  case = each(Case.all)
+  var bench = Bench.new([:loops(:loader), case.kind], Conditions { swap: 5s })
+  bench.freeze(5s + each(200ms, 1s, 5s))
+  bench.notices = bench.watch.catch_up(replace(edit bench.unread, []))
+  outcome = bench.first_outcome()
+  expect outcome.chip == bench.bay.unit.address.chip and outcome.verdict == case.verdict
+}
+
 test "a line that's all noise gets a warning, and no verdict" {
   var bench = Bench.new([:healthy], Conditions { noise: 100.0, surprise: 1s })
   bench.run(2m)
