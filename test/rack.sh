@@ -14,3 +14,13 @@ grep -q 'another rack is using' second.err
 kill $rack
 wait $rack
 [ -z "$(ls rack)" ]
+
+# A link to a real console isn't the rack's to remove.
+ln -s /dev/ttyUSB0 rack/slot7
+timeout --preserve-status 1 "$PROGRAM" rack rack healthy > /dev/null
+[ "$(readlink rack/slot7)" = /dev/ttyUSB0 ]
+
+# A rack that can't start leaves no link behind.
+touch rack/slot2
+if timeout 20 "$PROGRAM" rack rack healthy healthy 2> /dev/null; then exit 1; fi
+[ ! -L rack/slot1 ]
