@@ -2,6 +2,13 @@
 # The rack boots a controller on a real terminal, and takes its links away when it's stopped.
 set -e
 
+start_rack() {
+  : > rack.out
+  timeout 60 "$PROGRAM" rack rack "$@" > rack.out &
+  rack=$!
+  timeout 20 sh -c 'until grep -q "rack is on" rack.out; do sleep 0.05; done'
+}
+
 timeout 60 "$PROGRAM" rack rack healthy --noise 0 > rack.out &
 rack=$!
 trap 'kill $rack 2> /dev/null || true' EXIT
@@ -15,12 +22,28 @@ kill $rack
 wait $rack
 [ -z "$(ls rack)" ]
 
-# A link to a real console isn't the rack's to remove.
-ln -s /dev/ttyUSB0 rack/slot7
-timeout --preserve-status 1 "$PROGRAM" rack rack healthy > /dev/null
-[ "$(readlink rack/slot7)" = /dev/ttyUSB0 ]
+# Whatever else has a slot's name, the rack leaves the folder as it found it. It refuses to start if
+# it needs that name.
+for make in 'ln -s /dev/ttyUSB0' 'ln -s ../rack.out' touch mkdir; do
+  for name in slot1 slot2 slot7; do
+    $make rack/$name
+    before=$(ls -l rack)
+    if [ $name = slot7 ]; then
+      start_rack healthy healthy
+      kill $rack
+      wait $rack
+    else
+      timeout 5 "$PROGRAM" rack rack healthy healthy 2>&1 | grep -q 'already exists'
+    fi
+    [ "$(ls -l rack)" = "$before" ]
+    rm -r rack/$name
+  done
+done
 
-# A rack that can't start leaves no link behind.
-touch rack/slot2
-if timeout 20 "$PROGRAM" rack rack healthy healthy 2> /dev/null; then exit 1; fi
-[ ! -L rack/slot1 ]
+# The links of a rack that was killed are cleared away by the next.
+ln -s /dev/pts/999 rack/slot1
+ln -s /dev/pts/998 rack/slot7
+start_rack healthy
+[ "$(ls rack)" = slot1 ]
+kill $rack
+wait $rack
