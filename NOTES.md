@@ -56,3 +56,4 @@
   they fill the line's part of a 512-byte sector, and there are at least two.
 - The station puts each console in raw mode, and leaves its speed as it was.
 - A rack that's killed outright leaves its links behind, until the next rack in that folder starts.
+  That removes every link there from a slot's name to a pseudo-terminal, and nothing else.

@@ -27,6 +27,15 @@ pub fn run(folder: Path, plans: [Plan], conditions: Conditions, seed: Int) {
 
   // A link that's left behind would lead to whichever terminal gets that number next.
   remove_links(folder)
+  link_and_serve(folder, edit slots, seed) catch e {
+    as_cleanup(() => remove_links(folder)) catch _ {}  // `e` is the failure to report.
+    fail e
+  }
+
+  as_cleanup(() => remove_links(folder))
+}
+
+fn link_and_serve(folder: Path, edit slots: List<Wired>, seed: Int) {
   for slot in slots {
     file_details.make_symlink(system.any_path(slot.terminal.name), "{folder}/{slot.name}")
   }
@@ -37,15 +46,15 @@ pub fn run(folder: Path, plans: [Plan], conditions: Conditions, seed: Int) {
     now = Clock.monotonic() - start
     for edit slot in slots { slot.exchange(now) }
   }
-
-  as_cleanup(() => remove_links(folder))
 }
 
+// A link to anything but a pseudo-terminal isn't a rack's, and may be a real console's.
 fn remove_links(folder: Path) {
   for name in io.list_names(folder) {
     if name.strip_prefix("slot")?.to_u64() is none { continue }
     link: Path = "{folder}/{name}"
-    if file_details.metadata(link, follow: false)?.kind == :link { io.remove(link) }
+    if file_details.metadata(link, follow: false)?.kind != :link { continue }
+    if file_details.link_target(link).starts_with("/dev/pts/") { io.remove(link) }
   }
 }
 
