@@ -344,6 +344,14 @@ CutCables is Consoles {
   fn write(self, _console: Size, _bytes: [u8]) {}
 }
 
+test "a unit is named if a boot hangs there without giving its ID" with Consoles = CutCables {} {
+  station = station_for([[:healthy]])
+  found = Reply { from: Address { chip: "0000000a", boot: 0 }, says: :in_menu(none) }
+  Consoles.read.answer_next(:received(concat([found.frame(), Banner.memory.text])))
+  expect station.run(day_list(1)).unfinished == ["slot0"]
+  expect Console.print.calls.any(call => call.args.t.contains("unit 0000000a has no verdict"))
+}
+
 test "a cable that's cut after a missed countdown gets a warning" with Consoles = CutCables {} {
   station = station_for([[:healthy]])
   Consoles.read.answer_next(:received(copy Banner.application.text.bytes))
