@@ -82,6 +82,11 @@ spec fn is_loop(notice: Notice) -> Bool {
   notice is :finished(outcome) and outcome.verdict is :failed(_, :restart_loop)
 }
 
+// This tells the operator what became of the unit.
+spec fn closes(notice: Notice, chip: Chip) -> Bool {
+  notice == :taken_out(chip) or (notice is :finished(outcome) and outcome.chip == chip)
+}
+
 // The number that the slot may order to be written, and the unit that it's for.
 pub spec fn Slot.number_to_write(self) -> (Chip, Serial)? {
   if @job.step is :writing(serial) and @job.chip is some(chip) { (chip, serial) } else { none }
@@ -292,6 +297,11 @@ pub fn Slot.fall_silent(edit self) -> Notice? {
     outcome.chip is none
       and outcome.verdict is :failed(stage, _)
       and (old self).stage_reached() == stage
+  }
+
+  // No unit is dropped without a word.
+  claim if not (old self).is_done() and old @job.chip is some(earlier) and @job.chip != earlier {
+    result is some(notice) and closes(notice, earlier)
   }
 
   // Nothing is forgotten after a missed countdown, so it's still retried if the unit speaks again.
