@@ -48,6 +48,8 @@
   shown in it is spent. If that's 4,095 bytes or more, the terminal may have dropped the end, so no
   boot counts, and a unit that has hung by then looks like an empty slot.
 - The summary and the exit code go by each unit's latest verdict, on whichever console it was.
+- A hang in a boot that gave no ID is filed under an unknown unit. If a known unit was partway, it
+  gets no verdict, and is named and listed as unfinished in the same way.
 - The day's list is read once, at the start. Repeated and spent numbers in it are skipped. When it
   runs out, good units are put on hold, and aren't failed.
 - One station uses a ledger at a time. It stops if the ledger can't be written or is changed under

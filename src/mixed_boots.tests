@@ -142,7 +142,7 @@ fn Unit.serve_menu(edit self, from: Address, fate: Fate) {
 fn expect_agreement(lives: [Life]) {
   var unit = Unit {}
   for index, life in lives { unit.boot(Address { chip, boot: u32(index) }, life) }
-  if unit.slot.fall_silent() is some(notice) { unit.notices.push(notice) }
+  unit.notices.append(unit.slot.fall_silent())
   outcomes = unit.notices.filter_map(notice => if notice is :finished(it) { it } else { none })
   expect outcomes.size <= 1 and outcomes.first() == expected_outcome(lives)
 }

@@ -32,7 +32,8 @@ spec fn is_furthest(stage: Stage, reached: [Stage]) -> Bool {
 
 pub type Notice =
   | arrived(Chip)
-  | taken_out(Chip)  // Another unit has its place, and it never got a verdict.
+  | taken_out(Chip)   // Another unit has its place, and it never got a verdict.
+  | lost_track(Chip)  // It never got a verdict, and a boot that hung may or may not be its own.
   | holds(Chip, Serial)
   | restarted(Stage)
   | missed_countdown(count: Int)
@@ -84,7 +85,7 @@ spec fn is_loop(notice: Notice) -> Bool {
 
 // This tells the operator what became of the unit.
 spec fn closes(notice: Notice, chip: Chip) -> Bool {
-  notice == :taken_out(chip) or (notice is :finished(outcome) and outcome.chip == chip)
+  notice == :lost_track(chip) or (notice is :finished(outcome) and outcome.chip == chip)
 }
 
 // The number that the slot may order to be written, and the unit that it's for.
@@ -275,54 +276,62 @@ pub fn Slot.hear(edit self, heard: Heard) -> List<Notice> {
 }
 
 // Call this when the console has long been silent, in spite of the commands sent to it.
-pub fn Slot.fall_silent(edit self) -> Notice? {
+pub fn Slot.fall_silent(edit self) -> List<Notice> {
   // Silence after a missed countdown may be the station's cable, so the unit isn't blamed.
-  claim if old @boot.place is :countdown | :application { result is not some(:finished(_)) }
-  claim if result is some(:finished(outcome)) { outcome.verdict is :failed(_, :hang) }
-
-  // A unit that's being worked on fails at the stage that it reached, under the ID that it gave.
-  claim if not (old self).is_done() and (old self).stage_reached() is some(stage) {
-    result is some(:finished(outcome))
-      and outcome.verdict == :failed(stage, :hang)
-      and outcome.chip == (old @boot.address)?.chip
+  claim if old @boot.place is :countdown | :application {
+    result.all(notice => notice is not :finished(_))
   }
 
-  claim if old @boot.place is :unknown { result is none }
+  // Any verdict is a hang at the stage that the boot reached, under the ID that it gave.
+  claim every notice in result {
+    if notice is :finished(outcome) {
+      outcome.verdict is :failed(stage, :hang)
+        and (old self).stage_reached() == stage
+        and outcome.chip == (old @boot.address)?.chip
+    }
+  }
+
+  // A unit that's being worked on gets that verdict.
+  claim if not (old self).is_done() and (old self).stage_reached() is not none {
+    result.any(notice => notice is :finished(_))
+  }
+
+  claim if old @boot.place is :unknown { result.is_empty() }
 
   // A unit that's had its verdict doesn't get another for being taken out.
-  claim if (old self).is_done() and old @boot.address is not none { result is none }
-
-  // Otherwise a verdict is for a unit that never gave its ID.
-  claim if (old self).is_done() and result is some(:finished(outcome)) {
-    outcome.chip is none
-      and outcome.verdict is :failed(stage, _)
-      and (old self).stage_reached() == stage
-  }
+  claim if (old self).is_done() and old @boot.address is not none { result.is_empty() }
 
   // No unit is dropped without a word.
   claim if not (old self).is_done() and old @job.chip is some(earlier) and @job.chip != earlier {
-    result is some(notice) and closes(notice, earlier)
+    result.any(notice => closes(notice, earlier))
   }
 
   // Nothing is forgotten after a missed countdown, so it's still retried if the unit speaks again.
   claim if not (old self).is_done() and old @boot.place is :countdown | :application {
-    result == :out_of_reach and identical(self, old self)
+    result == [:out_of_reach] and identical(self, old self)
   }
 
   stage = @job.stage_at(@boot.place)
   if stage is none and @job.step is not :done {
-    return if @boot.place is :unknown { none } else { :out_of_reach }
+    return if @boot.place is :unknown { [] } else { [:out_of_reach] }
   }
 
   // A boot that didn't give its ID may be another unit's, so it isn't put down to the job's chip.
   chip = copy @boot.address?.chip
   was_taken_out = @job.step is :done and chip is not none
   missed_countdowns = if @job.step is :done { 0 } else { @job.missed_countdowns }
+  var notices = List<Notice>()
+  if stage is some(reached) and not was_taken_out {
+    notices.push(:finished(Outcome { chip, verdict: :failed(reached, :hang), missed_countdowns }))
+  }
+
+  if chip is none and @job.step is not :done and @job.chip is some(earlier) {
+    notices.push(:lost_track(earlier))
+  }
 
   // Whatever speaks next is tested afresh, even if it's the same unit, back from repair.
   self = Slot {}
-  if was_taken_out { return none }
-  :finished(Outcome { chip, verdict: :failed(try stage, :hang), missed_countdowns })
+  notices
 }
 
 // Returns the unit that's waiting for a number, if one is, and the number that it holds now. That's

@@ -42,7 +42,7 @@ test "a unit passes once it shows its number after a restart" {
   expect slot.command() == :order(at(1), :reboot)
   expect slot.boot_to(at(2), :countdown).is_empty() and slot.presses_key()
   expect slot.reply(at(2), :in_menu("LE-1")) == [:holds(ann, "LE-1"), finished(:passed("LE-1"))]
-  expect slot.fall_silent() is none
+  expect slot.fall_silent().is_empty()
 }
 
 test "a restart during the write has it written again" {
@@ -93,17 +93,17 @@ test "a missed countdown is retried without end" {
   expect slot.boot_to(at(0), :application) == [:arrived(ann)]
   for count in 1..1000 {
     expect slot.command() == :order(at(u32(count - 1)), :reboot)
-    expect slot.fall_silent() == :out_of_reach
+    expect slot.fall_silent() == [:out_of_reach]
     expect slot.boot_to(at(u32(count)), :application) == [:missed_countdown(count)]
   }
 }
 
 test "silence is a hang at the last stage, unless nothing has been heard" {
   var slot = Slot.new()
-  expect slot.fall_silent() is none
+  expect slot.fall_silent().is_empty()
   _ = slot.boot_to(at(1), :memory)
-  expect slot.fall_silent() == finished(:failed(:memory, :hang))
-  expect slot.fall_silent() is none
+  expect slot.fall_silent() == [finished(:failed(:memory, :hang))]
+  expect slot.fall_silent().is_empty()
 }
 
 test "a hang with no ID isn't put down to the unit that was there before" {
@@ -111,7 +111,7 @@ test "a hang with no ID isn't put down to the unit that was there before" {
   _ = slot.refuse_number(:list_used_up)
   _ = slot.hear(:banner(:memory))
   expect slot.fall_silent()
-    == :finished(Outcome { chip: none, verdict: :failed(:memory, :hang), missed_countdowns: 0 })
+    == [:finished(Outcome { chip: none, verdict: :failed(:memory, :hang), missed_countdowns: 0 })]
 }
 
 test "a restart straight after the last test doesn't hide the number that a unit came with" {
@@ -189,7 +189,7 @@ test "after its verdict, a unit gets no key and no order" {
 
 test "a unit that comes back after five silent seconds is tested afresh" {
   var slot = failed()
-  expect slot.fall_silent() is none
+  expect slot.fall_silent().is_empty()
   expect slot.reply(at(2), :in_menu(none)) == [:arrived(ann)]
   expect slot.command() == :order(at(2), :test(:interlock))
 }
@@ -198,7 +198,7 @@ test "a unit with no ID isn't given the misses of the one before" {
   var slot = failed()
   _ = slot.hear(:banner(:rom))
   expect slot.fall_silent()
-    == :finished(Outcome { chip: none, verdict: :failed(:rom, :hang), missed_countdowns: 0 })
+    == [:finished(Outcome { chip: none, verdict: :failed(:rom, :hang), missed_countdowns: 0 })]
 }
 
 test "the next unit is taken up after one that looped without giving its ID" {

@@ -27,7 +27,7 @@ pub data Station { ledger: Path, consoles: List<Text>, once: Bool }
 pub data Summary { verdicts: List<Entry> = [], unfinished: List<Text> = [] }
 
 // A console is unfinished if it's left partway through a unit, or with `once`, before one, or if a
-// unit there was swapped out with no verdict.
+// unit there was dropped with no verdict.
 type Progress { has_verdict: Bool = false, is_unfinished: Bool = false }
 
 pub fn Summary.is_all_passed(self) -> Bool {
@@ -181,15 +181,14 @@ fn Station.take_in(self, console: Str, bytes: [u8], edit watch: Watch, edit prog
   }
 
   claim if succeeds {
-    last Watch.check_time returned timed
-      and (timed is none or (timed is some(notice) and was_noted(notice)))
+    last Watch.check_time returned timed and every notice in timed { was_noted(notice) }
   }
 
   claim watch.slot.number_to_write() is none
     or watch.slot.number_to_write() == (old watch.slot).number_to_write()
 
   var notices = watch.hear(bytes)
-  if watch.check_time(Clock.monotonic()) is some(notice) { notices.push(notice) }
+  notices.append(watch.check_time(Clock.monotonic()))
   @note_all(console, notices, edit progress)
 }
 
@@ -227,7 +226,7 @@ fn Station.note(self, console: Str, notice: Notice, edit progress: Progress) {
   }
 
   if notice is :holds(chip, serial) { ledger.note_seen(@ledger, console, chip, serial) }
-  if notice is :taken_out(_) { progress.is_unfinished = true }
+  if notice is :taken_out(_) | :lost_track(_) { progress.is_unfinished = true }
   if notice is :finished(outcome) {
     ledger.record(@ledger, console, :finished(outcome))
     progress.has_verdict = true
@@ -240,6 +239,7 @@ fn describe(notice: Notice) -> Text? {
   match notice {
     :arrived(chip) => "found unit {chip}"
     :taken_out(chip) => "unit {chip} was taken out before it had a verdict"
+    :lost_track(chip) => "unit {chip} has no verdict, but may be the one that went silent"
     :holds(_, _) => none
     :restarted(:self_test) => "restarted during the self-test, which is void"
     :restarted(stage) => "restarted during the {stage.title}"

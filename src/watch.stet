@@ -61,15 +61,15 @@ pub fn Watch.hear(edit self, bytes: [u8]) -> List<Notice> {
 }
 
 // Counts a wait that has run out. Call this before `message_due`.
-pub fn Watch.check_time(edit self, now: MonotonicTime) -> Notice? {
+pub fn Watch.check_time(edit self, now: MonotonicTime) -> List<Notice> {
   claim @slot.number_to_write() is none or @slot.number_to_write() == (old @slot).number_to_write()
 
   // However long the station was held up, that counts as one question, and a hang takes 5 s of
   // them.
   claim @unanswered <= old @unanswered + 250ms
-  claim if result is some(:finished(_)) { @unanswered >= 5s }
+  claim if result.any(notice => notice is :finished(_)) { @unanswered >= 5s }
 
-  if now < @repeat_at or @unanswered >= silence_limit { return none }
+  if now < @repeat_at or @unanswered >= silence_limit { return [] }
   was_stalled = @unchanged >= stall_limit
   @unanswered += @interval()
   @unchanged += @interval()
@@ -79,9 +79,9 @@ pub fn Watch.check_time(edit self, now: MonotonicTime) -> Notice? {
   }
 
   if @unchanged >= stall_limit and not was_stalled and not @slot.is_done() {
-    :stalled
+    [:stalled]
   } else {
-    none
+    []
   }
 }
 

@@ -38,7 +38,7 @@ fn Bench.step(edit self) {
   @freeze(20ms)
   now = MonotonicTime.distant_past() + @elapsed
   @notices.append(@watch.hear(replace(edit @unread, [])))
-  if @watch.check_time(now) is some(notice) { @notices.push(notice) }
+  @notices.append(@watch.check_time(now))
   if @watch.slot.wants_number() is some((chip, holds)) {
     (@watch.slot.give_number(@numbers.give(chip, holds, ["LE-1", "LE-2"]))) catch refusal {
       @notices.push(@watch.slot.refuse_number(refusal))
@@ -173,7 +173,7 @@ fn Watch.ask(edit self, from: Duration, to: Duration, noise: Str = "") -> List<(
   for ms in from.ms()..to.ms() by 10 {
     now = MonotonicTime.distant_past() + 1ms * ms
     expect @hear(noise).is_empty()
-    if @check_time(now) is some(notice) { notices.push((1ms * ms, notice)) }
+    for notice in @check_time(now) { notices.push((1ms * ms, notice)) }
     _ = @message_due(now)
   }
 
