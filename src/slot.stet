@@ -113,6 +113,7 @@ pub fn Slot.is_busy(self) -> Bool {
 // The key is pressed from the loader on, in case the countdown's prompt is too garbled to read.
 pub fn Slot.presses_key(self) -> Bool {
   claim if not @is_done() and @boot.place is :loader | :countdown { result }
+  claim if @is_done() or @boot.place is :menu | :application { not result }
 
   @job.step is not :done and @boot.place is :loader | :countdown
 }
@@ -306,6 +307,10 @@ pub fn Slot.fall_silent(edit self) -> List<Notice> {
     result.any(notice => closes(notice, earlier))
   }
 
+  // Silence never moves the work on, and no test outlasts a hang.
+  claim identical(self, old self) or identical(self, Slot {})
+  claim if result.any(notice => notice is :finished(_)) { identical(self, Slot {}) }
+
   // Nothing is forgotten after a missed countdown, so it's still retried if the unit speaks again.
   claim if not (old self).is_done() and old @boot.place is :countdown | :application {
     result == [:out_of_reach] and identical(self, old self)
@@ -370,6 +375,8 @@ pub fn Slot.withdraw_number(edit self) {
 }
 
 pub fn Slot.refuse_number(edit self, refusal: Refusal) -> Notice {
+  claim @is_done() and result is :finished(outcome) and outcome.chip == old @job.chip
+
   // It's no fault of the unit's that the list ran out.
   claim result is :finished(outcome) and match refusal {
     :foreign_number => outcome.verdict is :failed(:serial_write, :foreign_number)

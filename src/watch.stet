@@ -56,6 +56,20 @@ pub fn Watch.hear(edit self, bytes: [u8]) -> List<Notice> {
     and given == bytes
     and every heard in recognized { reports_number(result, heard) }
 
+  // The slot hears all of it, in order, and the notices are just the slot's.
+  claim last Recognizer.read returned recognized and Slot.hear.calls.size == recognized.size
+  claim before Slot.hear(_, heard) {
+    last Recognizer.read returned recognized and recognized.get(Slot.hear.calls.size) == heard
+  }
+
+  claim every Slot.hear(_, _) returned notices {
+    every notice in notices { result.has(notice) }
+  }
+
+  claim every notice in result {
+    any Slot.hear(_, _) returned notices { notices.has(notice) }
+  }
+
   if not bytes.is_empty() { @unanswered = 0s }
   @recognizer.read(bytes).flat_map(heard => @slot.hear(heard))
 }
@@ -68,6 +82,13 @@ pub fn Watch.check_time(edit self, now: MonotonicTime) -> List<Notice> {
   // them.
   claim @unanswered <= old @unanswered + 250ms
   claim if result.any(notice => notice is :finished(_)) { @unanswered >= 5s }
+
+  // At five seconds the slot decides, and until then time gives no verdict and changes no slot.
+  claim if old @unanswered < 5s and @unanswered >= 5s {
+    last Slot.fall_silent returned notices and result == notices
+  } else {
+    identical(@slot, old @slot) and result.all(notice => notice is :stalled)
+  }
 
   if now < @repeat_at or @unanswered >= silence_limit { return [] }
   was_stalled = @unchanged >= stall_limit
