@@ -62,9 +62,9 @@ The proofs start from the banners and replies that were recognized, and end at t
 handed to a console or to the ledger's file.
 
 - **Choosing a number.** The number that's chosen for a unit has never been given to another or seen
-  on one, as far as the ledger knows. No number is ever freed. It's looked up again before each
-  message is sent or heard, and withdrawn if it has turned up on another unit. That nothing can come
-  between that look and the write or the pass is only tested.
+  on one, as far as the ledger knows. No number is ever freed. After each wait for the console or the
+  ledger, it's looked up again before anything is sent or heard, and withdrawn if it has turned up
+  on another unit. Units are told apart by their chip IDs alone.
 - **Writing it.** All that the station sends is the slot's command and the key, to that slot's
   console. If the command writes a number, that number was chosen for the unit that it names, and
   its line was added to the ledger and synced first. That a frame or a line reads back as it was

@@ -96,6 +96,16 @@ fn Station.mind(self, index: Size) -> Progress {
   claim before Watch.message_due(sender, _) { was_found_unshared(sender.slot) }
   claim before Station.take_in(_, _, _, hearer, _) { was_found_unshared(hearer.slot) }
 
+  // That look is newer than the last wait for the console or the ledger.
+  claim before Station.take_in(_, _, _, _, _) {
+    after receive(_, _) returned _ { withdraw_shared_number called }
+  }
+
+  claim before Watch.message_due(_, _) {
+    (after ledger.reserve(_, _, _, _) returned _ { withdraw_shared_number called })
+      and (after Station.take_in(_, _, _, _, _) returned _ { withdraw_shared_number called })
+  }
+
   // All that's received is taken in, even if the station is being stopped.
   claim if succeeds {
     after receive(_, _) returned some(bytes) {
