@@ -4,10 +4,23 @@
 - **What do the controllers say?** The spec gives no protocol, so this project defines one. It takes
   for granted that a controller knows its own chip ID, can tell one of its boots from the next, and
   can be restarted by a command.
+- **Can two units have the same chip ID?** Here they're taken for one unit, so both get the same
+  number, against rule 1. The simulator repeats its IDs if it's given the same `--seed`. The other
+  way is a new number for any unit that comes back blank, which spends more of them.
+- **Is a unit that keeps restarting during its countdown a restart loop?** Here each such boot is a
+  missed countdown, so it never gets a verdict, and `--once` waits for it. Calling it a loop could
+  break rule 3, since a key that's pressed in time might have saved the boot.
+- **Must rule 1 survive a ledger that's cut short or put back from a backup?** Here it doesn't,
+  since the file is the only record. It would take a second record on another disk, or a day's list
+  that never repeats an earlier day's numbers.
+- **Should a swap be able to count as a loop's fifth restart?** Here it can, so the unit that left
+  fails after four of its own. The other way is to hold the verdict until the next boot gives its
+  ID, which a looping unit may never do.
 - **Does a restart void the self-tests that had already passed?** Here it does, until all of them
   have passed in one boot. After that they stand.
 - **What of a unit that arrives with a number that this ledger didn't give it?** Here it fails and
-  keeps that number, which is then never given out.
+  keeps that number, which is then never given out. But if this ledger has given that unit a number
+  before, the other is taken for a bad write, and is written over.
 - **Is there a limit on retrying a missed countdown?** Here there's none, since giving up would
   count the misses against the unit. A unit that can't hear the key never gets a verdict.
 - **What of a missed countdown of which nothing could be read?** If no answer from the application
@@ -38,12 +51,13 @@
 - A number that doesn't stick is written three times before the unit fails, and stays spent.
 - A unit that comes back is tested again and gets its own number back, even on another day. If that
   number has since been seen on another unit, it gets a new one. So does a unit whose number turns
-  up on another before it has passed.
+  up on another before it has passed. The restart that was to check the old number then counts as
+  the unit's own, if it hadn't begun.
 - After a verdict, a unit is left alone until another takes its place, or until its console has been
-  silent for five seconds.
+  silent for five seconds. So one that's swapped in sooner, and loops without ever giving its ID, is
+  taken for the last. A looping unit whose ID only gets through after its verdict gets a second.
 - A unit that's swapped for another before its verdict gets none. The station names it, lists its
-  console as unfinished and exits with 1. The swap looks like a restart, so it can be a loop's
-  fifth.
+  console as unfinished and exits with 1.
 - Of what a console printed before the station started, only the last boot counts, though any number
   shown in it is spent. If that's 4,095 bytes or more, the terminal may have dropped the end, so no
   boot counts, and a unit that has hung by then looks like an empty slot.

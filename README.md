@@ -32,16 +32,16 @@ The station prints each event, and ends with a summary like this:
 - **`init LEDGER`** makes the folder that remembers every spent number. Run it once, and keep that
   folder from day to day.
 - **`station --ledger LEDGER --serials LIST CONSOLE...`** takes up each unit that appears on the
-  consoles, until Ctrl-C or until they all close. With `--once` it stops when each has had a verdict.
-  LIST has a number on each line, of up to 32 capitals, digits and hyphens. It exits with 0 if every
-  unit passed, 1 if one didn't or was left unfinished, and 2 if it couldn't start or couldn't write
-  the ledger.
+  consoles, until Ctrl-C or until they all close. With `--once` it stops when each has had a
+  verdict. LIST has a number on each line, of up to 32 capitals, digits and hyphens. It exits with 0
+  if every unit passed, 1 if one didn't or was left unfinished, 2 if it couldn't start or couldn't
+  write the ledger, and 101 if its output was lost.
 - **`report LEDGER`** lists each unit's latest verdict, and the spent numbers that need explaining.
   It can run beside a station.
 - **`rack FOLDER SLOT...`** simulates a controller for each SLOT, at FOLDER/slot1 and so on, and
   prints what really happens to them. `--noise 1` garbles 1% of the bytes each way, which is the
-  default, and `--surprise 10s` restarts each unit about that often. With `--swap 20s`, a SLOT can be
-  several units with commas between them, which are put in one after another.
+  default, and `--surprise 10s` restarts each unit about that often. With `--swap 20s`, a SLOT can
+  be several units with commas between them, which are put in one after another.
 
 | A simulated unit | What it does |
 |-|-|
@@ -59,12 +59,13 @@ another unit. src/protocol.stet defines them, and src/slot.stet has the station'
 ## What's proved
 
 The proofs start from the banners and replies that were recognized, and end at the bytes that are
-handed to a console or to the ledger's file.
+handed to a console or to the ledger's file. Of what a console printed before the station started,
+only the numbers that it shows are covered. That just its last boot counts is only tested.
 
 - **Choosing a number.** The number that's chosen for a unit has never been given to another or seen
-  on one, as far as the ledger knows. No number is ever freed. After each wait for the console or the
-  ledger, it's looked up again before anything is sent or heard, and withdrawn if it has turned up
-  on another unit. Units are told apart by their chip IDs alone.
+  on one, as far as the ledger knows. No number is ever freed. After each wait for the console or
+  the ledger, it's looked up again before anything is sent or heard, and withdrawn if it has turned
+  up on another unit. Units are told apart by their chip IDs alone.
 - **Writing it.** All that the station sends is the slot's command and the key, to that slot's
   console. If the command writes a number, that number was chosen for the unit that it names, and
   its line was added to the ledger and synced first. That a frame or a line reads back as it was
@@ -107,8 +108,9 @@ tested, and neither is proved.
 ## What's only tested
 
 Recognizing banners and frames, the limit of three writes, the warnings, the exit codes, the lock on
-the ledger, the report, the simulator and the terminals. So is timing, apart from how often a
-message is due, and that a pause of the station's counts as at most 250 ms of a hang's five seconds.
+the ledger, the summary, the report, the simulator and the terminals. So is timing, apart from how
+often a message is due, and that a pause of the station's counts as at most 250 ms of a hang's five
+seconds.
 
 The tests run every kind of unit with noise, and the station through crashes, power cuts and a
 failing disk. They compare a slot with a separate model of the rules, on mixed runs of restarts,
