@@ -207,11 +207,7 @@ fn Station.note_all(self, console: Str, notices: [Notice], edit progress: Progre
     every notice in notices { was_noted(notice) }
   }
 
-  for at, notice in notices {
-    invariant every earlier in notices[..at] { was_noted(earlier) }
-
-    @note(console, notice, edit progress)
-  }
+  for notice in notices { @note(console, notice, edit progress) }
 }
 
 // Returns no bytes if the time runs out, and none if the console has closed.
