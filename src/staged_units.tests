@@ -1,0 +1,133 @@
+// Runs the station against units whose chip IDs and mishaps are chosen by the test, and keeps what
+// each one was sent. Here a unit is known by its place in the stock, whatever its ID.
+import system { FakeDisk }
+import tasks
+import ./entries
+import ./outcome { Verdict }
+import ./protocol { Chip, Command, FrameReader, Reply, Serial }
+import ./simulator/controller { Controller, Kind }
+import ./station { Consoles, Station, Summary }
+
+const twin: Chip = "ffffffff"
+
+// The unit says that it has stored a number, but hasn't, in its first `lost_writes` writes.
+data Script { chip: Chip = twin, kind: Kind = :healthy, lost_writes: Int = 0 }
+
+data Unit { controller: Controller, script: Script, sent: List<Serial> = [], unread: Text = "" }
+
+shared port Stock = Shelves { add, plug_in, take_output, receive, unit }
+
+// `plugged` has the unit that's on each console.
+type Shelves { units: List<Unit> = [], plugged: List<Size> = [] }
+
+fn Shelves.add(edit self, script: Script) -> Size {
+  @units.push(Unit { controller: Controller.new(script.chip, script.kind, 0s), script })
+  @units.size - 1
+}
+
+fn Shelves.plug_in(edit self, units: List<Size>, now: Duration) {
+  for unit in units { @units[unit].controller.restart(now) }
+  @plugged = units
+}
+
+fn Shelves.take_output(edit self, console: Size, now: Duration) -> Text {
+  edit unit = @units[@plugged[console]]
+  replace(edit unit.unread, "") + unit.controller.run_until(now)
+}
+
+fn Shelves.receive(edit self, console: Size, bytes: List<u8>, now: Duration) {
+  edit unit = @units[@plugged[console]]
+  if command_in(bytes) is :order(to, :write(serial)) {
+    unit.sent.push(serial)
+    if unit.sent.size <= unit.script.lost_writes {
+      return unit.unread.add(Reply { from: to, says: :written(serial) }.frame())
+    }
+  }
+
+  unit.controller.receive(bytes, now)
+}
+
+fn Shelves.unit(self, unit: Size) -> Unit { @units[unit] }
+
+fn command_in(message: [u8]) -> Command {
+  var frames = FrameReader.new()
+  for byte in message {
+    if frames.push(byte) is some(body) and Command.parse(body) is some(command) { return command }
+  }
+
+  panic("every message has a command")
+}
+
+fn uptime() -> Duration { Clock.monotonic() - MonotonicTime.distant_past() }
+
+type Cables {}
+
+Cables is Consoles {
+  fn backlog(self, _console: Size) -> List<u8> { [] }
+
+  fn read(self, console: Size) -> Consoles.read {
+    if tasks.sleep(50ms) is not :woke { return :received([]) }
+    :received(Stock.take_output(console, uptime()).into_bytes())
+  }
+
+  fn write(self, console: Size, bytes: [u8]) { Stock.receive(console, bytes, uptime()) }
+}
+
+fn disk_with_ledger() -> FakeDisk {
+  var disk = FakeDisk.new()
+  disk.files["books/ledger.log"] = copy entries.header.bytes
+  disk
+}
+
+with Fs, Disk, FileInfo, FileControl = disk_with_ledger(), Stock = Shelves {}, Consoles = Cables {}
+
+// Puts these units on the consoles, and runs a station whose list starts at LE-0001.
+fn run(units: List<Size>, list_size: Size = 100) -> Summary {
+  Stock.plug_in(units, uptime())
+  list = List.filled_by(list_size, at => {
+    Serial.of("LE-{(at + 1).zero_pad(4)}") else panic("that's a serial number")
+  })
+
+  consoles = List.filled_by(units.size, at => "slot{at + 1}")
+  Station { ledger: "books", consoles, once: true }.run(list)
+}
+
+// Runs a station for one new unit, and returns its verdict.
+fn judge(script: Script, list_size: Size = 100) -> Verdict {
+  summary = run([Stock.add(script)], list_size)
+  [entry] = summary.verdicts else panic("one unit gets one verdict")
+  :finished(outcome) = entry.fact else panic("a summary has only verdicts")
+  expect summary.is_all_passed() == (outcome.verdict is :passed(_))
+  outcome.verdict
+}
+
+fn printed(words: Str) -> List<Text> {
+  Console.print.calls.map(call => Text(call.args.t)).filter(line => line.contains(words))
+}
+
+test "a second blank unit with the same ID gets a number of its own" {
+  expect judge(Script {}) == :passed("LE-0001")
+  expect judge(Script {}) == :passed("LE-0002")
+}
+
+test "a unit that comes back with an earlier number of its ID keeps it" {
+  for _ in 0..2 { _ = judge(Script {}) }
+  expect judge(Script { kind: :holds("LE-0001") }) == :passed("LE-0001")
+  expect judge(Script {}) == :passed("LE-0003")
+}
+
+test "two units with one ID keep their own numbers side by side, though a write is lost" {
+  (first, second) = (Stock.add(Script { lost_writes: 1 }), Stock.add(Script {}))
+  expect run([first, second]).is_all_passed()
+  expect Stock.unit(first).sent == ["LE-0001", "LE-0001"] and Stock.unit(second).sent == ["LE-0002"]
+  expect printed("PASS")
+    == ["slot2: PASS unit ffffffff is LE-0002", "slot1: PASS unit ffffffff is LE-0001"]
+
+  expect judge(Script {}) == :passed("LE-0003")
+}
+
+test "a second unit with the same ID stays blank if the list has run out" {
+  expect judge(Script {}, list_size: 1) == :passed("LE-0001")
+  expect judge(Script {}, list_size: 1) == :unnumbered
+  expect Stock.unit(1).sent.is_empty()
+}
