@@ -53,7 +53,12 @@ pub fn Numbers.note_given(edit self, serial: Serial, chip: Chip) {
 // Chooses a unit's number: the one that it was given before, or else the list's first free one.
 // `holds` is what the unit has now.
 pub fn Numbers.give(edit self, chip: Chip, holds: Serial?, list: [Serial]) -> Serial fails Refusal {
-  // No other unit has ever been given this number or been seen with it.
+  // IDs can repeat, so no unit gets a spent number unless it already has that one.
+  claim if succeeds and holds != result {
+    every any_chip: Chip { not (old self).may_be_on(result, any_chip) }
+  }
+
+  // No other ID has ever been given this number or been seen with it.
   claim if succeeds {
     every other: Chip { other == chip or not (old self).may_be_on(result, other) }
   }

@@ -131,3 +131,36 @@ test "a second unit with the same ID stays blank if the list has run out" {
   expect judge(Script {}, list_size: 1) == :unnumbered
   expect Stock.unit(1).sent.is_empty()
 }
+
+type Few = Int where 0 <= it <= 3
+
+// One of the units that have been in the rack comes back, or a blank one is put in.
+type Arrival = returning(Few) | blank(is_twin: Bool, lost_writes: Few)
+
+// The station is stopped after that many tenths of a second, unless it has finished.
+data Shift { arrivals: [Arrival; 2], tenths: Int where 10 <= it <= 60 }
+
+test "whoever comes and goes, no number is sent to two units" (shifts: [Shift; 4]) {
+  var stock = List<Size>()
+  for shift in shifts {
+    var plugged = List<Size>()
+    for arrival in shift.arrivals {
+      unit = match arrival {
+        :returning(at) if at < stock.size and not plugged.has(stock[at]) => stock[at]
+        :returning(_) => Stock.add(Script {})
+        :blank(is_twin, lost_writes) =>
+          Stock.add(Script { chip: if is_twin { twin } else { "0000000a" }, lost_writes })
+      }
+
+      plugged.push(unit)
+      _ = stock.push_unique(unit)
+    }
+
+    _ = tasks.limit_waits(100ms * shift.tenths, () => run(plugged))
+  }
+
+  var taken = Set<Serial>()
+  for unit in stock {
+    for serial in Set.of(Stock.unit(unit).sent) { expect taken.add(serial) }
+  }
+}
