@@ -4,9 +4,6 @@
 - **What do the controllers say?** The spec gives no protocol, so this project defines one. It takes
   for granted that a controller knows its own chip ID, can tell one of its boots from the next, and
   can be restarted by a command.
-- **Can two units have the same chip ID?** Here they're taken for one unit, so both get the same
-  number, against rule 1. The simulator repeats its IDs if it's given the same `--seed`. The other
-  way is a new number for any unit that comes back blank, which spends more of them.
 - **Is a unit that keeps restarting during its countdown a restart loop?** Here each such boot is a
   missed countdown, so it never gets a verdict, and `--once` waits for it. Calling it a loop could
   break rule 3, since a key that's pressed in time might have saved the boot.
@@ -28,8 +25,9 @@
   counted as one. Keeping rule 3 there would mean never failing a unit at the loader or before it.
 
 ## Rules that must always hold
-1. A serial number that may have been written to one unit is never given to another, even if the
-   station is killed or loses power, or someone swaps the unit halfway through.
+1. A serial number that may have been written to one unit is never given to another, even if it has
+   the same chip ID, the station is killed or loses power, or someone swaps the unit halfway
+   through. README.md gives the limits of this.
 2. A restart voids any test in progress. No unit gets a number unless it passed every self-test in
    one boot.
 3. A countdown that the station missed is retried, and is never counted as the unit's fault.
@@ -49,10 +47,13 @@
   these.
 - One failed self-test fails the unit. No number is spent on a unit until it has passed them all.
 - A number that doesn't stick is written three times before the unit fails, and stays spent.
-- A unit that comes back is tested again and gets its own number back, even on another day. If that
-  number has since been seen on another unit, it gets a new one. So does a unit whose number turns
-  up on another before it has passed. The restart that was to check the old number then counts as
-  the unit's own, if it hadn't begun.
+- A unit that's taken up blank gets a number that has never been spent, even if the ledger knows its
+  ID or a station was killed partway through it. Until its verdict, its restarts and lost writes go
+  on with that number.
+- A unit that arrives with any number that this ledger gave to its ID is tested again and keeps it,
+  even on another day. If that number has been seen under another ID, it gets a new one. So does a
+  unit whose number turns up under another ID before it has passed. The restart that was to check
+  the old number then counts as the unit's own, if it hadn't begun.
 - After a verdict, a unit is left alone until another takes its place, or until its console has been
   silent for five seconds. So one that's swapped in sooner, and loops without ever giving its ID, is
   taken for the last. A looping unit whose ID only gets through after its verdict gets a second.

@@ -56,6 +56,20 @@ Boot banners are recognized with up to a quarter of their bytes garbled. Everyth
 checksummed frames that name the unit's chip and its current boot, so a late command can't reach
 another unit. src/protocol.stet defines them, and src/slot.stet has the station's rules.
 
+## Limits
+
+Chip IDs can repeat, so every blank unit gets a new number. But some units that share an ID can't be
+told apart:
+
+- A unit that's swapped in before a verdict, with the same ID as the one that left, is taken for
+  that one. It may get its number, have its own written over, or be credited with its tests.
+- One that's swapped in after the verdict is taken for that one too, and is left untested, unless
+  the console was silent for five seconds in between.
+- A unit that arrives with both another's ID and its number is taken for that other, and keeps it.
+- Verdicts are listed by ID. The summary, the exit code and `report` go by an ID's latest verdict,
+  so one unit's pass can hide another's failure. The station prints each verdict as it comes, and
+  the ledger keeps them all.
+
 ## What's proved
 
 The proofs start from the banners and replies that were recognized, and end at the bytes that are

@@ -30,13 +30,17 @@ fn stamp_of(log: io.Appender) -> Stamp {
 
 type Choice = chosen(Serial) | refused(Refusal)
 
-fn OpenBook.give(edit self, chip: Chip, holds: Serial?) -> Choice {
+fn OpenBook.give(edit self, chip: Chip, own: Serial?) -> Choice {
   claim if result is :chosen(serial) {
     @numbers.may_be_on(serial, chip)
       and every other: Chip { other == chip or not (old @numbers).may_be_on(serial, other) }
   }
 
-  :chosen(@numbers.give(chip, holds, @list)) catch refusal { :refused(refusal) }
+  claim if result is :chosen(serial) and own != serial {
+    every any_chip: Chip { not (old @numbers).may_be_on(serial, any_chip) }
+  }
+
+  :chosen(@numbers.give(chip, own, @list)) catch refusal { :refused(refusal) }
 }
 
 fn OpenBook.note_seen(edit self, chip: Chip, serial: Serial) -> Bool {
@@ -145,17 +149,17 @@ fn replay(saved: [Entry]) -> Numbers {
   numbers
 }
 
-// Returns a number that may now be written to this unit.
-pub fn reserve(folder: Path, console: Str, chip: Chip, holds: Serial?) -> Serial {
+// Returns a number that may now be written to this unit. `own` is the one that it has, if any.
+pub fn reserve(folder: Path, console: Str, chip: Chip, own: Serial?) -> Serial {
   claim if succeeds {
-    last Book.give(chip: chip) returned :chosen(chosen) and chosen == result
+    last Book.give(chip: chip, own: own) returned :chosen(chosen) and chosen == result
   }
 
   claim if succeeds {
     any record(into, _, fact) returned _ { into == folder and fact == :given(chip, result) }
   }
 
-  serial = match Book.give(chip, holds) {
+  serial = match Book.give(chip, own) {
     :chosen(chosen) => chosen
     :refused(refusal) => fail refusal
   }

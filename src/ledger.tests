@@ -7,8 +7,8 @@ const list: List<Serial> = ["LE-1", "LE-2", "LE-3"]
 const chips: List<Chip> = ["0000000a", "0000000b", "0000000c"]
 
 // Starts a station, and has it reserve one number.
-fn reserve_once(chip: Chip) -> Serial {
-  with Book = open("books", list) { reserve("books", "slot1", chip, none) }
+fn reserve_once(chip: Chip, own: Serial? = none) -> Serial {
+  with Book = open("books", list) { reserve("books", "slot1", chip, own) }
 }
 
 test "numbers that were given or seen are still spent after a power cut" {
@@ -20,7 +20,8 @@ test "numbers that were given or seen are still spent after a power cut" {
 
   Disk.restart(each(0..5))
   expect reserve_once(chips[2]) == "LE-3"
-  expect reserve_once(chips[0]) == "LE-1"
+  expect reserve_once(chips[0], "LE-1") == "LE-1"
+  expect reserve_once(chips[0]) fails Refusal.list_used_up
 }
 
 test "a power cut at any point leaves a ledger that opens, with any number that was returned" {

@@ -94,7 +94,12 @@ fn expected_outcome(lives: [Life]) -> Outcome? {
 }
 
 // A unit that does as the slot says, for as long as each boot lasts.
-type Unit { slot: Slot = Slot.new(), holds: Serial? = none, notices: List<Notice> = [] }
+type Unit {
+  slot: Slot = Slot.new(),
+  holds: Serial? = none,
+  given: Serial? = none,
+  notices: List<Notice> = [],
+}
 
 fn Unit.print(edit self, banner: Banner) { @notices.append(@slot.hear(:banner(banner))) }
 
@@ -119,7 +124,8 @@ fn Unit.serve_menu(edit self, from: Address, fate: Fate) {
   @say(from, :in_menu(@holds))
   while not @slot.is_done() {
     if @slot.wants_number() is some(asking) {
-      expect asking == (chip, @holds)
+      expect asking == (chip, @given)
+      @given = serial
       @slot.give_number(serial)
     }
 

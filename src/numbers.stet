@@ -2,9 +2,10 @@
 import ./protocol { Chip, Serial }
 
 pub type Numbers {
-  // The units that each number may be on. There are several if one turns up with another's number.
+  // The IDs that each number may be on. There are several if a unit turns up with another's number.
   holders: Map<Serial, List<Chip>> = Map(),
-  latest_given: Map<Chip, Serial> = Map(),
+  given: Set<(Serial, Chip)> = Set(),
+  first_given: Map<Chip, Serial> = Map(),
 }
   // A number is never freed.
   claim every method {
@@ -15,6 +16,10 @@ pub type Numbers {
 
 pub spec fn Numbers.may_be_on(self, serial: Serial, chip: Chip) -> Bool {
   @holders.get(serial) is some(chips) and chips.has(chip)
+}
+
+pub spec fn Numbers.was_given(self, serial: Serial, chip: Chip) -> Bool {
+  @given.has((serial, chip))
 }
 
 spec fn Numbers.adds_at_most(self, before: Numbers, serial: Serial, chip: Chip) -> Bool {
@@ -47,14 +52,15 @@ pub fn Numbers.note_given(edit self, serial: Serial, chip: Chip) {
   claim @adds_at_most(old self, serial, chip)
 
   _ = @note_seen(serial, chip)
-  @latest_given[chip] = serial
+  @given.add((serial, chip))
+  if not @first_given.has(chip) { @first_given[chip] = serial }
 }
 
-// Chooses a unit's number: the one that it was given before, or else the list's first free one.
-// `holds` is what the unit has now.
-pub fn Numbers.give(edit self, chip: Chip, holds: Serial?, list: [Serial]) -> Serial fails Refusal {
+// Chooses a unit's number: the one that it has, or else the list's first free one. `own` is the
+// number that it came with or has been given since, and is none for a blank unit.
+pub fn Numbers.give(edit self, chip: Chip, own: Serial?, list: [Serial]) -> Serial fails Refusal {
   // IDs can repeat, so no unit gets a spent number unless it already has that one.
-  claim if succeeds and holds != result {
+  claim if succeeds and own != result {
     every any_chip: Chip { not (old self).may_be_on(result, any_chip) }
   }
 
@@ -64,17 +70,28 @@ pub fn Numbers.give(edit self, chip: Chip, holds: Serial?, list: [Serial]) -> Se
   }
 
   claim if succeeds { @may_be_on(result, chip) }
-  claim if succeeds { list.has(result) or (old @latest_given).get(chip) == result }
+  claim if succeeds {
+    list.has(result) or (own == result and (old self).was_given(result, chip))
+  }
+
+  // A unit keeps any number that was given to its ID, unless that's been seen under another.
+  claim if own is some(kept)
+      and (old self).was_given(kept, chip)
+      and not (old self).is_on_another(kept, chip) {
+    succeeds and result == kept
+  }
 
   // A blank unit is refused only if the whole list is spent.
-  claim if fails and holds is none {
+  claim if fails and own is none {
     every serial in list { (old @holders).has(serial) }
   }
 
-  earlier = copy @latest_given.get(chip)
-  if earlier is none and holds is not none { fail Refusal.foreign_number }
-  serial = if earlier is some(own) and not @is_on_another(own, chip) {
-    copy own
+  if own is some(held) and not @given.has((held, chip)) and not @first_given.has(chip) {
+    fail Refusal.foreign_number
+  }
+
+  serial = if own is some(kept) and @given.has((kept, chip)) and not @is_on_another(kept, chip) {
+    copy kept
   } else {
     copy list.first_where(listed => not @holders.has(listed)) else fail Refusal.list_used_up
   }

@@ -9,10 +9,12 @@ test "numbers are given in order until the list is used up, and a repeat in it i
   expect numbers.give("0000000c", none, list) fails Refusal.list_used_up
 }
 
-test "a unit gets its own number again, whatever it holds, and even on another day" {
+test "a blank unit gets a new number, and one that has any of its ID's keeps it on another day" {
   var numbers = Numbers.new()
-  _ = numbers.give(ann, none, list)
-  expect numbers.give(ann, each(none, Serial.of("LE-1"), Serial.of("LE-9")), ["LE-3"]) == "LE-1"
+  expect numbers.give(ann, none, list) == "LE-1"
+  expect numbers.give(ann, none, list) == "LE-2"
+  own = each(list)
+  expect numbers.give(ann, own, ["LE-3"]) == own
 }
 
 test "a unit that arrives with a number keeps it from the others" {
@@ -27,7 +29,7 @@ test "a number that turns up on a second unit isn't given again, even to the fir
   var numbers = Numbers.new()
   _ = numbers.give(ann, none, list)
   expect numbers.note_seen("LE-1", bo)
-  expect numbers.give(ann, none, list) == "LE-2"
+  expect numbers.give(ann, each(none, Serial.of("LE-1")), list) == "LE-2"
 }
 
 test "the list may have blank lines, spaces, CR LF and a byte-order mark" {
@@ -44,7 +46,7 @@ test "a unit whose number was replaced keeps the new one" {
   var numbers = Numbers.new()
   _ = numbers.give(ann, none, list)
   _ = numbers.note_seen("LE-1", bo)
-  for _ in 0..2 {
-    expect numbers.give(ann, none, ["LE-1", "LE-2", "LE-3"]) == "LE-2"
+  for own in list[..2] {
+    expect numbers.give(ann, own, ["LE-1", "LE-2", "LE-3"]) == "LE-2"
   }
 }

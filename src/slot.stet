@@ -12,10 +12,12 @@ type Step = testing | numbering | writing(Serial) | checking(Serial, written_in:
 
 // The work on one unit, which outlasts its boots. `restarts` counts the unit's own since the last
 // finished step or missed countdown, and `furthest` is how far those boots got. For proofs,
-// `cut_off_at` has the stage that each of them reached.
+// `cut_off_at` has the stage that each of them reached. `given` is the last number that this job
+// was given, since the chip's ID doesn't say which that is.
 type Job {
   chip: Chip? = none,
   step: Step = :testing,
+  given: Serial? = none,
   restarts: Int = 0,
   furthest: Stage = :rom,
   cut_off_at: ProofOnly<List<Stage>> = proof_only([]),
@@ -23,6 +25,8 @@ type Job {
   missed_countdowns: Int = 0,
 }
   claim @chip is not none or @step is :testing | :done
+  claim if @step is :writing(serial) | :checking(serial, _) { @given == serial }
+  claim if @chip is none { @given is none }
   claim @restarts == @cut_off_at.size
   claim if @cut_off_at.is_empty() { @furthest is :rom } else { is_furthest(@furthest, @cut_off_at) }
 
@@ -225,6 +229,9 @@ pub fn Slot.hear(edit self, heard: Heard) -> List<Notice> {
   // Nothing that a unit says gives it a number.
   claim if @job.step is :writing(_) { @job.step == old @job.step }
 
+  // A number that's been given stays with its unit, and isn't handed on to the next.
+  claim @job.given == if @job.chip == old @job.chip { old @job.given } else { none }
+
   // The number that's checked is the one that was given, and `written_in` is who stored it.
   claim if @job.step is :checking(serial, written_in) and @job.step != old @job.step {
     old @job.step == :writing(serial)
@@ -339,21 +346,25 @@ pub fn Slot.fall_silent(edit self) -> List<Notice> {
   notices
 }
 
-// Returns the unit that's waiting for a number, if one is, and the number that it holds now. That's
-// only known at the menu.
+// Returns the unit that's waiting for a number, if one is, and the number that it has: the one that
+// it's been given, or else the one that it holds. That's only known at the menu.
 pub fn Slot.wants_number(self) -> (Chip, Serial?)? {
   claim if result is some((chip, _)) { @job.step is :numbering and @job.chip == chip }
+  claim if result is some((_, own)) and @job.given is not none { own == @job.given }
 
   if @job.step is not :numbering or @boot.place is not :menu { return none }
-  (copy try @job.chip, copy @boot.holds)
+  (copy try @job.chip, copy (@job.given else @boot.holds))
 }
 
 // The number has to be in the ledger by now, since the next command writes it.
 pub fn Slot.give_number(edit self, serial: Serial) {
   require @job.step is :numbering
-  claim identical(self, Slot { ..old self, job: Job { ..old @job, step: :writing(serial) } })
+  claim identical(self, Slot {
+    ..old self,
+    job: Job { ..old @job, step: :writing(serial), given: serial },
+  })
 
-  @job.step = :writing(serial)
+  (@job.step, @job.given) = (:writing(serial), serial)
 }
 
 // Returns the unit and the number that it's been given, until its verdict.
@@ -450,6 +461,7 @@ fn Job.hear_in_menu(edit self, reply: Reply, boot: Boot) -> Notice? {
 
 fn Job.advance(edit self, step: Step) {
   proved require @chip is not none
+  proved require if step is :writing(serial) | :checking(serial, _) { @given == serial }
 
   (@step, @restarts, @furthest, @cut_off_at) = (step, 0, :rom, proof_only([]))
 }

@@ -74,10 +74,9 @@ spec fn was_noted(notice: Notice) -> Bool {
 fn Station.mind(self, index: Size) -> Progress {
   // A slot only gets a number that has just been saved for the unit that's asking.
   claim before Slot.give_number(asking, serial) {
-    last ledger.reserve(_, _, chip, _) returned reserved
+    last ledger.reserve(_, _, chip, own) returned reserved
       and reserved == serial
-      and asking.wants_number() is some((wanted_by, _))
-      and wanted_by == chip
+      and asking.wants_number() == (chip, own)
   }
 
   // All that's sent is the watch's message, to its own console.
@@ -147,8 +146,8 @@ fn Station.mind(self, index: Size) -> Progress {
     if @once and progress.has_verdict { return progress }
     if not tasks.yield_now() { break }
 
-    if watch.slot.wants_number() is some((chip, holds)) {
-      serial = ledger.reserve(@ledger, name, chip, holds) catch Refusal(refusal) {
+    if watch.slot.wants_number() is some((chip, own)) {
+      serial = ledger.reserve(@ledger, name, chip, own) catch Refusal(refusal) {
         @note(name, watch.slot.refuse_number(refusal), edit progress)
         received = []
         continue

@@ -122,12 +122,12 @@ test "whatever crashes or fails, no number is put on two units" {
   conditions = Conditions { noise: 0.5, swap: 3s }
   station = station_for([[:healthy, :healthy], [:healthy, :healthy]], conditions)
   simulate(() => sim.with_crashes(() => {
-    _ = tasks.limit_waits(3s, () => station.run(day_list(4))) catch _ { Summary {} }
+    _ = tasks.limit_waits(3s, () => station.run(day_list(100))) catch _ { Summary {} }
   }))
 
   Disk.restart(0)
   _ = tasks.sleep(3s)
-  expect station.run(day_list(4)).only_verdicts() is [:passed(_), :passed(_)]
+  expect station.run(day_list(100)).only_verdicts() is [:passed(_), :passed(_)]
   expect no_number_is_shared()
 }
 

@@ -39,8 +39,8 @@ fn Bench.step(edit self) {
   now = MonotonicTime.distant_past() + @elapsed
   @notices.append(@watch.hear(replace(edit @unread, [])))
   @notices.append(@watch.check_time(now))
-  if @watch.slot.wants_number() is some((chip, holds)) {
-    (@watch.slot.give_number(@numbers.give(chip, holds, ["LE-1", "LE-2"]))) catch refusal {
+  if @watch.slot.wants_number() is some((chip, own)) {
+    (@watch.slot.give_number(@numbers.give(chip, own, ["LE-1", "LE-2"]))) catch refusal {
       @notices.push(@watch.slot.refuse_number(refusal))
     }
   }
