@@ -50,6 +50,8 @@
 - A unit that's taken up blank gets a number that has never been spent, even if the ledger knows its
   ID or a station was killed partway through it. Until its verdict, its restarts and lost writes go
   on with that number.
+- The line that two units may share an ID comes only with a blank unit's first number, and not with
+  one that replaces a withdrawn number.
 - A unit that arrives with any number that this ledger gave to its ID is tested again and keeps it,
   even on another day. If that number has been seen under another ID, it gets a new one. So does a
   unit whose number turns up under another ID before it has passed. The restart that was to check

@@ -58,8 +58,9 @@ another unit. src/protocol.stet defines them, and src/slot.stet has the station'
 
 ## Limits
 
-Chip IDs can repeat, so every blank unit gets a new number. But some units that share an ID can't be
-told apart:
+Chip IDs can repeat, so every blank unit gets a new number. If its ID has been given one before, the
+station prints `chip ID CHIP has had a number before; two units may share it`. But some units that
+share an ID can't be told apart:
 
 - A unit that's swapped in before a verdict, with the same ID as the one that left, is taken for
   that one. It may get its number, have its own written over, or be credited with its tests.

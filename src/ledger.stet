@@ -6,7 +6,15 @@ import ./entries { Entry, Fact }
 import ./numbers { Numbers, Refusal }
 import ./protocol { Chip, Serial }
 
-pub shared port Book = OpenBook { give, note_seen, is_on_another, stamp, note_added, added }
+pub shared port Book = OpenBook {
+  give,
+  note_seen,
+  is_on_another,
+  is_first_given,
+  stamp,
+  note_added,
+  added,
+}
 
 // What the station remembers of the ledger. `last_stamp` shows whether anything else has changed
 // it, and `new_entries` has what the station has added, in the file's order.
@@ -54,6 +62,10 @@ fn OpenBook.is_on_another(self, chip: Chip, serial: Serial) -> Bool {
   claim result == any other: Chip { other != chip and @numbers.may_be_on(serial, other) }
 
   @numbers.is_on_another(serial, chip)
+}
+
+fn OpenBook.is_first_given(self, chip: Chip, serial: Serial) -> Bool {
+  @numbers.is_first_given(serial, chip)
 }
 
 fn OpenBook.stamp(self) -> Stamp { @last_stamp }

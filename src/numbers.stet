@@ -106,6 +106,11 @@ pub fn Numbers.is_on_another(self, serial: Serial, chip: Chip) -> Bool {
   @holders.get(serial) is some(chips) and chips.any(holder => holder != chip)
 }
 
+// This stays true of just one number, whatever is given later.
+pub fn Numbers.is_first_given(self, serial: Serial, chip: Chip) -> Bool {
+  @first_given.get(chip) == serial
+}
+
 pub type BadLine { pub readonly line_number: Int }
 
 // Reads the day's list, which has a number on each line. A repeated number is only given once.

@@ -105,14 +105,18 @@ fn printed(words: Str) -> List<Text> {
   Console.print.calls.map(call => Text(call.args.t)).filter(line => line.contains(words))
 }
 
-test "a second blank unit with the same ID gets a number of its own" {
-  expect judge(Script {}) == :passed("LE-0001")
-  expect judge(Script {}) == :passed("LE-0002")
+test "a second blank unit with the same ID gets a number of its own, and a warning" {
+  expect judge(Script {}) == :passed("LE-0001") and printed("share").is_empty()
+  expect judge(Script { lost_writes: each(0..3) }) == :passed("LE-0002")
+  expect printed("share")
+    == ["slot1: chip ID ffffffff has had a number before; two units may share it"]
 }
 
-test "a unit that comes back with an earlier number of its ID keeps it" {
+test "a unit that comes back with any number of its ID keeps it, with no warning" {
   for _ in 0..2 { _ = judge(Script {}) }
-  expect judge(Script { kind: :holds("LE-0001") }) == :passed("LE-0001")
+  own: Serial = each("LE-0001", "LE-0002")
+  expect judge(Script { kind: :holds(own), lost_writes: each(0, 1) }) == :passed(own)
+  expect printed("share").size == 1
   expect judge(Script {}) == :passed("LE-0003")
 }
 
@@ -123,13 +127,14 @@ test "two units with one ID keep their own numbers side by side, though a write 
   expect printed("PASS")
     == ["slot2: PASS unit ffffffff is LE-0002", "slot1: PASS unit ffffffff is LE-0001"]
 
+  expect printed("share") is [warning] and warning.starts_with("slot2: ")
   expect judge(Script {}) == :passed("LE-0003")
 }
 
 test "a second unit with the same ID stays blank if the list has run out" {
   expect judge(Script {}, list_size: 1) == :passed("LE-0001")
   expect judge(Script {}, list_size: 1) == :unnumbered
-  expect Stock.unit(1).sent.is_empty()
+  expect Stock.unit(1).sent.is_empty() and printed("share").is_empty()
 }
 
 type Few = Int where 0 <= it <= 3

@@ -155,6 +155,9 @@ fn Station.mind(self, index: Size) -> Progress {
 
       watch.slot.give_number(serial)
       Console.print("{name}: passed its self-tests, and is given {serial}")
+      if own is none and not Book.is_first_given(chip, serial) {
+        Console.print("{name}: chip ID {chip} has had a number before; two units may share it")
+      }
     }
 
     withdraw_shared_number(name, edit watch.slot)

@@ -209,6 +209,7 @@ test "a unit gets another number if its own turns up on a second unit before it 
     == [:passed("LE-2"), :failed(:serial_write, :foreign_number)]
 
   expect Rack.stored().map(write => copy write.1) == ["LE-1", "LE-2"]
+  expect not Console.print.calls.any(call => call.args.t.contains("two units may share"))
 }
 
 // From `arrives_at` on, the second console has a unit that shows LE-1 and does nothing else.
