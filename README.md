@@ -36,8 +36,8 @@ The station prints each event, and ends with a summary like this:
   verdict. LIST has a number on each line, of up to 32 capitals, digits and hyphens. It exits with 0
   if every unit passed, 1 if one didn't or was left unfinished, 2 if it couldn't start or couldn't
   write the ledger, and 101 if its output was lost.
-- **`report LEDGER`** lists each unit's latest verdict, and the spent numbers that need explaining.
-  It can run beside a station.
+- **`report LEDGER`** lists each unit's latest verdict, and the spent numbers that need explaining. It
+  ends with any chip IDs that were given more than one number. It can run beside a station.
 - **`rack FOLDER SLOT...`** simulates a controller for each SLOT, at FOLDER/slot1 and so on, and
   prints what really happens to them. `--noise 1` garbles 1% of the bytes each way, which is the
   default, and `--surprise 10s` restarts each unit about that often. With `--swap 20s`, a SLOT can

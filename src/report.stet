@@ -20,13 +20,17 @@ pub fn verdicts(entries: [Entry]) -> Text {
   if rows.is_empty() { "No unit has a verdict.\n" } else { text }
 }
 
-// Lists the spent numbers that need explaining: all but those on exactly one unit that passed.
+// Lists the spent numbers that need explaining: all but those on exactly one unit that passed, and
+// whose ID was given no other.
 pub fn stray_numbers(entries: [Entry]) -> Text {
   var holders = Map<Serial, List<Chip>>(), passes = Set<(Serial, Chip)>()
+  var given = Map<Chip, Set<Serial>>()
   for entry in entries {
     if entry.fact is :given(chip, serial) | :seen(chip, serial) {
       _ = holders.get_or_insert(serial, []).push_unique(chip)
     }
+
+    if entry.fact is :given(chip, serial) { given.get_or_insert(chip, Set()).add(serial) }
   }
 
   for entry in latest_verdicts(entries) {
@@ -35,18 +39,26 @@ pub fn stray_numbers(entries: [Entry]) -> Text {
     }
   }
 
+  var repeated = List<List<Text>>(), listed = Set<Serial>()
+  for chip, serials in given {
+    if serials.size == 1 { continue }
+    repeated.push([chip, serials.keys().join(", ")])
+    listed.add_all(serials)
+  }
+
   var unconfirmed = List<List<Text>>(), shared = List<List<Text>>()
   for serial, chips in holders {
     row: List<Text> = [serial, chips.join(", ")]
     if chips.size > 1 {
       shared.push(row)
-    } else if not passes.has((serial, chips[0])) {
+    } else if not passes.has((serial, chips[0])) and not listed.has(serial) {
       unconfirmed.push(row)
     }
   }
 
   section("Numbers spent on a unit that hasn't passed with them", unconfirmed)
     + section("Numbers that may be on more than one unit", shared)
+    + section("Chip IDs given more than one number", repeated)
 }
 
 // Units with no ID can't be told apart, so each of their verdicts is kept.

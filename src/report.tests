@@ -52,3 +52,30 @@ test "spent numbers are listed unless they're on one unit that passed" {
 
     """
 }
+
+test "an ID's numbers are listed once each and in the order first given, if it was given several" {
+  entries = [
+    entry(:seen("0000000a", "ZZ-9")),
+    entry(:given("0000000b", "LE-5")),
+    entry(:given("0000000a", "LE-2")),
+    entry(:given("0000000c", "LE-3")),
+    entry(:given("0000000c", "LE-3")),
+    entry(:seen("0000000d", "LE-2")),
+    entry(:given("0000000a", "LE-4")),
+    entry(:given("0000000b", "LE-1")),
+    entry(:given("0000000b", "LE-5")),
+    judged("0000000b", :passed("LE-5")),
+  ]
+
+  expect stray_numbers(entries) == """
+    Numbers spent on a unit that hasn't passed with them: 2
+      ZZ-9  0000000a
+      LE-3  0000000c
+    Numbers that may be on more than one unit: 1
+      LE-2  0000000a, 0000000d
+    Chip IDs given more than one number: 2
+      0000000b  LE-5, LE-1
+      0000000a  LE-2, LE-4
+
+    """
+}
