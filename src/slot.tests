@@ -124,6 +124,14 @@ test "a restart straight after the last test doesn't hide the number that a unit
   expect slot.wants_number() == (ann, "OLD-1")
 }
 
+test "a unit that loses the number that it came with isn't taken for a blank one" {
+  var slot = Slot.new()
+  _ = slot.reply(at(1), :in_menu("OLD-1"))
+  _ = slot.reply(at(2), :in_menu(none))
+  for which in SelfTest.all { _ = slot.reply(at(2), :passed(which)) }
+  expect slot.wants_number() == (ann, "OLD-1")
+}
+
 test "finishing the tests starts the count of restarts again" {
   var slot = Slot.new()
   for boot in 0..3 { _ = slot.boot_to(at(u32(boot)), :loader) }

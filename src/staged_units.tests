@@ -94,7 +94,11 @@ fn run(units: List<Size>, list_size: Size = 100) -> Summary {
 
 // Runs a station for one new unit, and returns its verdict.
 fn judge(script: Script, list_size: Size = 100) -> Verdict {
-  summary = run([Stock.add(script)], list_size)
+  verdict_of(Stock.add(script), list_size)
+}
+
+fn verdict_of(unit: Size, list_size: Size = 100) -> Verdict {
+  summary = run([unit], list_size)
   [entry] = summary.verdicts else panic("one unit gets one verdict")
   :finished(outcome) = entry.fact else panic("a summary has only verdicts")
   expect summary.is_all_passed() == (outcome.verdict is :passed(_))
@@ -135,6 +139,20 @@ test "a second unit with the same ID stays blank if the list has run out" {
   expect judge(Script {}, list_size: 1) == :passed("LE-0001")
   expect judge(Script {}, list_size: 1) == :unnumbered
   expect Stock.unit(1).sent.is_empty() and printed("share").is_empty()
+}
+
+test "a unit that comes back with a number from elsewhere fails, and keeps it" {
+  for _ in 0..2 { _ = judge(Script {}) }
+  expect judge(Script { chip: "0000000a" }) == :passed("LE-0003")
+
+  // The number is unknown, or another ID's, or still free. Being seen once doesn't make it its own.
+  held: Serial = each("ZZ-9", "LE-0003", "LE-0004")
+  unit = Stock.add(Script { kind: :holds(held) })
+  for _ in 0..2 {
+    expect verdict_of(unit) == :failed(:serial_write, :foreign_number)
+  }
+
+  expect Stock.unit(unit).sent.is_empty() and Stock.unit(unit).controller.serial == held
 }
 
 type Few = Int where 0 <= it <= 3

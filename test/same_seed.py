@@ -40,5 +40,9 @@ report = run("report", "ledger").stdout.splitlines()
 assert report[0] == "Passed: 1" and report[1].startswith("  b358faf7  rack/slot1  LE-0002"), report
 assert report[2:] == ["Chip IDs given more than one number: 1", "  b358faf7  LE-0001, LE-0002"], report
 
+code, output, happened = judge("holds:ZZ-9")
+assert code == 1 and "it arrived with a number from elsewhere" in output, output
+assert "stored" not in happened, happened
+
 expect_pass("holds:LE-0001", "LE-0001", warnings=0)
 expect_pass("healthy", "LE-0003", warnings=1)
