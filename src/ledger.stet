@@ -48,12 +48,20 @@ fn OpenBook.give(edit self, chip: Chip, own: Serial?) -> Choice {
     every any_chip: Chip { not (old @numbers).may_be_on(serial, any_chip) }
   }
 
+  claim (result is :refused(:foreign_number))
+    == (own is some(held) and not (old @numbers).was_given(held, chip))
+
   :chosen(@numbers.give(chip, own, @list)) catch refusal { :refused(refusal) }
 }
 
 fn OpenBook.note_seen(edit self, chip: Chip, serial: Serial) -> Bool {
   claim @numbers.may_be_on(serial, chip)
   claim result == not (old @numbers).may_be_on(serial, chip)
+
+  // Being seen on a unit doesn't make a number its own.
+  claim every number: Serial, holder: Chip {
+    @numbers.was_given(number, holder) == (old @numbers).was_given(number, holder)
+  }
 
   @numbers.note_seen(serial, chip)
 }
@@ -99,7 +107,7 @@ pub fn lock(folder: Path) -> io.Lock {
 }
 
 pub fn open(folder: Path, take list: List<Serial>) -> OpenBook {
-  // The numbers that the station starts with as spent are just those in the ledger's file.
+  // The numbers that the station starts with as spent, or as given, are just those in the file.
   claim if succeeds {
     last io.read(path, _) returned file
       and path == file_in(folder)
@@ -130,7 +138,9 @@ pub fn open(folder: Path, take list: List<Serial>) -> OpenBook {
 
 spec fn has_just(numbers: Numbers, saved: [Entry]) -> Bool {
   every serial: Serial, chip: Chip {
-    numbers.may_be_on(serial, chip) == any entry in saved { spends(entry.fact, serial, chip) }
+    numbers.may_be_on(serial, chip) == (any entry in saved { spends(entry.fact, serial, chip) })
+      and numbers.was_given(serial, chip)
+        == any entry in saved { entry.fact == :given(chip, serial) }
   }
 }
 

@@ -81,6 +81,10 @@ pub fn Numbers.give(edit self, chip: Chip, own: Serial?, list: [Serial]) -> Seri
     succeeds and result == kept
   }
 
+  // Any other number is from elsewhere, and nothing is chosen to go over it.
+  claim (fails Refusal.foreign_number)
+    == (own is some(held) and not (old self).was_given(held, chip))
+
   // A blank unit is refused only if the whole list is spent.
   claim if fails and own is none {
     every serial in list { (old @holders).has(serial) }
