@@ -15,9 +15,6 @@
   ID, which a looping unit may never do.
 - **Does a restart void the self-tests that had already passed?** Here it does, until all of them
   have passed in one boot. After that they stand.
-- **What of a unit that arrives with a number that this ledger didn't give it?** Here it fails and
-  keeps that number, which is then never given out. But if this ledger has given that unit a number
-  before, the other is taken for a bad write, and is written over.
 - **Is there a limit on retrying a missed countdown?** Here there's none, since giving up would
   count the misses against the unit. A unit that can't hear the key never gets a verdict.
 - **What of a missed countdown of which nothing could be read?** If no answer from the application
@@ -33,6 +30,7 @@
 3. A countdown that the station missed is retried, and is never counted as the unit's fault.
 4. A unit passes only if it shows its number after a restart.
 5. A failure is filed under the last stage that the unit reached.
+6. A number from elsewhere that a unit arrives with is never written over.
 
 ## Other rules
 - A restart loop is five restarts in a row that the station didn't ask for. Finishing the tests,
@@ -56,6 +54,10 @@
   even on another day. If that number has been seen under another ID, it gets a new one. So does a
   unit whose number turns up under another ID before it has passed. The restart that was to check
   the old number then counts as the unit's own, if it hadn't begun.
+- Any other number that a unit arrives with is from elsewhere, even if the ledger knows its ID. The
+  unit fails and keeps that number, which is then never given out.
+- A unit that has shown a number isn't taken for blank if it loses that before its verdict. A wrong
+  number that it shows after it's been given one is a lost write, and is written over.
 - After a verdict, a unit is left alone until another takes its place, or until its console has been
   silent for five seconds. So one that's swapped in sooner, and loops without ever giving its ID, is
   taken for the last. A looping unit whose ID only gets through after its verdict gets a second.

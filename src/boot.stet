@@ -1,5 +1,5 @@
 // Follows one boot of one unit, and tells when another has begun.
-import ./protocol { Address, Reply, SelfTest, Serial }
+import ./protocol { Address, Reply, SelfTest }
 import ./recognizer { Heard }
 
 // A boot goes through these in order, and ends in either the application or the menu.
@@ -9,7 +9,6 @@ pub type Place = unknown | rom | memory | loader | countdown | application | men
 pub type Boot {
   pub readonly place: Place = :unknown,
   pub readonly address: Address? = none,
-  pub readonly holds: Serial? = none,
   pub readonly tests_passed: Size = 0,
 }
   claim if @place is :menu { @address is not none } else { @tests_passed == 0 }
@@ -60,7 +59,7 @@ pub spec fn Boot.is_at(self, heard: Heard) -> Bool {
     :banner(:loader) => @place is :loader
     :banner(:countdown) => @place is :countdown
     :banner(:application) | :reply(Reply { says: :in_application, .. }) => @place is :application
-    :reply(Reply { says: :in_menu(holds), .. }) => @place is :menu and @holds == holds
+    :reply(Reply { says: :in_menu(_), .. }) => @place is :menu
     :reply(_) => true
   }
 }
@@ -86,7 +85,6 @@ pub fn Boot.hear(edit self, heard: Heard) {
   if place_shown_by(heard) is some(next) { @place = next }
   :reply(reply) = heard else return
   @address = reply.from
-  if reply.says is :in_menu(holds) { @holds = holds }
   if reply.says is :passed(which) and @place is :menu and Int(which) == @tests_passed {
     @tests_passed += 1
   }

@@ -90,11 +90,8 @@ pub fn Numbers.give(edit self, chip: Chip, own: Serial?, list: [Serial]) -> Seri
     every serial in list { (old @holders).has(serial) }
   }
 
-  if own is some(held) and not @given.has((held, chip)) and not @first_given.has(chip) {
-    fail Refusal.foreign_number
-  }
-
-  serial = if own is some(kept) and @given.has((kept, chip)) and not @is_on_another(kept, chip) {
+  if own is some(held) and not @given.has((held, chip)) { fail Refusal.foreign_number }
+  serial = if own is some(kept) and not @is_on_another(kept, chip) {
     copy kept
   } else {
     copy list.first_where(listed => not @holders.has(listed)) else fail Refusal.list_used_up

@@ -12,11 +12,12 @@ type Step = testing | numbering | writing(Serial) | checking(Serial, written_in:
 
 // The work on one unit, which outlasts its boots. `restarts` counts the unit's own since the last
 // finished step or missed countdown, and `furthest` is how far those boots got. For proofs,
-// `cut_off_at` has the stage that each of them reached. `given` is the last number that this job
-// was given, since the chip's ID doesn't say which that is.
+// `cut_off_at` has the stage that each of them reached. `shown` is the last number that the unit
+// showed at its menu, and `given` the last that this job was given, since its ID doesn't tell.
 type Job {
   chip: Chip? = none,
   step: Step = :testing,
+  shown: Serial? = none,
   given: Serial? = none,
   restarts: Int = 0,
   furthest: Stage = :rom,
@@ -26,7 +27,7 @@ type Job {
 }
   claim @chip is not none or @step is :testing | :done
   claim if @step is :writing(serial) | :checking(serial, _) { @given == serial }
-  claim if @chip is none { @given is none }
+  claim if @chip is none { @shown is none and @given is none }
   claim @restarts == @cut_off_at.size
   claim if @cut_off_at.is_empty() { @furthest is :rom } else { is_furthest(@furthest, @cut_off_at) }
 
@@ -232,6 +233,13 @@ pub fn Slot.hear(edit self, heard: Heard) -> List<Notice> {
   // A number that's been given stays with its unit, and isn't handed on to the next.
   claim @job.given == if @job.chip == old @job.chip { old @job.given } else { none }
 
+  // Nor is one that it has shown, and a unit that has shown one is never taken for blank.
+  claim if heard is :reply(Reply { says: :in_menu(some(serial)), .. }) {
+    @job.shown == serial
+  } else {
+    @job.shown == if @job.chip == old @job.chip { old @job.shown } else { none }
+  }
+
   // The number that's checked is the one that was given, and `written_in` is who stored it.
   claim if @job.step is :checking(serial, written_in) and @job.step != old @job.step {
     old @job.step == :writing(serial)
@@ -275,7 +283,11 @@ pub fn Slot.hear(edit self, heard: Heard) -> List<Notice> {
     notices.push(:arrived(reply.from.chip))
   }
 
-  if reply.says is :in_menu(some(serial)) { notices.push(:holds(reply.from.chip, serial)) }
+  if reply.says is :in_menu(some(serial)) {
+    @job.shown = serial
+    notices.push(:holds(reply.from.chip, serial))
+  }
+
   if @boot.place is :menu and @job.hear_in_menu(reply, @boot) is some(notice) {
     notices.push(notice)
   }
@@ -347,13 +359,15 @@ pub fn Slot.fall_silent(edit self) -> List<Notice> {
 }
 
 // Returns the unit that's waiting for a number, if one is, and the number that it has: the one that
-// it's been given, or else the one that it holds. That's only known at the menu.
+// it's been given, or else the one that it came with. It only waits at the menu.
 pub fn Slot.wants_number(self) -> (Chip, Serial?)? {
   claim if result is some((chip, _)) { @job.step is :numbering and @job.chip == chip }
-  claim if result is some((_, own)) and @job.given is not none { own == @job.given }
+  claim if result is some((_, own)) {
+    own == if @job.given is none { @job.shown } else { @job.given }
+  }
 
   if @job.step is not :numbering or @boot.place is not :menu { return none }
-  (copy try @job.chip, copy (@job.given else @boot.holds))
+  (copy try @job.chip, copy (@job.given else @job.shown))
 }
 
 // The number has to be in the ledger by now, since the next command writes it.
