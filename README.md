@@ -48,6 +48,7 @@ The station prints each event, and ends with a summary like this:
 | `healthy` | Nothing wrong |
 | `deaf:N` | Doesn't get the key in its first N countdowns |
 | `hangs:STAGE`, `loops:STAGE` | Stops or restarts at `rom`, `memory`, `loader`, `self_test` or `serial_write`. It can also hang at `serial_check` |
+| `loops:countdown` | Restarts as its countdown begins, before a key can take effect |
 | `fails:TEST` | Fails its `interlock`, `fan`, `motors` or `laser` test |
 | `forgets` | Loses its number when it restarts |
 | `holds:SERIAL` | Arrives with a number |

@@ -13,6 +13,7 @@ pub type Kind =
   | healthy
   | hangs(Stage)
   | loops(Stage)
+  | loops_in_countdown
   | fails_test(SelfTest)
   | forgets        // Its number is gone after a restart.
   | deaf(Size)     // The key doesn't reach it in that many countdowns.
@@ -24,6 +25,7 @@ pub fn Kind.parse(text: Str) -> Kind? {
     ("healthy", none) => :healthy
     ("hangs", some(stage)) => :hangs(try Stage.from_name(stage))
     ("loops", some("serial_check")) => none  // That restart is the one that the station asks for.
+    ("loops", some("countdown")) => :loops_in_countdown
     ("loops", some(stage)) => :loops(try Stage.from_name(stage))
     ("fails", some(which)) => :fails_test(try SelfTest.from_name(which))
     ("forgets", none) => :forgets
@@ -113,6 +115,7 @@ fn Controller.end_phase(edit self, now: Duration) {
     :loader => {
       @countdowns += 1
       @count_down(countdown_steps, now)
+      if @kind is :loops_in_countdown { @restart(now) }
     }
     :countdown(steps_left) => @count_down(steps_left - 1, now)
     :testing(which) => {

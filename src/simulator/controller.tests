@@ -24,6 +24,17 @@ test "the key opens the menu for one second, and not before or after" {
   expect unit.run(ms, 3000).contains("Service menu") == (700 <= ms < 1700)
 }
 
+test "a unit that loops in its countdown prints one prompt a boot, and no key opens its menu" {
+  var unit = Controller.new(chip, :loops_in_countdown, 0s), output = ""
+  for ms in 0..=2100 by 10 {
+    output.add(unit.run(ms, ms))
+    unit.receive([protocol.menu_key], 1ms * ms)
+  }
+
+  expect output.count(Banner.countdown.text) == 3 and unit.address.boot == 3
+  expect not output.contains("Service menu") and not output.contains(Banner.application.text)
+}
+
 test "a write is stored even if a restart cuts off its reply" {
   var unit = at_menu(:healthy)
   unit.receive(Command.order(first_boot, :write("LE-1")).frame(), 700ms)
@@ -42,6 +53,8 @@ test "an order for another boot or unit is answered with this one's address" {
 test Kind.parse {
   "healthy"            => :healthy
   "loops:loader"       => :loops(:loader)
+  "loops:countdown"    => :loops_in_countdown
+  "hangs:countdown"    => none
   "fails:laser"        => :fails_test(:laser)
   "deaf:2"             => :deaf(2)
   "holds:LE-1"         => :holds("LE-1")
