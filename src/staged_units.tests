@@ -3,15 +3,22 @@
 import system { FakeDisk }
 import tasks
 import ./entries
-import ./outcome { Verdict }
-import ./protocol { Chip, Command, FrameReader, Reply, Serial }
+import ./ledger
+import ./outcome { Outcome, Verdict }
+import ./protocol { Banner, Chip, Command, FrameReader, Reply, Serial }
 import ./simulator/controller { Controller, Kind }
 import ./station { Consoles, Station, Summary }
 
 const twin: Chip = "ffffffff"
 
-// The unit says that it has stored a number, but hasn't, in its first `lost_writes` writes.
-data Script { chip: Chip = twin, kind: Kind = :healthy, lost_writes: Int = 0 }
+// The unit says that it has stored a number, but hasn't, in its first `lost_writes` writes. Its
+// first boots end as they print the banners in `cut_at`.
+data Script {
+  chip: Chip = twin,
+  kind: Kind = :healthy,
+  lost_writes: Int = 0,
+  cut_at: List<Banner> = [],
+}
 
 data Unit { controller: Controller, script: Script, sent: List<Serial> = [], unread: Text = "" }
 
@@ -32,7 +39,13 @@ fn Shelves.plug_in(edit self, units: List<Size>, now: Duration) {
 
 fn Shelves.take_output(edit self, console: Size, now: Duration) -> Text {
   edit unit = @units[@plugged[console]]
-  replace(edit unit.unread, "") + unit.controller.run_until(now)
+  output = replace(edit unit.unread, "") + unit.controller.run_until(now)
+  if unit.script.cut_at.first() is some(banner) and output.contains(banner.text) {
+    _ = unit.script.cut_at.remove(0)
+    unit.controller.restart(now)
+  }
+
+  output
 }
 
 fn Shelves.receive(edit self, console: Size, bytes: List<u8>, now: Duration) {
@@ -82,14 +95,14 @@ fn disk_with_ledger() -> FakeDisk {
 with Fs, Disk, FileInfo, FileControl = disk_with_ledger(), Stock = Shelves {}, Consoles = Cables {}
 
 // Puts these units on the consoles, and runs a station whose list starts at LE-0001.
-fn run(units: List<Size>, list_size: Size = 100) -> Summary {
+fn run(units: List<Size>, list_size: Size = 100, once: Bool = true) -> Summary {
   Stock.plug_in(units, uptime())
   list = List.filled_by(list_size, at => {
     Serial.of("LE-{(at + 1).zero_pad(4)}") else panic("that's a serial number")
   })
 
   consoles = List.filled_by(units.size, at => "slot{at + 1}")
-  Station { ledger: "books", consoles, once: true }.run(list)
+  Station { ledger: "books", consoles, once }.run(list)
 }
 
 // Runs a station for one new unit, and returns its verdict.
@@ -186,4 +199,49 @@ test "whoever comes and goes, no number is sent to two units" (shifts: [Shift; 4
   for unit in stock {
     for serial in Set.of(Stock.unit(unit).sent) { expect taken.add(serial) }
   }
+}
+
+const keeps_restarting = "keeps restarting during its countdown; check its power and the cable"
+
+// The warning came once, straight after the tenth miss, and that was the last of the console.
+fn expect_left_at_tenth_miss(console: Str) {
+  expect printed("{console}: ").last_items(2) == [
+    "{console}: the station missed the countdown (10 so far); trying again",
+    "{console}: {keeps_restarting}",
+  ]
+
+  expect printed(keeps_restarting).size == 1
+}
+
+test "with --once, a unit that restarts in every countdown is left unfinished" {
+  looping = Script { chip: "0000000a", kind: :loops_in_countdown }
+  summary = tasks.limit_waits(1m, () => run([Stock.add(Script {}), Stock.add(looping)]))
+  expect_left_at_tenth_miss("slot2")
+  expect summary.unfinished == ["slot2"] and not summary.is_all_passed()
+  expect printed("PASS") == ["slot1: PASS unit ffffffff is LE-0001"]
+  expect ledger.read("books").all(entry => entry.console == "slot1")
+}
+
+test "restarts at the loader between the countdowns neither put off the warning nor make a loop" {
+  cut_at = List.filled_by(60, boot => if boot % 2 == 0 { Banner.loader } else { :countdown })
+  summary = tasks.limit_waits(1m, () => run([Stock.add(Script { cut_at })]))
+  expect_left_at_tenth_miss("slot1")
+  expect summary == Summary { unfinished: ["slot1"] } and ledger.read("books").is_empty()
+}
+
+fn expect_pass_after_twelve_misses(script: Script, once: Bool) {
+  summary = tasks.limit_waits(1m, () => run([Stock.add(script)], once: once))
+  expect summary.is_all_passed()
+  expect summary.verdicts.map(entry => copy entry.fact)
+    == [:finished(Outcome { chip: twin, verdict: :passed("LE-0001"), missed_countdowns: 12 })]
+}
+
+test "without --once, a unit that restarts in twelve countdowns gets one warning, and then passes" {
+  expect_pass_after_twelve_misses(Script { cut_at: List.filled(12, Banner.countdown) }, once: false)
+  expect printed(keeps_restarting).size == 1
+}
+
+test "twelve countdowns that run out get no warning" {
+  expect_pass_after_twelve_misses(Script { kind: :deaf(12) }, once: each(true, false))
+  expect printed(keeps_restarting).is_empty()
 }
