@@ -31,6 +31,8 @@ type Model {
   lost_writes: Int = 0,
   missed: Int = 0,
   run: List<Stage> = [],
+  cut_countdowns: Int = 0,
+  warned_at: List<Int> = [],  // how many countdowns had been missed at each warning
 }
 
 // Where a boot was when it ended.
@@ -38,6 +40,7 @@ type End = judged(Verdict) | missed | cut_off(Stage) | asked_to_restart
 
 fn Model.boot(edit self, life: Life) -> End {
   if life.is_blank { @has_number = false }
+  if Int(life.fate) >= Int(Fate.ends_in_application) { @cut_countdowns = 0 }
   match life.fate {
     :ends_in_rom => return :cut_off(:rom)
     :ends_in_memory => return :cut_off(:memory)
@@ -67,27 +70,31 @@ fn Model.boot(edit self, life: Life) -> End {
 }
 
 // The unit lives these boots, and goes silent in the last.
-fn expected_outcome(lives: [Life]) -> Outcome? {
-  var model = Model {}
+fn Model.live(edit self, lives: [Life]) -> Outcome? {
   for index, life in lives {
     is_last = index == lives.size - 1
-    verdict: Verdict = match model.boot(life) {
+    verdict: Verdict = match @boot(life) {
       :judged(reached) => reached
       :missed => {
-        (model.missed, model.run) = (model.missed + 1, [])
+        (@missed, @run) = (@missed + 1, [])
+        if life.fate is :ends_in_countdown and not is_last {
+          @cut_countdowns += 1
+          if @cut_countdowns == 10 { @warned_at.push(@missed) }
+        }
+
         continue
       }
       :asked_to_restart if is_last => :failed(:serial_check, :hang)
       :asked_to_restart => continue
       :cut_off(stage) if is_last => :failed(stage, :hang)
       :cut_off(stage) => {
-        model.run.push(stage)
-        if model.run.size < 5 { continue }
-        :failed(model.run.sorted_by(reached => Int(reached))[4], :restart_loop)
+        @run.push(stage)
+        if @run.size < 5 { continue }
+        :failed(@run.sorted_by(reached => Int(reached))[4], :restart_loop)
       }
     }
 
-    return Outcome { chip, verdict, missed_countdowns: model.missed }
+    return Outcome { chip, verdict, missed_countdowns: @missed }
   }
 
   none
@@ -145,12 +152,22 @@ fn Unit.serve_menu(edit self, from: Address, fate: Fate) {
   }
 }
 
-fn expect_agreement(lives: [Life]) {
-  var unit = Unit {}
+// Returns the outcome that both give.
+fn expect_agreement(lives: [Life]) -> ignorable Outcome? {
+  var unit = Unit {}, model = Model {}
   for index, life in lives { unit.boot(Address { chip, boot: u32(index) }, life) }
   unit.notices.append(unit.slot.fall_silent())
   outcomes = unit.notices.filter_map(notice => if notice is :finished(it) { it } else { none })
-  expect outcomes.size <= 1 and outcomes.first() == expected_outcome(lives)
+  expect outcomes.size <= 1 and outcomes.first() == model.live(lives)
+
+  var missed = 0, warned_at = List<Int>()
+  for notice in unit.notices {
+    if notice is :missed_countdown(count) { missed = count }
+    if notice is :loops_in_countdown { warned_at.push(missed) }
+  }
+
+  expect warned_at == model.warned_at
+  copy outcomes.first()
 }
 
 // Boots come in streaks of up to four, so that many runs end just short of a loop.
@@ -177,6 +194,18 @@ test "any two boots between two runs of restarts get the model's verdict" {
 test "restarts and misses between lost writes don't change how many writes a unit gets" {
   write = Life { fate: :obeys, is_blank: true }
   lives = [write, write, write].flat_map(life => [life, Life { fate: each(Fate.all[..5]) }][..])
-  expect_agreement(lives + [write][..])
-  expect expected_outcome(lives + [write][..])?.verdict == :failed(:serial_check, :number_lost)
+  expect expect_agreement(lives + [write][..])?.verdict == :failed(:serial_check, :number_lost)
+}
+
+test "any two boots between two runs of restarts in the countdown get the model's warnings" {
+  cut = Life { fate: :ends_in_countdown }
+  before = List.filled(each(0, 1, 9, 10, 11), cut)
+  for first in Fate.all {
+    for second in Fate.all {
+      between = [Life { fate: first, is_quiet: true }, Life { fate: second }]
+      for after in [1, 2, 10, 11, 21] {
+        expect_agreement(before + between[..] + List.filled(after, cut))
+      }
+    }
+  }
 }

@@ -42,8 +42,9 @@ pub type Notice =
   | holds(Chip, Serial)
   | restarted(Stage)
   | missed_countdown(count: Int)
-  | out_of_reach  // It's silent after a missed countdown, so it can't be restarted.
-  | stalled       // It's talking, but the work isn't moving.
+  | loops_in_countdown  // Those are still missed countdowns, so this is no verdict.
+  | out_of_reach        // It's silent after a missed countdown, so it can't be restarted.
+  | stalled             // It's talking, but the work isn't moving.
   | finished(Outcome)
 
 pub type Slot { boot: Boot = Boot.new(), job: Job = Job {} }

@@ -98,6 +98,15 @@ test "a missed countdown is retried without end" {
   }
 }
 
+test "the next unit's restarts in its countdown are counted from none" {
+  var slot = Slot.new()
+  for boot in 0..9 { _ = slot.boot_to(at(u32(boot)), :countdown) }
+  for boot in 0..30 {
+    notices = slot.boot_to(at(u32(boot), bo), :countdown)
+    expect notices.has(:loops_in_countdown) == (boot == 10)
+  }
+}
+
 test "silence is a hang at the last stage, unless nothing has been heard" {
   var slot = Slot.new()
   expect slot.fall_silent().is_empty()

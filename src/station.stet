@@ -252,6 +252,7 @@ fn describe(notice: Notice) -> Text? {
     :restarted(:self_test) => "restarted during the self-test, which is void"
     :restarted(stage) => "restarted during the {stage.title}"
     :missed_countdown(count) => "the station missed the countdown ({count} so far); trying again"
+    :loops_in_countdown => "keeps restarting during its countdown; check its power and the cable"
     :out_of_reach => "no answer since a missed countdown; check the cable, or cycle the power"
     :stalled => "the unit is talking but making no progress; check the cable and its speed"
     :finished(outcome) => describe_outcome(outcome)
