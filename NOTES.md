@@ -4,9 +4,6 @@
 - **What do the controllers say?** The spec gives no protocol, so this project defines one. It takes
   for granted that a controller knows its own chip ID, can tell one of its boots from the next, and
   can be restarted by a command.
-- **Is a unit that keeps restarting during its countdown a restart loop?** Here each such boot is a
-  missed countdown, so it never gets a verdict, and `--once` waits for it. Calling it a loop could
-  break rule 3, since a key that's pressed in time might have saved the boot.
 - **Must rule 1 survive a ledger that's cut short or put back from a backup?** Here it doesn't,
   since the file is the only record. It would take a second record on another disk, or a day's list
   that never repeats an earlier day's numbers.
@@ -27,7 +24,8 @@
    through. README.md gives the limits of this.
 2. A restart voids any test in progress. No unit gets a number unless it passed every self-test in
    one boot.
-3. A countdown that the station missed is retried, and is never counted as the unit's fault.
+3. A countdown that the station missed is retried, and is never counted as the unit's fault. No
+   number of missed countdowns fails a unit.
 4. A unit passes only if it shows its number after a restart.
 5. A failure is filed under the last stage that the unit reached.
 6. A number from elsewhere that a unit arrives with is never written over.
@@ -37,6 +35,11 @@
   the write or a check that finds the number lost starts the count again, and so does a missed
   countdown. It's filed under the furthest stage that those five boots reached.
 - A boot that ends during the countdown or in the application is a missed countdown.
+- A unit's boots that end during the countdown are also counted, until one reaches the menu or the
+  application, or another unit takes its place. Restarts at earlier stages leave the count as it is.
+  When it reaches ten there's one warning, and no verdict. `--once` then leaves that console, and
+  lists it as unfinished. Without it the station goes on, and warns again only if the count starts
+  again and reaches ten.
 - A unit has hung if it sends nothing through five seconds of being asked. Time in which the station
   was held up doesn't count. A unit that's pulled out partway, or whose watchdog takes longer than
   that, looks the same.

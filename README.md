@@ -33,9 +33,10 @@ The station prints each event, and ends with a summary like this:
   folder from day to day.
 - **`station --ledger LEDGER --serials LIST CONSOLE...`** takes up each unit that appears on the
   consoles, until Ctrl-C or until they all close. With `--once` it stops when each has had a
-  verdict. LIST has a number on each line, of up to 32 capitals, digits and hyphens. It exits with 0
-  if every unit passed, 1 if one didn't or was left unfinished, 2 if it couldn't start or couldn't
-  write the ledger, and 101 if its output was lost.
+  verdict, or has been left unfinished because its unit restarted during ten countdowns. LIST has a
+  number on each line, of up to 32 capitals, digits and hyphens. It exits with 0 if every unit
+  passed, 1 if one didn't or was left unfinished, 2 if it couldn't start or couldn't write the
+  ledger, and 101 if its output was lost.
 - **`report LEDGER`** lists each unit's latest verdict, and the spent numbers that need explaining. It
   ends with any chip IDs that were given more than one number. It can run beside a station.
 - **`rack FOLDER SLOT...`** simulates a controller for each SLOT, at FOLDER/slot1 and so on, and

@@ -42,7 +42,7 @@ type Terminals = List<cli.File> where it.size > 0
 data StationOptions {
   ledger: cli.File,   // the folder that init made
   serials: cli.File,  // the day's serial numbers, one on each line
-  once: Bool,         // stop when each console has had a verdict
+  once: Bool,         // stop when each console has had a verdict, or is given up on
 }
 
 StationOptions is cli.Cli { ledger as "--ledger FOLDER" }

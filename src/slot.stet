@@ -6,6 +6,7 @@ import ./protocol { Address, Chip, Command, Reply, SelfTest, Serial }
 import ./recognizer { Heard }
 
 const restarts_in_a_loop = 5
+const cut_countdowns_to_warn = 10
 const max_lost_writes = 3
 
 type Step = testing | numbering | writing(Serial) | checking(Serial, written_in: Address) | done
@@ -24,6 +25,7 @@ type Job {
   cut_off_at: ProofOnly<List<Stage>> = proof_only([]),
   lost_writes: Int = 0,
   missed_countdowns: Int = 0,
+  cut_countdowns: Int = 0,  // boots that ended there, since one reached the menu or the application
 }
   claim @chip is not none or @step is :testing | :done
   claim if @step is :writing(serial) | :checking(serial, _) { @given == serial }
@@ -75,6 +77,10 @@ spec fn Slot.own_restart(self, heard: Heard) -> Stage? {
 
 spec fn Slot.is_miss(self, heard: Heard) -> Bool {
   @boot.is_ended_by(heard) and not @is_done() and @boot.place is :countdown | :application
+}
+
+spec fn Slot.is_cut_countdown(self, heard: Heard) -> Bool {
+  @is_miss(heard) and @boot.place is :countdown
 }
 
 spec fn Slot.is_at_menu_of(self, address: Address) -> Bool {
@@ -174,6 +180,21 @@ pub fn Slot.hear(edit self, heard: Heard) -> List<Notice> {
   // Each miss is reported as one.
   claim result.any(notice => notice is :missed_countdown(_)) == (old self).is_miss(heard)
 
+  // Boots that end during the countdown add up, until the menu, the application or another unit.
+  claim if not (old self).is_done() and result.all(notice => notice is not :finished(_)) {
+    if @boot.place is :menu | :application
+        or (old @job.chip is not none and @job.chip != old @job.chip) {
+      @job.cut_countdowns == 0
+    } else {
+      @job.cut_countdowns
+        == old @job.cut_countdowns + if (old self).is_cut_countdown(heard) { 1 } else { 0 }
+    }
+  }
+
+  // The tenth gets a warning, and nothing else does.
+  claim result.has(:loops_in_countdown)
+    == ((old self).is_cut_countdown(heard) and old @job.cut_countdowns == 9)
+
   // The unit's own restarts add up, until a miss, a finished step or another unit.
   claim if not (old self).is_done() and result.all(notice => notice is not :finished(_)) {
     if (old self).is_miss(heard)
@@ -272,11 +293,16 @@ pub fn Slot.hear(edit self, heard: Heard) -> List<Notice> {
   }
 
   var notices = List<Notice>()
-  if @boot.is_ended_by(heard) and @job.count_restart(@boot.place) is some(notice) {
-    notices.push(notice)
+  if @boot.is_ended_by(heard) and not @is_done() {
+    if @job.count_restart(@boot.place) is some(notice) { notices.push(notice) }
+    if @boot.place is :countdown {
+      @job.cut_countdowns += 1
+      if @job.cut_countdowns == cut_countdowns_to_warn { notices.push(:loops_in_countdown) }
+    }
   }
 
   @boot.hear(heard)
+  if @boot.place is :menu | :application { @job.cut_countdowns = 0 }
   :reply(reply) = heard else return notices
   if @job.chip != reply.from.chip {
     if @job.chip is some(earlier) and @job.step is not :done { notices.push(:taken_out(earlier)) }
@@ -433,7 +459,7 @@ fn Job.stage_at(self, place: Place) -> Stage? {
 // Accounts for a boot that ended at this place.
 fn Job.count_restart(edit self, place: Place) -> Notice? {
   was_asked_for = place is :menu and @step is :checking(_, _)
-  if was_asked_for or @step is :done { return none }
+  if was_asked_for { return none }
   if place is :countdown | :application {
     (@restarts, @furthest, @cut_off_at) = (0, :rom, proof_only([]))
     @missed_countdowns += 1

@@ -20,7 +20,8 @@ pub port Consoles {
   write(console: Size, bytes: [u8])
 }
 
-// With `once`, each console is left alone after its first verdict.
+// With `once`, each console is left alone after its first verdict, or once its unit keeps
+// restarting during the countdown.
 pub data Station { ledger: Path, consoles: List<Text>, once: Bool }
 
 // `verdicts` has each unit's latest, sorted by console.
@@ -28,7 +29,11 @@ pub data Summary { verdicts: List<Entry> = [], unfinished: List<Text> = [] }
 
 // A console is unfinished if it's left partway through a unit, or with `once`, before one, or if a
 // unit there was dropped with no verdict.
-type Progress { has_verdict: Bool = false, is_unfinished: Bool = false }
+type Progress {
+  has_verdict: Bool = false,
+  is_unfinished: Bool = false,
+  loops_in_countdown: Bool = false,
+}
 
 pub fn Summary.is_all_passed(self) -> Bool {
   @unfinished.is_empty()
@@ -143,6 +148,7 @@ fn Station.mind(self, index: Size) -> Progress {
 
     withdraw_shared_number(name, edit watch.slot)
     @take_in(name, received, edit watch, edit progress)
+    if @once and progress.loops_in_countdown { break }
     if @once and progress.has_verdict { return progress }
     if not tasks.yield_now() { break }
 
@@ -235,6 +241,7 @@ fn Station.note(self, console: Str, notice: Notice, edit progress: Progress) {
 
   if notice is :holds(chip, serial) { ledger.note_seen(@ledger, console, chip, serial) }
   if notice is :taken_out(_) | :lost_track(_) { progress.is_unfinished = true }
+  if notice is :loops_in_countdown { progress.loops_in_countdown = true }
   if notice is :finished(outcome) {
     ledger.record(@ledger, console, :finished(outcome))
     progress.has_verdict = true
