@@ -1,40 +1,31 @@
 # Notes
 
 ## Open questions about the spec
-- **What do the controllers say?** The spec gives no protocol, so this project defines one. It takes
-  for granted that a controller knows its own chip ID, can tell one of its boots from the next, and
-  can be restarted by a command.
-- **Must rule 1 survive a ledger that's cut short or put back from a backup?** Here it doesn't,
-  since the file is the only record. It would take a second record on another disk, or a day's list
-  that never repeats an earlier day's numbers.
-- **Should a swap be able to count as a loop's fifth restart?** Here it can, so the unit that left
-  fails after four of its own. The other way is to hold the verdict until the next boot gives its
-  ID, which a looping unit may never do.
-- **Does a restart void the self-tests that had already passed?** Here it does, until all of them
-  have passed in one boot. After that they stand.
-- **Is there a limit on retrying a missed countdown?** Here there's none, since giving up would
-  count the misses against the unit. A unit that can't hear the key never gets a verdict.
-- **What of a missed countdown of which nothing could be read?** If no answer from the application
-  gets through either, it looks just like a fault at the last stage that was recognized, and is
-  counted as one. Keeping rule 3 there would mean never failing a unit at the loader or before it.
+None.
 
 ## Rules that must always hold
 1. A serial number that may have been written to one unit is never given to another, even if it has
    the same chip ID, the station is killed or loses power, or someone swaps the unit halfway
    through. README.md gives the limits of this.
 2. A restart voids any test in progress. No unit gets a number unless it passed every self-test in
-   one boot.
+   one boot. Once they have all passed, they stand.
 3. A countdown that the station missed is retried, and is never counted as the unit's fault. No
-   number of missed countdowns fails a unit.
+   number of missed countdowns fails a unit. One of which nothing at all could be read, not even the
+   application's answer, is counted as a fault at the last stage that was recognized.
 4. A unit passes only if it shows its number after a restart.
 5. A failure is filed under the last stage that the unit reached.
 6. A number from elsewhere that a unit arrives with is never written over.
 
 ## Other rules
+- This project defines what the controllers say. It takes for granted that a controller knows its
+  chip ID, can tell one of its boots from the next, and can be restarted by a command.
 - A restart loop is five restarts in a row that the station didn't ask for. Finishing the tests,
   the write or a check that finds the number lost starts the count again, and so does a missed
   countdown. It's filed under the furthest stage that those five boots reached.
-- A boot that ends during the countdown or in the application is a missed countdown.
+- A swap looks like a restart until the next unit gives its ID. So it can be a loop's fifth, which
+  fails the unit that left after four of its own, or the tenth during a countdown.
+- A boot that ends during the countdown or in the application is a missed countdown. One that runs
+  out is retried without limit, so a unit that can't hear the key never gets a verdict.
 - A unit's boots that end during the countdown are also counted, until one reaches the menu or the
   application, or another unit takes its place. Restarts at earlier stages leave the count as it is.
   When it reaches ten there's one warning, and no verdict. `--once` then leaves that console, and
@@ -78,6 +69,8 @@
   it, and won't start on one that's damaged, apart from a last line that a crash left unfinished.
   A last entry that has only lost its line's end is kept. Zeros are put down to a crash only if
   they fill the line's part of a 512-byte sector, and there are at least two.
+- The ledger's file is the only record, so rule 1 doesn't survive one that's cut short or put back
+  from a backup.
 - The station puts each console in raw mode, and leaves its speed as it was.
 - A rack that's killed outright leaves its links behind, until the next rack in that folder starts.
   That removes every link there from a slot's name to a pseudo-terminal, and nothing else.

@@ -73,25 +73,33 @@ share an ID can't be told apart:
   so one unit's pass can hide another's failure. The station prints each verdict as it comes, and
   the ledger keeps them all.
 
+The ledger is the only record of what's spent. **After it's put back from a backup, only a list that
+no station has loaded before is safe.** The same goes for a ledger that was cut short.
+
 ## What's proved
 
 The proofs start from the banners and replies that were recognized, and end at the bytes that are
 handed to a console or to the ledger's file. Of what a console printed before the station started,
 only the numbers that it shows are covered. That just its last boot counts is only tested.
 
-- **Choosing a number.** The number that's chosen for a unit has never been given to another or seen
-  on one, as far as the ledger knows. No number is ever freed. After each wait for the console or
-  the ledger, it's looked up again before anything is sent or heard, and withdrawn if it has turned
-  up on another unit. Units are told apart by their chip IDs alone.
+- **Choosing a number.** A unit gets either the number that it already has, or one that has never
+  been given or seen under any ID, as far as the ledger knows. What it has is the last number that
+  it was given since it was taken up, or else the last that it showed. If that was given to its ID,
+  it keeps it, unless it's been seen under another. No number is ever freed. After each wait for the
+  console or the ledger, it's looked up again before anything is sent or heard, and withdrawn if it
+  has turned up under another ID. A swap is only noticed by a change of ID.
+- **Numbers from elsewhere.** If a unit has a number that the ledger didn't give to its ID, none is
+  chosen to go over it.
 - **Writing it.** All that the station sends is the slot's command and the key, to that slot's
   console. If the command writes a number, that number was chosen for the unit that it names, and
   its line was added to the ledger and synced first. That a frame or a line reads back as it was
   meant, and that a synced line survives a power cut, is only tested.
 - **Numbers seen on units.** Each number that a unit is recognized to show at its menu is spent from
-  then on. If the ledger didn't have it on that unit, it's added and synced, or the station stops.
-- **Opening the ledger.** The numbers that a station starts with as spent are exactly those in the
-  file's entries. Every line that can be read is an entry, and only the last line is ever left out.
-  Telling whether that one was torn by a crash or damaged later is only tested.
+  then on. If the ledger didn't have it under that ID, it's added and synced, or the station stops.
+- **Opening the ledger.** The numbers that a station starts with as spent, and as given to each ID,
+  are exactly those in the file's entries. Every line that can be read is an entry, and only the
+  last line is ever left out. Telling whether that one was torn by a crash or damaged later is only
+  tested.
 - **Restarts.** A boot banner, or a reply from another boot, voids the tests so far. A unit only
   goes on to be numbered when one of its boots has passed all four. A test that fails in the boot
   that's at the menu fails the unit.
@@ -100,6 +108,9 @@ only the numbers that it shows are covered. That just its last boot counts is on
   recognized, neither a restart nor silence gives the unit a verdict or counts toward a loop, until
   it has been heard at another stage. A unit that has identified itself and is in its application is
   told to restart, however many countdowns were missed.
+- **Restarts during the countdown.** They're counted until a boot reaches the menu or the
+  application, or another unit gives its ID. The tenth raises the warning, and nothing else does.
+  Printing it, and leaving the console with `--once`, are only tested.
 - **Restart loops.** A unit's fifth restart of its own is a loop, and nothing else is. The count
   starts again at a missed countdown, a finished step or another unit.
 - **Stages.** A loop is filed under the furthest stage that its five boots were heard to reach, and
@@ -124,16 +135,16 @@ tested, and neither is proved.
 
 ## What's only tested
 
-Recognizing banners and frames, the limit of three writes, the warnings, the exit codes, the lock on
-the ledger, the summary, the report, the simulator and the terminals. So is timing, apart from how
-often a message is due, and that a pause of the station's counts as at most 250 ms of a hang's five
-seconds.
+Recognizing banners and frames, the limit of three writes, the other warnings, the exit codes, the
+lock on the ledger, the summary, the report, the simulator and the terminals. So is timing, apart
+from how often a message is due, and that a pause of the station's counts as at most 250 ms of a
+hang's five seconds.
 
 The tests run every kind of unit with noise, and the station through crashes, power cuts and a
 failing disk. They compare a slot with a separate model of the rules, on mixed runs of restarts,
-misses, lost writes and hangs. The scripts in test/ freeze and kill the built program on real
-pseudo-terminals, and run 128 consoles against a ledger of 100,000 units. The station has only met
-the simulator, and no real controller.
+misses, lost writes and hangs, and check that no number is sent to two units that share an ID. The
+scripts in test/ freeze and kill the built program on real pseudo-terminals, and run 128 consoles
+against a ledger of 100,000 units. The station has only met the simulator, and no real controller.
 
 ## What's checked as it runs
 
