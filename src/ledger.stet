@@ -51,6 +51,19 @@ fn OpenBook.give(edit self, chip: Chip, own: Serial?) -> Choice {
   claim (result is :refused(:foreign_number))
     == (own is some(held) and not (old @numbers).was_given(held, chip))
 
+  claim if own is some(kept)
+      and (old @numbers).was_given(kept, chip)
+      and not (old @numbers).is_on_another(kept, chip) {
+    result == :chosen(kept)
+  }
+
+  // Only the number that's chosen becomes this ID's own, so asking again can't change a refusal.
+  claim every number: Serial, holder: Chip {
+    @numbers.was_given(number, holder)
+      == ((old @numbers).was_given(number, holder)
+        or (result == :chosen(number) and holder == chip))
+  }
+
   :chosen(@numbers.give(chip, own, @list)) catch refusal { :refused(refusal) }
 }
 

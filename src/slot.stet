@@ -255,7 +255,7 @@ pub fn Slot.hear(edit self, heard: Heard) -> List<Notice> {
   // A number that's been given stays with its unit, and isn't handed on to the next.
   claim @job.given == if @job.chip == old @job.chip { old @job.given } else { none }
 
-  // Nor is one that it has shown, and a unit that has shown one is never taken for blank.
+  // So does the last one that it showed, even if it has shown none since.
   claim if heard is :reply(Reply { says: :in_menu(some(serial)), .. }) {
     @job.shown == serial
   } else {
