@@ -1,7 +1,9 @@
 # Notes
 
 ## Open questions about the spec
-None.
+- No request may stop the station or cost a countdown, however large it is, but the ticket gives no
+  limit for a top-up. A list that grows without end would do both. So a top-up is refused if its
+  numbers and those that are left come to more than 5,000,000. Is that enough?
 
 ## Rules that must always hold
 1. A serial number that may have been written to one unit is never given to another, even if it has
@@ -15,6 +17,12 @@ None.
 4. A unit passes only if it shows its number after a restart.
 5. A failure is filed under the last stage that the unit reached.
 6. A number from elsewhere that a unit arrives with is never written over.
+7. Once `pause` succeeds, that console is sent nothing and gets no verdict until it's retested.
+8. No mix of requests gives one number to two units, or passes a unit on tests from before its
+   retest.
+9. No request, however slow, large or malformed, stops the station or makes another console miss a
+   countdown.
+10. Only the station's user, or root, can reach it, and never over a network.
 
 ## Other rules
 - This project defines what the controllers say. It takes for granted that a controller knows its
@@ -52,9 +60,10 @@ None.
   unit fails and keeps that number, which is then never given out.
 - A unit that has shown a number isn't taken for blank if it loses that before its verdict. A wrong
   number that it shows after it's been given one is a lost write, and is written over.
-- After a verdict, a unit is left alone until another takes its place, or until its console has been
-  silent for five seconds. So one that's swapped in sooner, and loops without ever giving its ID, is
-  taken for the last. A looping unit whose ID only gets through after its verdict gets a second.
+- After a verdict, a unit is left alone until another takes its place, it's retested, or its console
+  has been silent for five seconds. So one that's swapped in sooner, and loops without ever giving
+  its ID, is taken for the last. A looping unit whose ID only gets through after its verdict gets a
+  second.
 - A unit that's swapped for another before its verdict gets none. The station names it, lists its
   console as unfinished and exits with 1.
 - Of what a console printed before the station started, only the last boot counts, though any number
@@ -63,8 +72,26 @@ None.
 - The summary and the exit code go by each unit's latest verdict, on whichever console it was.
 - A hang in a boot that gave no ID is filed under an unknown unit. If a known unit was partway, it
   gets no verdict, and is named and listed as unfinished in the same way.
-- The day's list is read once, at the start. Repeated and spent numbers in it are skipped. When it
-  runs out, good units are put on hold, and aren't failed.
+- The day's list is read once, at the start, and a top-up adds to its end for that run. Repeated and
+  spent numbers are skipped. When it runs out, good units are put on hold, and aren't failed. A
+  top-up that adds a number retests each console that shows a hold and isn't silent, and any whose
+  hold was just being saved.
+- `status` shows a verdict until a unit is next taken up there, and `empty` until something is
+  recognized after the start or a retest. Any byte puts off `silent`, as it does a hang, but only
+  something that's recognized ends it.
+- A console that has closed, or that `--once` has left, keeps its state, and can't be paused or
+  retested. It's no longer watched, so its verdict doesn't turn silent. With `--once` a paused
+  console is left as `unfinished`, so a second pause of it is refused.
+- A paused console gets no warning, and a number that's shown there is still spent. A unit that was
+  partway is dropped, and its console is listed as unfinished unless that ID later gets a verdict
+  there. If it had given no ID, any later verdict there will do.
+- A retest is refused while a unit is being worked on, even a silent one. Otherwise it takes up what
+  is there as a new arrival. Of what the console printed before, only the numbers shown count.
+- A unit that's first heard at its menu or in its application after a retest is restarted, however
+  much later that is. That's neither a missed countdown nor a step toward a loop. If it goes silent
+  at its menu instead, it has hung at the self-test.
+- The station listens at `station.sock` in the ledger's folder. If it can't make that socket, it
+  says so, and runs without it. A request that hasn't all arrived in five seconds is dropped.
 - One station uses a ledger at a time. It stops if the ledger can't be written or is changed under
   it, and won't start on one that's damaged, apart from a last line that a crash left unfinished.
   A last entry that has only lost its line's end is kept. Zeros are put down to a crash only if
