@@ -11,6 +11,7 @@ pub shared port Book = OpenBook {
   note_seen,
   is_on_another,
   is_first_given,
+  numbers_left,
   stamp,
   note_added,
   added,
@@ -21,9 +22,14 @@ pub shared port Book = OpenBook {
 pub type OpenBook {
   numbers: Numbers,
   list: List<Serial>,
+  unspent: Set<Serial>,
   last_stamp: Stamp,
   new_entries: List<Entry> = [],
 }
+  claim every serial: Serial {
+    @unspent.has(serial) == (@list.has(serial) and not @numbers.is_spent(serial))
+  }
+
   claim every method {
     every serial: Serial, chip: Chip {
       if (old @numbers).may_be_on(serial, chip) { @numbers.may_be_on(serial, chip) }
@@ -64,7 +70,9 @@ fn OpenBook.give(edit self, chip: Chip, own: Serial?) -> Choice {
         or (result == :chosen(number) and holder == chip))
   }
 
-  :chosen(@numbers.give(chip, own, @list)) catch refusal { :refused(refusal) }
+  chosen = @numbers.give(chip, own, @list) catch refusal { return :refused(refusal) }
+  @unspent.swap_remove(chosen)
+  :chosen(chosen)
 }
 
 fn OpenBook.note_seen(edit self, chip: Chip, serial: Serial) -> Bool {
@@ -76,6 +84,7 @@ fn OpenBook.note_seen(edit self, chip: Chip, serial: Serial) -> Bool {
     @numbers.was_given(number, holder) == (old @numbers).was_given(number, holder)
   }
 
+  @unspent.swap_remove(serial)
   @numbers.note_seen(serial, chip)
 }
 
@@ -88,6 +97,8 @@ fn OpenBook.is_on_another(self, chip: Chip, serial: Serial) -> Bool {
 fn OpenBook.is_first_given(self, chip: Chip, serial: Serial) -> Bool {
   @numbers.is_first_given(serial, chip)
 }
+
+fn OpenBook.numbers_left(self) -> Size { @unspent.size }
 
 fn OpenBook.stamp(self) -> Stamp { @last_stamp }
 
@@ -146,7 +157,9 @@ pub fn open(folder: Path, take list: List<Serial>) -> OpenBook {
   intact = concat([file[..contents.size], "\n"])
   io.save(file_in(folder), intact)
   last_stamp = Stamp { size: intact.size, modified: io.open(file_in(folder)).stat().modified }
-  OpenBook { numbers: replay(contents.entries), list, last_stamp }
+  numbers = replay(contents.entries)
+  unspent = Set.of(list.filter(serial => not numbers.is_spent(serial)))
+  OpenBook { numbers, list, unspent, last_stamp }
 }
 
 spec fn has_just(numbers: Numbers, saved: [Entry]) -> Bool {

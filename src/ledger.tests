@@ -117,3 +117,18 @@ test "a spent number isn't given again after a flipped bit leaves a zero in the 
   io.save("books/ledger.log", file)
   expect reserve_once(chips[1]) fails entries.Damaged { line_number: 2 }
 }
+
+test "the numbers left are the list's distinct ones that are neither given nor seen" {
+  create("books")
+  expect reserve_once(chips[0]) == "LE-1"
+  with Book = open("books", list + list) {
+    expect Book.numbers_left() == 2
+    _ = reserve("books", "slot1", chips[0], "LE-1")
+    note_seen("books", "slot1", chips[1], "OLD-1")
+    expect Book.numbers_left() == 2
+    for chip in chips { note_seen("books", "slot1", chip, "LE-3") }
+    expect Book.numbers_left() == 1
+    _ = reserve("books", "slot1", chips[2], none)
+    expect Book.numbers_left() == 0
+  }
+}

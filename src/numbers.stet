@@ -101,6 +101,8 @@ pub fn Numbers.give(edit self, chip: Chip, own: Serial?, list: [Serial]) -> Seri
   serial
 }
 
+pub fn Numbers.is_spent(self, serial: Serial) -> Bool { @holders.has(serial) }
+
 pub fn Numbers.is_on_another(self, serial: Serial, chip: Chip) -> Bool {
   claim result == any other: Chip { other != chip and @may_be_on(serial, other) }
 
