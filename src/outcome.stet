@@ -19,6 +19,15 @@ pub type Verdict = passed(Serial) | failed(Stage, Fault) | unnumbered
 // `chip` is none if the unit never got its ID across.
 pub data Outcome { chip: Chip?, verdict: Verdict, missed_countdowns: Int }
 
+pub fn Outcome.description(self) -> Text {
+  unit = "unit {@chip else "unknown"}"
+  match @verdict {
+    :passed(serial) => "PASS {unit} is {serial}"
+    :failed(stage, fault) => "FAIL {unit} at the {stage.title}: {fault.description()}"
+    :unnumbered => "HOLD {unit} is good, but the day's list has run out"
+  }
+}
+
 pub fn Fault.description(self) -> Text {
   match self {
     :hang => "went silent"

@@ -116,6 +116,8 @@ pub spec fn reports_number(notices: [Notice], heard: Heard) -> Bool {
 
 pub fn Slot.is_done(self) -> Bool { @job.step is :done }
 
+pub fn Slot.chip(self) -> Chip? { @job.chip }
+
 pub fn Slot.is_restart(self, heard: Heard) -> Bool { @boot.is_ended_by(heard) }
 
 pub fn Slot.is_busy(self) -> Bool {

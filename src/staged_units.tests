@@ -13,33 +13,49 @@ const twin: Chip = "ffffffff"
 
 // The unit says that it has stored a number, but hasn't, in its first `lost_writes` writes. Its
 // first boots end as they print the banners in `cut_at`.
-data Script {
+pub data Script {
   chip: Chip = twin,
   kind: Kind = :healthy,
   lost_writes: Int = 0,
   cut_at: List<Banner> = [],
 }
 
-data Unit { controller: Controller, script: Script, sent: List<Serial> = [], unread: Text = "" }
+pub data Unit { controller: Controller, script: Script, sent: List<Serial> = [], unread: Text = "" }
 
-shared port Stock = Shelves { add, plug_in, take_output, receive, unit }
+pub shared port Stock = Shelves { add, plug_in, swap, print, close, take_output, receive, unit }
 
-// `plugged` has the unit that's on each console.
-type Shelves { units: List<Unit> = [], plugged: List<Size> = [] }
+// `stray` is output that comes from no unit.
+pub data Line { unit: Size?, stray: Text = "", is_closed: Bool = false }
+
+pub data Shelves { units: List<Unit> = [], lines: List<Line> = [] }
 
 fn Shelves.add(edit self, script: Script) -> Size {
   @units.push(Unit { controller: Controller.new(script.chip, script.kind, 0s), script })
   @units.size - 1
 }
 
-fn Shelves.plug_in(edit self, units: List<Size>, now: Duration) {
-  for unit in units { @units[unit].controller.restart(now) }
-  @plugged = units
+fn Shelves.plug_in(edit self, units: List<Size?>, now: Duration) {
+  for unit in units {
+    if unit is some(at) { @units[at].controller.restart(now) }
+  }
+
+  @lines = units.map(unit => Line { unit })
 }
 
-fn Shelves.take_output(edit self, console: Size, now: Duration) -> Text {
-  edit unit = @units[@plugged[console]]
-  output = replace(edit unit.unread, "") + unit.controller.run_until(now)
+// Only the cable is moved, so the unit doesn't restart.
+fn Shelves.swap(edit self, console: Size, unit: Size?) { @lines[console].unit = unit }
+
+fn Shelves.print(edit self, console: Size, text: Text) { @lines[console].stray.add(text) }
+
+fn Shelves.close(edit self, console: Size) { @lines[console].is_closed = true }
+
+// Returns none if the console has closed.
+fn Shelves.take_output(edit self, console: Size, now: Duration) -> Text? {
+  if @lines[console].is_closed { return none }
+  stray = replace(edit @lines[console].stray, "")
+  plugged = @lines[console].unit else return stray
+  edit unit = @units[plugged]
+  output = stray + replace(edit unit.unread, "") + unit.controller.run_until(now)
   if unit.script.cut_at.first() is some(banner) and output.contains(banner.text) {
     _ = unit.script.cut_at.remove(0)
     unit.controller.restart(now)
@@ -49,7 +65,8 @@ fn Shelves.take_output(edit self, console: Size, now: Duration) -> Text {
 }
 
 fn Shelves.receive(edit self, console: Size, bytes: List<u8>, now: Duration) {
-  edit unit = @units[@plugged[console]]
+  plugged = @lines[console].unit else return
+  edit unit = @units[plugged]
   if command_in(bytes) is :order(to, :write(serial)) {
     unit.sent.push(serial)
     if unit.sent.size <= unit.script.lost_writes {
@@ -73,20 +90,21 @@ fn command_in(message: [u8]) -> Command {
 
 fn uptime() -> Duration { Clock.monotonic() - MonotonicTime.distant_past() }
 
-type Cables {}
+pub data Cables {}
 
-Cables is Consoles {
+pub Cables is Consoles {
   fn backlog(self, _console: Size) -> List<u8> { [] }
 
   fn read(self, console: Size) -> Consoles.read {
     if tasks.sleep(50ms) is not :woke { return :received([]) }
-    :received(Stock.take_output(console, uptime()).into_bytes())
+    output = Stock.take_output(console, uptime()) else return :closed
+    :received(output.into_bytes())
   }
 
   fn write(self, console: Size, bytes: [u8]) { Stock.receive(console, bytes, uptime()) }
 }
 
-fn disk_with_ledger() -> FakeDisk {
+pub fn disk_with_ledger() -> FakeDisk {
   var disk = FakeDisk.new()
   disk.files["books/ledger.log"] = copy entries.header.bytes
   disk
@@ -94,15 +112,21 @@ fn disk_with_ledger() -> FakeDisk {
 
 with Fs, Disk, FileInfo, FileControl = disk_with_ledger(), Stock = Shelves {}, Consoles = Cables {}
 
-// Puts these units on the consoles, and runs a station whose list starts at LE-0001.
-fn run(units: List<Size>, list_size: Size = 100, once: Bool = true) -> Summary {
-  Stock.plug_in(units, uptime())
-  list = List.filled_by(list_size, at => {
+pub fn day_list(size: Size) -> List<Serial> {
+  List.filled_by(size, at => {
     Serial.of("LE-{(at + 1).zero_pad(4)}") else panic("that's a serial number")
   })
+}
 
+// Puts these units on the consoles.
+pub fn station_with(units: List<Size?>, once: Bool) -> Station {
+  Stock.plug_in(units, uptime())
   consoles = List.filled_by(units.size, at => "slot{at + 1}")
-  Station { ledger: "books", consoles, once }.run(list)
+  Station { ledger: "books", consoles, once }
+}
+
+fn run(units: List<Size>, list_size: Size = 100, once: Bool = true) -> Summary {
+  station_with(units.map(unit => some(unit)), once).run(day_list(list_size))
 }
 
 // Runs a station for one new unit, and returns its verdict.

@@ -1,11 +1,13 @@
 // Watches the consoles, each in a task of its own, so that none waits on another's countdown.
 import tasks
+import ./board { Board, Rows, State }
 import ./entries { Entry }
 import ./ledger { Book }
 import ./numbers { Refusal }
 import ./outcome { Outcome }
 import ./protocol { Chip, Serial }
 import ./report
+import ./requests { Request, Response }
 import ./slot { Notice, Slot }
 import ./watch { Watch }
 
@@ -30,7 +32,7 @@ pub data Summary { verdicts: List<Entry> = [], unfinished: List<Text> = [] }
 // A console is unfinished if it's left partway through a unit, or with `once`, before one, or if a
 // unit there was dropped with no verdict.
 type Progress {
-  has_verdict: Bool = false,
+  verdict: Outcome? = none,  // the latest
   is_unfinished: Bool = false,
   loops_in_countdown: Bool = false,
 }
@@ -41,13 +43,29 @@ pub fn Summary.is_all_passed(self) -> Bool {
 }
 
 // Runs until every console has finished or closed, or until it's canceled. If the ledger can't be
-// written, it stops them all and fails.
-pub fn Station.run(self, take list: List<Serial>) -> Summary {
+// written, it stops them all and fails. `operator` runs meanwhile, with a function that answers
+// requests, and the station stops if it returns.
+pub fn Station.run_attended(
+  self,
+  take list: List<Serial>,
+  operator: fn(concurrent fn(take Request) -> Response),
+) -> Summary {
   claim before ledger.open(opened, _) { opened == @ledger and ledger.lock(@ledger) returned _ }
 
   _lock = ledger.lock(@ledger)
-  with Book = ledger.open(@ledger, list) {
-    ends = tasks.map_index(@consoles.size, index => @mind(index))
+  with Book = ledger.open(@ledger, list), Board = Rows.new(@consoles.size) {
+    (_, ends) = tasks.all(
+      () => {
+        operator(request => requests.answer(@consoles, request))
+        tasks.cancel_siblings()
+      },
+      () => {
+        minded = tasks.map_index(@consoles.size, index => @mind(index))
+        tasks.cancel_siblings()
+        minded
+      },
+    )
+
     var summary = Summary { verdicts: report.latest_verdicts(Book.added()) }
     summary.verdicts.sort_by(entry => @consoles.find(entry.console) else panic("it's one of these"))
     for index, name in @consoles {
@@ -56,6 +74,10 @@ pub fn Station.run(self, take list: List<Serial>) -> Summary {
 
     summary
   }
+}
+
+pub fn Station.run(self, take list: List<Serial>) -> Summary {
+  @run_attended(list, _ => { _ = tasks.sleep(forever) })
 }
 
 spec fn was_saved_for(books: Path, chip: Chip, serial: Serial) -> Bool {
@@ -132,7 +154,7 @@ fn Station.mind(self, index: Size) -> Progress {
     last Slot.is_busy returned is_busy and (not is_busy or result.is_unfinished)
   }
 
-  claim if succeeds and @once { result.has_verdict or result.is_unfinished }
+  claim if succeeds and @once { result.verdict is not none or result.is_unfinished }
 
   name = @consoles[index]
   var watch = Watch.new(), progress = Progress {}, received = List<u8>()
@@ -148,8 +170,13 @@ fn Station.mind(self, index: Size) -> Progress {
 
     withdraw_shared_number(name, edit watch.slot)
     @take_in(name, received, edit watch, edit progress)
-    if @once and progress.loops_in_countdown { break }
-    if @once and progress.has_verdict { return progress }
+    if @once and progress.loops_in_countdown {
+      Board.show(index, :unfinished)
+      break
+    }
+
+    Board.show(index, state_of(watch, progress))
+    if @once and progress.verdict is not none { return progress }
     if not tasks.yield_now() { break }
 
     if watch.slot.wants_number() is some((chip, own)) {
@@ -170,12 +197,18 @@ fn Station.mind(self, index: Size) -> Progress {
     if watch.message_due(Clock.monotonic()) is some(message) { Consoles.write(index, message) }
     received = receive(index, until: watch.repeat_at) else {
       Console.print("{name}: the console has closed")
+      Board.show(index, :closed)
       break
     }
   }
 
   if @once or watch.slot.is_busy() { progress.is_unfinished = true }
   progress
+}
+
+fn state_of(watch: Watch, progress: Progress) -> State {
+  if watch.slot.is_busy() { return :working(watch.slot.chip(), watch.is_silent) }
+  if progress.verdict is some(outcome) { :judged(outcome, watch.is_silent) } else { :empty }
 }
 
 // Another console may see the slot's number on its own unit during any wait. So call this after the
@@ -244,7 +277,7 @@ fn Station.note(self, console: Str, notice: Notice, edit progress: Progress) {
   if notice is :loops_in_countdown { progress.loops_in_countdown = true }
   if notice is :finished(outcome) {
     ledger.record(@ledger, console, :finished(outcome))
-    progress.has_verdict = true
+    progress.verdict = outcome
   }
 
   if describe(notice) is some(text) { Console.print("{console}: {text}") }
@@ -262,15 +295,6 @@ fn describe(notice: Notice) -> Text? {
     :loops_in_countdown => "keeps restarting during its countdown; check its power and the cable"
     :out_of_reach => "no answer since a missed countdown; check the cable, or cycle the power"
     :stalled => "the unit is talking but making no progress; check the cable and its speed"
-    :finished(outcome) => describe_outcome(outcome)
-  }
-}
-
-fn describe_outcome(outcome: Outcome) -> Text {
-  unit = "unit {outcome.chip else "unknown"}"
-  match outcome.verdict {
-    :passed(serial) => "PASS {unit} is {serial}"
-    :failed(stage, fault) => "FAIL {unit} at the {stage.title}: {fault.description()}"
-    :unnumbered => "HOLD {unit} is good, but the day's list has run out"
+    :finished(outcome) => outcome.description()
   }
 }

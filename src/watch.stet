@@ -14,6 +14,7 @@ const terminal_buffer_size = 4095  // A terminal keeps at least this much, and m
 pub type Watch {
   pub slot: Slot = Slot.new(),
   pub readonly repeat_at: MonotonicTime = MonotonicTime.distant_past(),
+  pub readonly is_silent: Bool = false,  // Noise doesn't end this.
   recognizer: Recognizer = Recognizer.new(),
   message: Text = "",
   unanswered: Duration = 0s,
@@ -71,7 +72,9 @@ pub fn Watch.hear(edit self, bytes: [u8]) -> List<Notice> {
   }
 
   if not bytes.is_empty() { @unanswered = 0s }
-  @recognizer.read(bytes).flat_map(heard => @slot.hear(heard))
+  found = @recognizer.read(bytes)
+  if not found.is_empty() { @is_silent = false }
+  found.flat_map(heard => @slot.hear(heard))
 }
 
 // Counts a wait that has run out. Call this before `message_due`.
@@ -95,7 +98,7 @@ pub fn Watch.check_time(edit self, now: MonotonicTime) -> List<Notice> {
   @unanswered += @interval()
   @unchanged += @interval()
   if @unanswered >= silence_limit {
-    @unchanged = 0s
+    (@unchanged, @is_silent) = (0s, true)
     return @slot.fall_silent()
   }
 
