@@ -4,9 +4,11 @@ import error
 import io
 import sockets
 import system
+import ./control
 import ./ledger
 import ./numbers
 import ./report
+import ./requests { Request }
 import ./simulator/bay { Conditions, Interval, Percent, Plan }
 import ./simulator/controller { Kind }
 import ./simulator/rack
@@ -20,6 +22,7 @@ claim never uses Slot.give_number except [Station.mind]
 
 claim never uses files except [
   files.read,
+  control.serve,
   ledger.create,
   ledger.lock,
   ledger.open,
@@ -32,6 +35,7 @@ claim never uses files except [
 type Command =
   | init(ledger: cli.File)  // start a new ledger
   | station(consoles: Terminals, StationOptions)  // test and number the units on these consoles
+  | status(ledger: cli.File)  // show the state of each console of the running station
   | report(ledger: cli.File)  // list the verdicts, and the numbers that need explaining
   | rack(folder: cli.File, slots: Slots, RackOptions)  // simulate controllers on pseudo-terminals
 
@@ -71,11 +75,16 @@ fn run_station(consoles: [cli.File], options: StationOptions) -> u8 {
   names = consoles.map(console => Text(console.text()))
   bench = Station { ledger: options.ledger.path(), consoles: names, once: options.once }
   with Consoles = Lines.open(consoles.map(console => console.path())) {
-    summary = bench.run(list)
+    summary = bench.run_attended(list, answer => control.serve(bench.ledger, names.size, answer))
     Console.print("\n{report.verdicts(summary.verdicts).trim_end()}")
     for name in summary.unfinished { Console.print("Unfinished: {name}") }
     if summary.is_all_passed() { 0 } else { 1 }
   }
+}
+
+fn ask_station(folder: cli.File, request: Request) -> u8 {
+  Console.print(control.ask(folder.path(), request))
+  0
 }
 
 fn parse_plan(slot: Str) -> Plan {
@@ -105,6 +114,7 @@ fn run(command: Command) -> u8 {
       0
     }
     :station(consoles, options) => run_station(consoles, options)
+    :status(folder) => ask_station(folder, :status)
     :report(folder) => {
       entries = ledger.read(folder.path())
       io.write_stdout(report.verdicts(entries) + report.stray_numbers(entries))

@@ -1,4 +1,5 @@
 // What the operator can ask of a running station, and how it's answered.
+import json { Json }
 import ./board { Board }
 import ./ledger { Book }
 
@@ -6,6 +7,9 @@ pub type Request = status
 
 // This has what the command prints, or the reason why nothing was changed.
 pub type Response = done(Text) | refused(Text)
+
+pub Request is Json
+pub Response is Json
 
 pub fn answer(consoles: [Text], take request: Request) -> Response {
   match request {

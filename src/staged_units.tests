@@ -126,7 +126,8 @@ pub fn station_with(units: List<Size?>, once: Bool) -> Station {
 }
 
 fn run(units: List<Size>, list_size: Size = 100, once: Bool = true) -> Summary {
-  station_with(units.map(unit => some(unit)), once).run(day_list(list_size))
+  station = station_with(units.map(unit => some(unit)), once)
+  station.run_attended(day_list(list_size), _ => { _ = tasks.sleep(forever) })
 }
 
 // Runs a station for one new unit, and returns its verdict.

@@ -76,10 +76,6 @@ pub fn Station.run_attended(
   }
 }
 
-pub fn Station.run(self, take list: List<Serial>) -> Summary {
-  @run_attended(list, _ => { _ = tasks.sleep(forever) })
-}
-
 spec fn was_saved_for(books: Path, chip: Chip, serial: Serial) -> Bool {
   any ledger.reserve(folder, _, unit, _) returned reserved {
     folder == books and unit == chip and reserved == serial

@@ -63,6 +63,10 @@ fn station_for(plans: List<Plan>, conditions: Conditions = Conditions {}) -> Sta
   Station { ledger: "books", consoles: List.filled_by(plans.size, at => "slot{at}"), once: true }
 }
 
+fn Station.run(self, take list: List<Serial>) -> Summary {
+  @run_attended(list, _ => { _ = tasks.sleep(forever) })
+}
+
 fn day_list(size: Size) -> List<Serial> {
   List.filled_by(size, at => Serial.of("LE-{at + 1}") else panic("that's a serial number"))
 }

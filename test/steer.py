@@ -1,0 +1,71 @@
+#!/usr/bin/env python3
+"""Reaches running stations with the operator's commands."""
+import os, signal, time
+from bench import *
+
+
+def status_shows_each_console():
+    consoles = start_rack("rack", ["healthy", "fails:fan", "hangs:memory", "deaf:1000"])
+    station = start_station("mixed", *consoles, silent_console("spare"))
+    states = done(
+        "rack/slot1: PASS unit b358faf7 is LE-0001",
+        "rack/slot2: FAIL unit b9bed8e8 at the self-test: the fan test failed",
+        "rack/slot3: silent, was FAIL unit b1c76afe at the memory check: went silent",
+        "rack/slot4: working on unit def5b853",
+        "spare: empty",
+        "Numbers left: 99",
+    )
+    wait_until(lambda: run("status", "mixed") == states)
+    ledger = open("mixed/ledger.log").read()
+    expect(run("status", "mixed"), states)
+    expect(open("mixed/ledger.log").read(), ledger)
+    expect(os.stat("mixed/station.sock").st_mode & 0o777, 0o600)
+    station.terminate()
+    expect(station.wait(60), 1)
+    expect(os.listdir("mixed"), ["ledger.log"])
+
+
+def expect_no_station(ledger):
+    expect(run("status", ledger), refused(f"no station is using {ledger}"))
+
+
+def a_station_is_frozen_and_killed():
+    expect_no_station("killed")
+    station = start_station("killed", silent_console("unused"))
+    station.send_signal(signal.SIGSTOP)
+    began = time.monotonic()
+    expect(
+        run("status", "killed"),
+        refused("the station didn't answer; the request may still be carried out"),
+    )
+    assert 5 <= time.monotonic() - began < 9
+    station.kill()
+    station.wait()
+    expect_no_station("killed")
+    start_station("killed", "unused")
+
+
+def each_station_answers_for_its_own_ledger():
+    ledgers = {"left": "l" * 200, "right": os.path.abspath("r" * 200)}
+    for console, ledger in ledgers.items():
+        start_station(ledger, silent_console(console))
+
+    # A station that's turned away leaves the first one's socket alone.
+    expect(run("station", "--ledger", ledgers["left"], "--serials", "today", "right")[0], 2)
+    for console, ledger in ledgers.items():
+        for path in [os.path.relpath(ledger), os.path.abspath(ledger)]:
+            expect(run("status", path), done(f"{console}: empty", "Numbers left: 100"))
+
+
+def a_station_with_no_socket_still_tests_its_units():
+    run("init", "blocked")
+    os.makedirs("blocked/station.sock/in-the-way")
+    consoles = start_rack("alone", ["healthy"])
+    code, _, errors = run("station", "--ledger", "blocked", "--serials", "today", "--once", *consoles)
+    assert code == 0 and "can't be reached from another terminal" in errors, errors
+
+
+status_shows_each_console()
+a_station_is_frozen_and_killed()
+each_station_answers_for_its_own_ledger()
+a_station_with_no_socket_still_tests_its_units()
