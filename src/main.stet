@@ -36,6 +36,7 @@ type Command =
   | init(ledger: cli.File)  // start a new ledger
   | station(consoles: Terminals, StationOptions)  // test and number the units on these consoles
   | status(ledger: cli.File)  // show the state of each console of the running station
+  | pause(ledger: cli.File, console: Text)  // have the running station leave a console alone
   | report(ledger: cli.File)  // list the verdicts, and the numbers that need explaining
   | rack(folder: cli.File, slots: Slots, RackOptions)  // simulate controllers on pseudo-terminals
 
@@ -115,6 +116,7 @@ fn run(command: Command) -> u8 {
     }
     :station(consoles, options) => run_station(consoles, options)
     :status(folder) => ask_station(folder, :status)
+    :pause(folder, console) => ask_station(folder, :pause(console))
     :report(folder) => {
       entries = ledger.read(folder.path())
       io.write_stdout(report.verdicts(entries) + report.stray_numbers(entries))

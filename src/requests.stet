@@ -1,9 +1,9 @@
 // What the operator can ask of a running station, and how it's answered.
 import json { Json }
-import ./board { Board }
+import ./board { Board, Order }
 import ./ledger { Book }
 
-pub type Request = status
+pub type Request = status | pause(console: Text)
 
 // This has what the command prints, or the reason why nothing was changed.
 pub type Response = done(Text) | refused(Text)
@@ -14,6 +14,17 @@ pub Response is Json
 pub fn answer(consoles: [Text], take request: Request) -> Response {
   match request {
     :status => :done(status(consoles))
+    :pause(console) => steer(consoles, console, :pause)
+  }
+}
+
+// Returns once the console's own task has carried out the order, or turned it down.
+fn steer(consoles: [Text], name: Text, order: Order) -> Response {
+  index = consoles.find(name) else return :refused("{name} isn't one of the station's consoles")
+  match board.await_answer(Board.post(index, order)) {
+    :paused => :done("{name}: paused")
+    :left if Board.state(index) is :closed => :refused("{name} has closed")
+    :left => :refused("the station has finished with {name}")
   }
 }
 

@@ -1,8 +1,11 @@
 // These tests play the operator of a station whose units are staged.
 import io
 import tasks
-import ./protocol { Banner, Chip }
-import ./staged_units { Cables, Script, Shelves, Stock, day_list, disk_with_ledger, station_with }
+import ./protocol { Address, Banner, Chip, Reply }
+import ./simulator/controller { Kind }
+import ./staged_units {
+  Cables, Script, Shelves, Stock, day_list, disk_with_ledger, printed, station_with,
+}
 import ./station { Consoles, Summary }
 
 const ann: Chip = "0000000a"
@@ -50,6 +53,8 @@ test "status has each console's state and the numbers left, and changes nothing"
     wait(10s)
     before = ledger_file()
     expect ask(:status).lines() == expected
+    expect ask(:pause("slot9")) == :refused("slot9 isn't one of the station's consoles")
+    expect ask(:status).lines() == expected
     expect ledger_file() == before
   })
 }
@@ -81,15 +86,112 @@ test "a state is silent from five seconds of silence until something is recogniz
   })
 }
 
-test "a console that has closed, or that --once has left, keeps its state" {
+test "a console that has closed, or that --once has left, keeps its state and takes no orders" {
   _ = attend(
     [Script { chip: ann }, Script { kind: :loops_in_countdown }, none, none],
     once: true,
     ask => {
       Stock.close(2)
       wait(30s)
+      expect ask(:pause("slot1")) == :refused("the station has finished with slot1")
+      expect ask(:pause("slot2")) == :refused("the station has finished with slot2")
+      expect ask(:pause("slot3")) == :refused("slot3 has closed")
       expect ask(:status).lines()[..3]
         == ["slot1: PASS unit 0000000a is LE-0001", "slot2: unfinished", "slot3: closed"]
     },
   )
+}
+
+// Counts the messages to this console that have these words.
+fn sent(words: Str = "", console: Size = 0) -> Int {
+  Consoles.write.calls.count(
+    call => call.args.console == console and call.args.bytes.contains(words)
+  )
+}
+
+fn wait_until_sent(words: Str) {
+  while sent(words) == 0 { wait(10ms) }
+}
+
+test "wherever a unit is paused, it's sent nothing more, and gets no verdict or warning" {
+  kind = each(Kind.healthy, :fails_test(:fan), :hangs(:memory), :loops(:loader), :deaf(9))
+  delay = 200ms * each(0..16)
+  _ = attend([Script { kind }], ask => {
+    wait(delay)
+    for _ in 0..2 { expect ask(:pause("slot1")) == :done("slot1: paused") }
+    before = sent()
+    wait(8s)
+    expect sent() == before and printed("").last() == "slot1: paused"
+    expect ask(:status).lines()[0] == "slot1: paused"
+  })
+}
+
+test "a paused console is unfinished only if its unit was partway" {
+  (delay, is_partway) = each((0s, false), (1s, true), (5s, false))
+  summary = attend([Script {}], ask => {
+    wait(delay)
+    _ = ask(:pause("slot1"))
+  })
+
+  expect summary.unfinished.has("slot1") == is_partway and summary.is_all_passed() != is_partway
+}
+
+test "a number that's shown on a paused console is spent" {
+  _ = attend([none, none], ask => {
+    _ = ask(:pause("slot1"))
+    Stock.print(
+      0,
+      Reply { from: Address { chip: ann, boot: 0 }, says: :in_menu("LE-0001") }.frame(),
+    )
+    wait(1s)
+    expect ask(:status).lines() == ["slot1: paused", "slot2: empty", "Numbers left: 99"]
+    Stock.swap(1, Stock.add(Script {}))
+    wait(5s)
+    expect printed("PASS") == ["slot2: PASS unit ffffffff is LE-0002"]
+  })
+}
+
+test "with --once, pausing leaves a console as unfinished, and the last one ends the station" {
+  summary = attend([Script {}, none, none], once: true, ask => {
+    wait(5s)
+    expect ask(:pause("slot2")) == :done("slot2: paused")
+    expect ask(:status).lines()[1] == "slot2: unfinished" and ask(:pause("slot2")) is :refused(_)
+    expect ask(:pause("slot3")) == :done("slot3: paused")
+    expect tasks.sleep(1s) is :canceled
+  })
+
+  expect summary.verdicts.size == 1 and summary.unfinished == ["slot2", "slot3"]
+}
+
+test "an order is answered even if a full disk stops the station before it's carried out" {
+  expect attend([Script {}], ask => {
+    Fs.free_bytes = 0
+    (_, response) = tasks.all(
+      () => hold_up_ledger(3s),
+      () => {
+        wait(2s)
+        ask(:pause("slot1"))
+      },
+    )
+
+    expect response == :refused("the station has finished with slot1")
+  }) fails io.Error { reason: :full, .. }
+}
+
+fn hold_up_ledger(time: Duration) {
+  _turn = io.open_appender("books/ledger.log") catch _ { panic("it's there") }
+  wait(time)
+}
+
+test "a pause doesn't succeed until a verdict that's being saved has been given" {
+  _ = attend([Script { kind: :fails_test(:fan) }], ask => {
+    _ = tasks.all(
+      () => hold_up_ledger(3s),
+      () => {
+        wait(2s)
+        expect printed("FAIL").is_empty() and ask(:pause("slot1")) is :done(_)
+        expect printed("FAIL").size == 1
+      },
+    )
+  })
 }

@@ -143,7 +143,7 @@ fn verdict_of(unit: Size, list_size: Size = 100) -> Verdict {
   outcome.verdict
 }
 
-fn printed(words: Str) -> List<Text> {
+pub fn printed(words: Str) -> List<Text> {
   Console.print.calls.map(call => Text(call.args.t)).filter(line => line.contains(words))
 }
 

@@ -1,6 +1,6 @@
 // Watches the consoles, each in a task of its own, so that none waits on another's countdown.
 import tasks
-import ./board { Board, Rows, State }
+import ./board { Answer, Board, Order, Rows, State }
 import ./entries { Entry }
 import ./ledger { Book }
 import ./numbers { Refusal }
@@ -35,6 +35,7 @@ type Progress {
   verdict: Outcome? = none,  // the latest
   is_unfinished: Bool = false,
   loops_in_countdown: Bool = false,
+  paused_units: List<Chip?> = [],  // These were partway, and have had no verdict here since.
 }
 
 pub fn Summary.is_all_passed(self) -> Bool {
@@ -60,7 +61,11 @@ pub fn Station.run_attended(
         tasks.cancel_siblings()
       },
       () => {
-        minded = tasks.map_index(@consoles.size, index => @mind(index))
+        minded = tasks.map_index(@consoles.size, index => {
+          _duty = board.Duty.new(index)
+          @mind(index)
+        })
+
         tasks.cancel_siblings()
         minded
       },
@@ -189,6 +194,12 @@ fn Station.mind(self, index: Size) -> Progress {
       }
     }
 
+    @obey_orders(index, edit watch, edit progress)
+    if @once and watch.is_paused {
+      Board.show(index, :unfinished)
+      break
+    }
+
     withdraw_shared_number(name, edit watch.slot)
     if watch.message_due(Clock.monotonic()) is some(message) { Consoles.write(index, message) }
     received = receive(index, until: watch.repeat_at) else {
@@ -198,11 +209,42 @@ fn Station.mind(self, index: Size) -> Progress {
     }
   }
 
-  if @once or watch.slot.is_busy() { progress.is_unfinished = true }
+  if @once or watch.slot.is_busy() or not progress.paused_units.is_empty() {
+    progress.is_unfinished = true
+  }
+
   progress
 }
 
+// Call this with no other wait before `receive`, which only a later order interrupts.
+fn Station.obey_orders(self, index: Size, edit watch: Watch, edit progress: Progress) {
+  while not (@once and watch.is_paused) and Board.next_order(index) is some((ticket, order)) {
+    answer = @obey(index, order, edit watch, edit progress)
+    Board.show(index, state_of(watch, progress))
+    Board.answer(ticket, answer)
+  }
+}
+
+fn Station.obey(
+  self,
+  index: Size,
+  order: Order,
+  edit watch: Watch,
+  edit progress: Progress,
+) -> Answer {
+  name = @consoles[index]
+  match order {
+    :pause => {
+      if watch.slot.is_busy() { _ = progress.paused_units.push_unique(watch.slot.chip()) }
+      watch.pause()
+      Console.print("{name}: paused")
+      :paused
+    }
+  }
+}
+
 fn state_of(watch: Watch, progress: Progress) -> State {
+  if watch.is_paused { return :paused }
   if watch.slot.is_busy() { return :working(watch.slot.chip(), watch.is_silent) }
   if progress.verdict is some(outcome) { :judged(outcome, watch.is_silent) } else { :empty }
 }
@@ -247,9 +289,13 @@ fn Station.note_all(self, console: Str, notices: [Notice], edit progress: Progre
   for notice in notices { @note(console, notice, edit progress) }
 }
 
-// Returns no bytes if the time runs out, and none if the console has closed.
+// Returns no bytes if the time runs out or an order comes, and none if the console has closed.
 fn receive(console: Size, until: MonotonicTime) -> List<u8>? {
-  match tasks.limit_waits(until - Clock.monotonic(), () => Consoles.read(console)) {
+  outcome = tasks.limit_waits(until - Clock.monotonic(), () => {
+    board.until_order(console, () => Consoles.read(console))
+  })
+
+  match outcome {
     :received(bytes) => bytes
     :timed_out | :canceled => []
     :closed | :malformed => none
@@ -274,6 +320,7 @@ fn Station.note(self, console: Str, notice: Notice, edit progress: Progress) {
   if notice is :finished(outcome) {
     ledger.record(@ledger, console, :finished(outcome))
     progress.verdict = outcome
+    progress.paused_units.retain(unit => unit is not none and unit != outcome.chip)
   }
 
   if describe(notice) is some(text) { Console.print("{console}: {text}") }

@@ -1,6 +1,6 @@
 // Adds bytes and time to a slot's rules: when to send, when to repeat, and when to stop waiting.
-import ./protocol
-import ./recognizer { Recognizer }
+import ./protocol { Reply }
+import ./recognizer { Heard, Recognizer }
 import ./slot { Notice, Slot, reports_number }
 
 const key_interval = 100ms
@@ -15,6 +15,7 @@ pub type Watch {
   pub slot: Slot = Slot.new(),
   pub readonly repeat_at: MonotonicTime = MonotonicTime.distant_past(),
   pub readonly is_silent: Bool = false,  // Noise doesn't end this.
+  pub readonly is_paused: Bool = false,
   recognizer: Recognizer = Recognizer.new(),
   message: Text = "",
   unanswered: Duration = 0s,
@@ -47,6 +48,13 @@ fn Watch.forget_unit(edit self, edit notices: List<Notice>) {
   notices.retain(notice => notice is :holds(_, _))
 }
 
+// Drops any unit. From now on nothing is sent, and only the numbers that are shown are reported.
+pub fn Watch.pause(edit self) {
+  claim @is_paused and identical(@slot, Slot.new())
+
+  (@slot, @is_paused, @repeat_at) = (Slot.new(), true, MonotonicTime.distant_future())
+}
+
 // Even bytes that can't be read show that the unit hasn't hung.
 pub fn Watch.hear(edit self, bytes: [u8]) -> List<Notice> {
   claim if not bytes.is_empty() { @unanswered == 0s }
@@ -57,8 +65,15 @@ pub fn Watch.hear(edit self, bytes: [u8]) -> List<Notice> {
     and given == bytes
     and every heard in recognized { reports_number(result, heard) }
 
-  // The slot hears all of it, in order, and the notices are just the slot's.
-  claim last Recognizer.read returned recognized and Slot.hear.calls.size == recognized.size
+  // During a pause, nothing else is.
+  claim if @is_paused {
+    identical(@slot, old @slot) and result.all(notice => notice is :holds(_, _))
+  }
+
+  // Otherwise the slot hears all of it, in order, and the notices are just the slot's.
+  claim last Recognizer.read returned recognized
+    and Slot.hear.calls.size == if @is_paused { 0 } else { recognized.size }
+
   claim before Slot.hear(_, heard) {
     last Recognizer.read returned recognized and recognized.get(Slot.hear.calls.size) == heard
   }
@@ -68,13 +83,19 @@ pub fn Watch.hear(edit self, bytes: [u8]) -> List<Notice> {
   }
 
   claim every notice in result {
-    any Slot.hear(_, _) returned notices { notices.has(notice) }
+    @is_paused or any Slot.hear(_, _) returned notices { notices.has(notice) }
   }
 
   if not bytes.is_empty() { @unanswered = 0s }
   found = @recognizer.read(bytes)
   if not found.is_empty() { @is_silent = false }
+  if @is_paused { return found.filter_map(heard => number_shown(heard)) }
   found.flat_map(heard => @slot.hear(heard))
+}
+
+fn number_shown(heard: Heard) -> Notice? {
+  :reply(Reply { from, says: :in_menu(some(serial)) }) = heard else return none
+  :holds(from.chip, serial)
 }
 
 // Counts a wait that has run out. Call this before `message_due`.
@@ -93,7 +114,9 @@ pub fn Watch.check_time(edit self, now: MonotonicTime) -> List<Notice> {
     identical(@slot, old @slot) and result.all(notice => notice is :stalled)
   }
 
-  if now < @repeat_at or @unanswered >= silence_limit { return [] }
+  claim if @is_paused { result.is_empty() and identical(@slot, old @slot) }
+
+  if @is_paused or now < @repeat_at or @unanswered >= silence_limit { return [] }
   was_stalled = @unchanged >= stall_limit
   @unanswered += @interval()
   @unchanged += @interval()
@@ -118,12 +141,13 @@ pub fn Watch.message_due(edit self, now: MonotonicTime) -> Text? {
     sent.bytes == key + @slot.command().frame().bytes
   }
 
-  // It's repeated every 100 ms while the key is pressed, and otherwise every 250 ms.
-  claim if now >= old @repeat_at { result is not none }
+  // It's repeated every 100 ms while the key is pressed, and otherwise every 250 ms, until a pause.
+  claim if @is_paused { result is none } else if now >= old @repeat_at { result is not none }
   claim if result is not none {
     @repeat_at == now + if @slot.presses_key() { 100ms } else { 250ms }
   }
 
+  if @is_paused { return none }
   var message = ""
   if @slot.presses_key() { message.push(protocol.menu_key) }
   message.add(@slot.command().frame())

@@ -17,6 +17,7 @@ def status_shows_each_console():
     )
     wait_until(lambda: run("status", "mixed") == states)
     ledger = open("mixed/ledger.log").read()
+    expect(run("pause", "mixed", "rack/slot9"), refused("rack/slot9 isn't one of the station's consoles"))
     expect(run("status", "mixed"), states)
     expect(open("mixed/ledger.log").read(), ledger)
     expect(os.stat("mixed/station.sock").st_mode & 0o777, 0o600)
@@ -26,12 +27,15 @@ def status_shows_each_console():
 
 
 def expect_no_station(ledger):
-    expect(run("status", ledger), refused(f"no station is using {ledger}"))
+    for command, *operands in [["status"], ["pause", "spare"]]:
+        expect(run(command, ledger, *operands), refused(f"no station is using {ledger}"))
 
 
 def a_station_is_frozen_and_killed():
     expect_no_station("killed")
-    station = start_station("killed", silent_console("unused"))
+    [console] = start_rack("deaf", ["deaf:1"])
+    station = start_station("killed", console)
+    expect(run("pause", "killed", console), done(f"{console}: paused"))
     station.send_signal(signal.SIGSTOP)
     began = time.monotonic()
     expect(
@@ -42,7 +46,17 @@ def a_station_is_frozen_and_killed():
     station.kill()
     station.wait()
     expect_no_station("killed")
-    start_station("killed", "unused")
+    start_station("killed", console)
+    wait_until(lambda: "PASS" in run("status", "killed")[1])
+
+
+def pausing_the_last_console_ends_a_station_with_once():
+    station = start_station("once", "--once", *start_rack("one", ["healthy"]), silent_console("unused"))
+    wait_until(lambda: "PASS" in run("status", "once")[1])
+    expect(run("pause", "once", "unused"), done("unused: paused"))
+    expect(station.wait(60), 1)
+    output = open("once.out").read()
+    assert "unused: paused\n\nPassed: 1\n" in output and output.endswith("Unfinished: unused\n"), output
 
 
 def each_station_answers_for_its_own_ledger():
@@ -67,5 +81,6 @@ def a_station_with_no_socket_still_tests_its_units():
 
 status_shows_each_console()
 a_station_is_frozen_and_killed()
+pausing_the_last_console_ends_a_station_with_once()
 each_station_answers_for_its_own_ledger()
 a_station_with_no_socket_still_tests_its_units()
