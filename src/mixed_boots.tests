@@ -153,8 +153,8 @@ fn Unit.serve_menu(edit self, from: Address, fate: Fate) {
 }
 
 // Returns the outcome that both give.
-fn expect_agreement(lives: [Life]) -> ignorable Outcome? {
-  var unit = Unit {}, model = Model {}
+fn expect_agreement(lives: [Life], take found: Unit = Unit {}) -> ignorable Outcome? {
+  var unit = found, model = Model {}
   for index, life in lives { unit.boot(Address { chip, boot: u32(index) }, life) }
   unit.notices.append(unit.slot.fall_silent())
   outcomes = unit.notices.filter_map(notice => if notice is :finished(it) { it } else { none })
@@ -174,6 +174,16 @@ fn expect_agreement(lives: [Life]) -> ignorable Outcome? {
 test "any mix of boots gets the model's verdict" (streaks: List<(Life, u8)>) {
   lives = streaks.flat_map(((life, count)) => List.filled(1 + Int(count) % 4, life))
   for size in 0..=min(lives.size, 30) { expect_agreement(lives[..size]) }
+}
+
+// The model never hears of the boot in which the unit was found, since its end counts for nothing.
+test "a retested unit gets the verdict of one that has just arrived" (streaks: List<(Life, u8)>) {
+  lives = streaks.flat_map(((life, count)) => List.filled(1 + Int(count) % 4, life))
+  for says in [Answer.in_menu(none), :in_application] {
+    var found = Unit { slot: Slot.for_retest() }
+    found.say(Address { chip, boot: u32.max_value() }, says)
+    for size in 1..=min(lives.size, 30) { expect_agreement(lives[..size], found) }
+  }
 }
 
 test "any two boots between two runs of restarts get the model's verdict" {

@@ -49,11 +49,24 @@ pub type Notice =
   | stalled             // It's talking, but the work isn't moving.
   | finished(Outcome)
 
-pub type Slot { boot: Boot = Boot.new(), job: Job = Job {} }
+// `is_old_boot` holds from a retest until the unit is heard to boot. Nothing that it does in the
+// meantime counts, and it's told to restart.
+pub type Slot { boot: Boot = Boot.new(), job: Job = Job {}, is_old_boot: Bool = false }
   claim if @boot.address is some(address) { @job.chip == address.chip }
   claim @job.restarts < 5 or @job.step is :done
+  claim if @is_old_boot {
+    @job.step is :testing | :done and @boot.place is :unknown | :menu | :application
+  }
 
 pub fn Slot.new() -> Slot { Slot {} }
+
+pub fn Slot.for_retest() -> Slot {
+  // No test and no number is carried over.
+  claim result.is_old_boot and result.job.step is :testing and result.boot.tests_passed == 0
+  claim result.job.given is none and result.job.shown is none
+
+  Slot { is_old_boot: true }
+}
 
 // The stage that this boot has reached. After a missed countdown there's none to blame.
 spec fn Slot.stage_reached(self) -> Stage? {
@@ -68,15 +81,18 @@ spec fn Slot.stage_reached(self) -> Stage? {
   }
 }
 
-// If this shows a restart that's the unit's own, returns the stage that it cut off. The restart
-// that checks a number is the station's.
+// If this shows a restart that's the unit's own, returns the stage that it cut off. The restarts
+// that begin a retest and check a number are the station's.
 spec fn Slot.own_restart(self, heard: Heard) -> Stage? {
   is_own = @boot.is_ended_by(heard) and not @is_done() and @stage_reached() != :serial_check
-  if is_own { @stage_reached() } else { none }
+  if is_own and not @is_old_boot { @stage_reached() } else { none }
 }
 
 spec fn Slot.is_miss(self, heard: Heard) -> Bool {
-  @boot.is_ended_by(heard) and not @is_done() and @boot.place is :countdown | :application
+  @boot.is_ended_by(heard)
+    and not @is_done()
+    and not @is_old_boot
+    and @boot.place is :countdown | :application
 }
 
 spec fn Slot.is_cut_countdown(self, heard: Heard) -> Bool {
@@ -84,7 +100,7 @@ spec fn Slot.is_cut_countdown(self, heard: Heard) -> Bool {
 }
 
 spec fn Slot.is_at_menu_of(self, address: Address) -> Bool {
-  not @is_done() and @boot.place is :menu and @boot.address == address
+  not @is_done() and not @is_old_boot and @boot.place is :menu and @boot.address == address
 }
 
 spec fn is_verdict(notice: Notice, verdict: Verdict) -> Bool {
@@ -144,10 +160,16 @@ pub fn Slot.command(self) -> Command {
     result == :order(to, :reboot)
   }
 
+  // A retested unit that's found at its menu is restarted too, before any other order.
+  claim if @is_old_boot and @boot.place is :menu and not @is_done() {
+    @boot.address is some(to) and result == :order(to, :reboot)
+  }
+
   address = copy @boot.address else return :hello
   match (@boot.place, @job.step) {
     (_, :done) => :hello
     (:application, _) => :order(address, :reboot)
+    (:menu, _) if @is_old_boot => :order(address, :reboot)
     (:menu, :testing) if @boot.next_test() is some(which) => :order(address, :test(which))
     (:menu, :writing(serial)) => :order(address, :write(serial))
     (:menu, :checking(_, _)) => :order(address, :reboot)
@@ -244,6 +266,14 @@ pub fn Slot.hear(edit self, heard: Heard) -> List<Notice> {
       or (@job.step is :numbering and @boot.tests_passed >= SelfTest.all.size)
   }
 
+  // After a retest, that has to be a boot that was heard to begin, or to be short of its menu.
+  claim @is_old_boot
+    == (old @is_old_boot
+      and not (old @boot).is_ended_by(heard)
+      and @boot.place is :unknown | :menu | :application)
+
+  claim if @is_old_boot { result.all(notice => notice is not :finished(_)) }
+
   claim reports_number(result, heard)
 
   // No unit is dropped without a word.
@@ -295,7 +325,9 @@ pub fn Slot.hear(edit self, heard: Heard) -> List<Notice> {
   }
 
   var notices = List<Notice>()
-  if @boot.is_ended_by(heard) and not @is_done() {
+  if @boot.is_ended_by(heard) and @is_old_boot {
+    @is_old_boot = false
+  } else if @boot.is_ended_by(heard) and not @is_done() {
     if @job.count_restart(@boot.place) is some(notice) { notices.push(notice) }
     if @boot.place is :countdown {
       @job.cut_countdowns += 1
@@ -304,6 +336,7 @@ pub fn Slot.hear(edit self, heard: Heard) -> List<Notice> {
   }
 
   @boot.hear(heard)
+  if @boot.place is :rom | :memory | :loader | :countdown { @is_old_boot = false }
   if @boot.place is :menu | :application { @job.cut_countdowns = 0 }
   :reply(reply) = heard else return notices
   if @job.chip != reply.from.chip {
@@ -317,7 +350,7 @@ pub fn Slot.hear(edit self, heard: Heard) -> List<Notice> {
     notices.push(:holds(reply.from.chip, serial))
   }
 
-  if @boot.place is :menu and @job.hear_in_menu(reply, @boot) is some(notice) {
+  if @boot.place is :menu and not @is_old_boot and @job.hear_in_menu(reply, @boot) is some(notice) {
     notices.push(notice)
   }
 

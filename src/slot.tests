@@ -224,3 +224,26 @@ test "the next unit is taken up after one that looped without giving its ID" {
   expect slot.is_done()
   expect slot.boot_to(at(1), :loader) == [:arrived(ann)] and slot.presses_key()
 }
+
+test "a retested unit is restarted first, and no late result from that boot counts" {
+  var slot = Slot.for_retest()
+  expect slot.reply(at(1), each(Answer.in_menu(none), :in_application)) == [:arrived(ann)]
+  for which in SelfTest.all { expect slot.reply(at(1), :passed(which)).is_empty() }
+  expect slot.reply(at(1), :failed(:fan)).is_empty()
+  expect slot.command() == :order(at(1), :reboot) and slot.wants_number() is none
+  expect slot.reply(at(2), :in_menu(none)).is_empty()
+  expect slot.command() == :order(at(2), :test(:interlock))
+}
+
+test "a retested unit that's found booting isn't restarted" {
+  var slot = Slot.for_retest()
+  _ = slot.hear(:banner(each(Banner.all[..4])))
+  _ = slot.reply(at(1), :in_menu(none))
+  expect slot.command() == :order(at(1), :test(:interlock))
+}
+
+test "a retested unit that goes silent at its menu has hung at the self-test" {
+  var slot = Slot.for_retest()
+  _ = slot.reply(at(1), :in_menu(none))
+  expect slot.fall_silent() == [finished(:failed(:self_test, :hang))]
+}
