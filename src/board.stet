@@ -24,10 +24,10 @@ pub fn State.description(self) -> Text {
   if self is :working(_, true) | :judged(_, true) { "silent, was {words}" } else { words }
 }
 
-pub type Order = pause
+pub type Order = pause | retest
 
 // `left` means that the console's task has ended.
-pub type Answer = paused | left
+pub type Answer = paused | retesting | declined | left
 
 // The consoles are numbered in the order of `Station.consoles`.
 pub shared port Board = Rows { show, state, post, next_order, answer, leave, is_answered, collect }

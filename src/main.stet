@@ -37,6 +37,7 @@ type Command =
   | station(consoles: Terminals, StationOptions)  // test and number the units on these consoles
   | status(ledger: cli.File)  // show the state of each console of the running station
   | pause(ledger: cli.File, console: Text)  // have the running station leave a console alone
+  | retest(ledger: cli.File, console: Text)  // have it take up what's on a console afresh
   | report(ledger: cli.File)  // list the verdicts, and the numbers that need explaining
   | rack(folder: cli.File, slots: Slots, RackOptions)  // simulate controllers on pseudo-terminals
 
@@ -117,6 +118,7 @@ fn run(command: Command) -> u8 {
     :station(consoles, options) => run_station(consoles, options)
     :status(folder) => ask_station(folder, :status)
     :pause(folder, console) => ask_station(folder, :pause(console))
+    :retest(folder, console) => ask_station(folder, :retest(console))
     :report(folder) => {
       entries = ledger.read(folder.path())
       io.write_stdout(report.verdicts(entries) + report.stray_numbers(entries))

@@ -3,7 +3,7 @@ import json { Json }
 import ./board { Board, Order }
 import ./ledger { Book }
 
-pub type Request = status | pause(console: Text)
+pub type Request = status | pause(console: Text) | retest(console: Text)
 
 // This has what the command prints, or the reason why nothing was changed.
 pub type Response = done(Text) | refused(Text)
@@ -15,6 +15,7 @@ pub fn answer(consoles: [Text], take request: Request) -> Response {
   match request {
     :status => :done(status(consoles))
     :pause(console) => steer(consoles, console, :pause)
+    :retest(console) => steer(consoles, console, :retest)
   }
 }
 
@@ -23,6 +24,8 @@ fn steer(consoles: [Text], name: Text, order: Order) -> Response {
   index = consoles.find(name) else return :refused("{name} isn't one of the station's consoles")
   match board.await_answer(Board.post(index, order)) {
     :paused => :done("{name}: paused")
+    :retesting => :done("{name}: retesting")
+    :declined => :refused("the station is working on a unit at {name}; pause it first")
     :left if Board.state(index) is :closed => :refused("{name} has closed")
     :left => :refused("the station has finished with {name}")
   }

@@ -1,10 +1,12 @@
 // These tests play the operator of a station whose units are staged.
 import io
 import tasks
-import ./protocol { Address, Banner, Chip, Reply }
+import ./ledger
+import ./outcome { Outcome, Verdict }
+import ./protocol { Address, Banner, Chip, Reply, SelfTest }
 import ./simulator/controller { Kind }
 import ./staged_units {
-  Cables, Script, Shelves, Stock, day_list, disk_with_ledger, printed, station_with,
+  Cables, Script, Shelves, Stock, day_list, disk_with_ledger, printed, station_with, uptime,
 }
 import ./station { Consoles, Summary }
 
@@ -53,6 +55,8 @@ test "status has each console's state and the numbers left, and changes nothing"
     wait(10s)
     before = ledger_file()
     expect ask(:status).lines() == expected
+    expect ask(:retest("slot4"))
+      == :refused("the station is working on a unit at slot4; pause it first")
     expect ask(:pause("slot9")) == :refused("slot9 isn't one of the station's consoles")
     expect ask(:status).lines() == expected
     expect ledger_file() == before
@@ -79,6 +83,7 @@ test "a state is silent from five seconds of silence until something is recogniz
     Stock.print(0, "#noise#")
     wait(1s)
     expect ask(:status).lines()[0] == "slot1: silent, was {state}"
+    if script.kind is not :healthy { expect ask(:retest("slot1")) is :refused(_) }
     Stock.print(0, Banner.rom.text)
     wait(1s)
     chip: Text = if script.kind is :healthy { "unknown" } else { ann }
@@ -96,6 +101,10 @@ test "a console that has closed, or that --once has left, keeps its state and ta
       expect ask(:pause("slot1")) == :refused("the station has finished with slot1")
       expect ask(:pause("slot2")) == :refused("the station has finished with slot2")
       expect ask(:pause("slot3")) == :refused("slot3 has closed")
+      for console in ["slot1", "slot2", "slot3"] {
+        expect ask(:retest(console)) == ask(:pause(console))
+      }
+
       expect ask(:status).lines()[..3]
         == ["slot1: PASS unit 0000000a is LE-0001", "slot2: unfinished", "slot3: closed"]
     },
@@ -194,4 +203,96 @@ test "a pause doesn't succeed until a verdict that's being saved has been given"
       },
     )
   })
+}
+
+fn outcomes() -> List<Outcome> {
+  saved = ledger.read("books") catch _ { panic("it's intact") }
+  saved.filter_map(entry => if entry.fact is :finished(outcome) { outcome } else { none })
+}
+
+fn with_no_miss(verdict: Verdict) -> Outcome {
+  Outcome { chip: ann, verdict, missed_countdowns: 0 }
+}
+
+test "each retest restarts a unit and runs all four tests, and it keeps its number" {
+  summary = attend([Script { chip: ann, fan_fails_in_boot: 1 }], ask => {
+    wait(5s)
+    for _ in 0..2 {
+      before = SelfTest.all.map(which => sent("test {which}"))
+      expect ask(:retest("slot1")) == :done("slot1: retesting")
+      expect printed("").last() == "slot1: retesting" and ask(:status).lines()[0] == "slot1: empty"
+      wait(5s)
+      expect SelfTest.all.all(which => sent("test {which}") > before[Int(which)])
+      expect ask(:status).lines() == ["slot1: PASS unit 0000000a is LE-0001", "Numbers left: 99"]
+    }
+  })
+
+  pass = with_no_miss(:passed("LE-0001"))
+  expect outcomes() == [with_no_miss(:failed(:self_test, :failed_test(:fan))), pass, pass]
+  expect summary.is_all_passed() and printed("restarted").is_empty()
+}
+
+test "a unit can be paused and pulled out, and its console is unfinished unless it comes back" {
+  comes_back = each(true, false)
+  summary = attend([Script { chip: if comes_back { ann } else { "0000000b" } }], ask => {
+    wait_until_sent("test fan")
+    _ = ask(:pause("slot1"))
+    before = sent()
+    Stock.swap(0, none)
+    wait(8s)
+    unit = if comes_back { 0 } else { Stock.add(Script { chip: ann }) }
+    Stock.swap(0, unit)
+    Stock.restart(unit, uptime())
+    wait(3s)
+    expect ask(:status).lines()[0] == "slot1: paused" and sent() == before and outcomes().is_empty()
+    _ = ask(:retest("slot1"))
+    wait(5s)
+  })
+
+  expect outcomes() == [with_no_miss(:passed("LE-0001"))]
+  expect summary.unfinished.is_empty() == comes_back and summary.is_all_passed() == comes_back
+}
+
+test "any later verdict will do for a paused unit that gave no ID, but only on its console" {
+  console = each(0, 1)
+  summary = attend([none, none], ask => {
+    Stock.print(0, Banner.memory.text)
+    wait(1s)
+    _ = ask(:pause("slot1"))
+    for _ in 0..2 { expect ask(:retest("slot1")) is :done(_) }
+    Stock.swap(console, Stock.add(Script {}))
+    wait(5s)
+  })
+
+  expect summary.verdicts.size == 1 and summary.is_all_passed() == (console == 0)
+}
+
+test "a unit that's paused during its write keeps the number only if it stored it" {
+  is_stored = each(true, false)
+  summary = attend([Script { chip: ann, lost_writes: if is_stored { 0 } else { 1 } }], ask => {
+    wait_until_sent("write LE-0001")
+    _ = ask(:pause("slot1"))
+    wait(each(0s, 1s))
+    expect sent("reboot") == 0 and ask(:retest("slot1")) is :done(_)
+    wait(5s)
+  })
+
+  expect outcomes() == [with_no_miss(:passed(if is_stored { "LE-0001" } else { "LE-0002" }))]
+  expect printed("two units may share it").is_empty() == is_stored and summary.is_all_passed()
+  expect is_stored or sent("write LE-0001") == 1
+}
+
+test "a blank unit isn't given a number that its twin showed just before the retest" {
+  _ = attend([Script { chip: ann }], ask => {
+    wait(5s)
+    Stock.print(
+      0,
+      Reply { from: Stock.unit(0).controller.address, says: :in_menu("LE-0001") }.frame(),
+    )
+    Stock.swap(0, Stock.add(Script { chip: ann }))
+    _ = ask(:retest("slot1"))
+    wait(5s)
+  })
+
+  expect Stock.unit(1).controller.serial == "LE-0002"
 }

@@ -12,17 +12,28 @@ import ./station { Consoles, Station, Summary }
 const twin: Chip = "ffffffff"
 
 // The unit says that it has stored a number, but hasn't, in its first `lost_writes` writes. Its
-// first boots end as they print the banners in `cut_at`.
+// first boots end as they print the banners in `cut_at`. Boots are counted from 1.
 pub data Script {
   chip: Chip = twin,
   kind: Kind = :healthy,
   lost_writes: Int = 0,
   cut_at: List<Banner> = [],
+  fan_fails_in_boot: u32? = none,
 }
 
 pub data Unit { controller: Controller, script: Script, sent: List<Serial> = [], unread: Text = "" }
 
-pub shared port Stock = Shelves { add, plug_in, swap, print, close, take_output, receive, unit }
+pub shared port Stock = Shelves {
+  add,
+  plug_in,
+  swap,
+  print,
+  close,
+  restart,
+  take_output,
+  receive,
+  unit,
+}
 
 // `stray` is output that comes from no unit.
 pub data Line { unit: Size?, stray: Text = "", is_closed: Bool = false }
@@ -49,6 +60,8 @@ fn Shelves.print(edit self, console: Size, text: Text) { @lines[console].stray.a
 
 fn Shelves.close(edit self, console: Size) { @lines[console].is_closed = true }
 
+fn Shelves.restart(edit self, unit: Size, now: Duration) { @units[unit].controller.restart(now) }
+
 // Returns none if the console has closed.
 fn Shelves.take_output(edit self, console: Size, now: Duration) -> Text? {
   if @lines[console].is_closed { return none }
@@ -74,6 +87,10 @@ fn Shelves.receive(edit self, console: Size, bytes: List<u8>, now: Duration) {
     }
   }
 
+  if command_in(bytes) is :order(to, :test(:fan)) and unit.script.fan_fails_in_boot == to.boot {
+    return unit.unread.add(Reply { from: to, says: :failed(:fan) }.frame())
+  }
+
   unit.controller.receive(bytes, now)
 }
 
@@ -88,12 +105,14 @@ fn command_in(message: [u8]) -> Command {
   panic("every message has a command")
 }
 
-fn uptime() -> Duration { Clock.monotonic() - MonotonicTime.distant_past() }
+pub fn uptime() -> Duration { Clock.monotonic() - MonotonicTime.distant_past() }
 
 pub data Cables {}
 
 pub Cables is Consoles {
-  fn backlog(self, _console: Size) -> List<u8> { [] }
+  fn backlog(self, console: Size) -> List<u8> {
+    (Stock.take_output(console, uptime()) else "").into_bytes()
+  }
 
   fn read(self, console: Size) -> Consoles.read {
     if tasks.sleep(50ms) is not :woke { return :received([]) }

@@ -32,7 +32,7 @@ pub data Summary { verdicts: List<Entry> = [], unfinished: List<Text> = [] }
 // A console is unfinished if it's left partway through a unit, or with `once`, before one, or if a
 // unit there was dropped with no verdict.
 type Progress {
-  verdict: Outcome? = none,  // the latest
+  verdict: Outcome? = none,  // the latest, unless there's been a retest since
   is_unfinished: Bool = false,
   loops_in_countdown: Bool = false,
   paused_units: List<Chip?> = [],  // These were partway, and have had no verdict here since.
@@ -239,6 +239,16 @@ fn Station.obey(
       watch.pause()
       Console.print("{name}: paused")
       :paused
+    }
+    :retest if watch.slot.is_busy() => :declined
+    :retest => {
+      // What hasn't been read yet may be an earlier unit's, so it's heard as in a pause.
+      watch.pause()
+      @take_in(name, Consoles.backlog(index), edit watch, edit progress)
+      watch.retest()
+      progress.verdict = none
+      Console.print("{name}: retesting")
+      :retesting
     }
   }
 }

@@ -55,6 +55,13 @@ pub fn Watch.pause(edit self) {
   (@slot, @is_paused, @repeat_at) = (Slot.new(), true, MonotonicTime.distant_future())
 }
 
+// The recognizer is kept, since it may be partway through a number.
+pub fn Watch.retest(edit self) {
+  claim not @is_paused and identical(@slot, Slot.for_retest())
+
+  self = Watch { slot: Slot.for_retest(), recognizer: @recognizer }
+}
+
 // Even bytes that can't be read show that the unit hasn't hung.
 pub fn Watch.hear(edit self, bytes: [u8]) -> List<Notice> {
   claim if not bytes.is_empty() { @unanswered == 0s }

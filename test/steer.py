@@ -17,17 +17,22 @@ def status_shows_each_console():
     )
     wait_until(lambda: run("status", "mixed") == states)
     ledger = open("mixed/ledger.log").read()
+    expect(run("retest", "mixed", "rack/slot4")[0], 2)
     expect(run("pause", "mixed", "rack/slot9"), refused("rack/slot9 isn't one of the station's consoles"))
     expect(run("status", "mixed"), states)
     expect(open("mixed/ledger.log").read(), ledger)
     expect(os.stat("mixed/station.sock").st_mode & 0o777, 0o600)
+
+    expect(run("retest", "mixed", "rack/slot1"), done("rack/slot1: retesting"))
+    assert "rack/slot1: retesting" in open("mixed.out").read()
+    wait_until(lambda: open("mixed.out").read().count("PASS unit b358faf7 is LE-0001") == 2)
     station.terminate()
     expect(station.wait(60), 1)
     expect(os.listdir("mixed"), ["ledger.log"])
 
 
 def expect_no_station(ledger):
-    for command, *operands in [["status"], ["pause", "spare"]]:
+    for command, *operands in [["status"], ["pause", "spare"], ["retest", "spare"]]:
         expect(run(command, ledger, *operands), refused(f"no station is using {ledger}"))
 
 
