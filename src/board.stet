@@ -24,7 +24,10 @@ pub fn State.description(self) -> Text {
   if self is :working(_, true) | :judged(_, true) { "silent, was {words}" } else { words }
 }
 
-pub type Order = pause | retest
+// A unit that has gone silent may have been taken out.
+pub fn State.is_held(self) -> Bool { self is :judged(Outcome { verdict: :unnumbered, .. }, false) }
+
+pub type Order = pause | retest | retest_if_held
 
 // `left` means that the console's task has ended.
 pub type Answer = paused | retesting | declined | left

@@ -1,20 +1,27 @@
 // The socket by which a command reaches the station that's using a ledger. A connection carries one
-// request and then its response, each as a line of JSON.
+// request and then its response, as lines of JSON.
 import error
 import file_details
 import io
-import json
+import json { Json }
 import net
 import streams
 import system
 import tasks
 import unix
+import ./protocol { Serial }
 import ./requests { Request, Response }
 
 const time_limit = 5s
 const max_line_bytes = 1 << 16  // The longest path that can name a console fits, even escaped.
+const numbers_in_a_line = 1000
 const max_callers = 128
 const spare_descriptors = 32
+
+// A top-up's numbers are sent ahead of it, so that no line takes the station long to read.
+type Line = numbers(List<Serial>) | request(Request)
+
+Line is Json
 
 // This is absolute, since a relative path to a socket can only have 103 bytes.
 fn socket_in(folder: Path) -> Path { system.any_path("{io.real_path(folder)}/station.sock") }
@@ -77,9 +84,26 @@ data CutShort {}
 
 fn read_request(caller: net.Conn) -> Request {
   var lines = streams.LineReader.new_fail_fast(max_line_bytes)
-  if not caller.next_line(edit lines) { fail CutShort {} }
-  json.decode<Request>(lines.line())
+  var list = List<Serial>()
+  while tasks.yield_now() and caller.next_line(edit lines) {
+    match json.decode<Line>(lines.line()) {
+      // A list that's over the limit will be refused, so the rest of it needn't be kept.
+      :numbers(more) => if list.size <= requests.max_numbers_left { list.append(more) }
+      :request(:top_up(rest)) => return :top_up(list + rest)
+      :request(request) => return request
+    }
+  }
+
+  fail CutShort {}
 }
+
+fn send_request(station: net.Conn, request: Request) {
+  :top_up(list) = request else return send_line(station, :request(request))
+  for part in list.chunks(numbers_in_a_line) { send_line(station, :numbers(part)) }
+  send_line(station, :request(:top_up([])))
+}
+
+fn send_line(station: net.Conn, line: Line) { station.add("{json.encode(line)}\n") }
 
 // Returns what the command is to print, once the request has taken effect.
 pub fn ask(folder: Path, request: Request) -> Text {
@@ -109,7 +133,7 @@ fn connect(folder: Path) -> net.Conn? {
 fn no_station(folder: Path) -> error.Error { error.other("no station is using {folder.display()}") }
 
 fn exchange(station: net.Conn, request: Request) -> Response {
-  station.add("{json.encode(request)}\n")
+  send_request(station, request)
   var lines = streams.LineReader.new(system.no_limit)
   if not station.next_line(edit lines) { fail CutShort {} }
   json.decode<Response>(lines.line())

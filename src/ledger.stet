@@ -11,6 +11,7 @@ pub shared port Book = OpenBook {
   note_seen,
   is_on_another,
   is_first_given,
+  add_to_list,
   numbers_left,
   stamp,
   note_added,
@@ -96,6 +97,16 @@ fn OpenBook.is_on_another(self, chip: Chip, serial: Serial) -> Bool {
 
 fn OpenBook.is_first_given(self, chip: Chip, serial: Serial) -> Bool {
   @numbers.is_first_given(serial, chip)
+}
+
+// Returns false if the number is spent or already listed.
+fn OpenBook.add_to_list(edit self, serial: Serial) -> Bool {
+  claim result == not ((old @numbers).is_spent(serial) or (old @list).has(serial))
+  claim @list == if result { old @list + [serial] } else { old @list }
+
+  if @numbers.is_spent(serial) or not @unspent.add(serial) { return false }
+  @list.push(serial)
+  true
 }
 
 fn OpenBook.numbers_left(self) -> Size { @unspent.size }

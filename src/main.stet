@@ -7,6 +7,7 @@ import system
 import ./control
 import ./ledger
 import ./numbers
+import ./protocol { Serial }
 import ./report
 import ./requests { Request }
 import ./simulator/bay { Conditions, Interval, Percent, Plan }
@@ -38,6 +39,7 @@ type Command =
   | status(ledger: cli.File)  // show the state of each console of the running station
   | pause(ledger: cli.File, console: Text)  // have the running station leave a console alone
   | retest(ledger: cli.File, console: Text)  // have it take up what's on a console afresh
+  | top_up(ledger: cli.File, list: cli.File)  // add numbers to its list
   | report(ledger: cli.File)  // list the verdicts, and the numbers that need explaining
   | rack(folder: cli.File, slots: Slots, RackOptions)  // simulate controllers on pseudo-terminals
 
@@ -68,12 +70,15 @@ RackOptions is cli.Cli {
   swap as "--swap DURATION"
 }
 
+fn read_list(file: cli.File) -> List<Serial> {
+  numbers.parse_list(io.read_text(file.path())) catch numbers.BadLine(bad) {
+    fail error.other("line {bad.line_number} of {file} isn't a serial number")
+  }
+}
+
 // Returns 1 unless every unit passed.
 fn run_station(consoles: [cli.File], options: StationOptions) -> u8 {
-  list = numbers.parse_list(io.read_text(options.serials.path())) catch numbers.BadLine(bad) {
-    fail error.other("line {bad.line_number} of {options.serials} isn't a serial number")
-  }
-
+  list = read_list(options.serials)
   names = consoles.map(console => Text(console.text()))
   bench = Station { ledger: options.ledger.path(), consoles: names, once: options.once }
   with Consoles = Lines.open(consoles.map(console => console.path())) {
@@ -119,6 +124,7 @@ fn run(command: Command) -> u8 {
     :status(folder) => ask_station(folder, :status)
     :pause(folder, console) => ask_station(folder, :pause(console))
     :retest(folder, console) => ask_station(folder, :retest(console))
+    :top_up(folder, list) => ask_station(folder, :top_up(read_list(list)))
     :report(folder) => {
       entries = ledger.read(folder.path())
       io.write_stdout(report.verdicts(entries) + report.stray_numbers(entries))

@@ -37,3 +37,10 @@ test "the station refuses a list with a bad line, before it touches a console" {
       == refusal("line 2 of today isn't a serial number")
   })
 }
+
+test "one bad line refuses a top-up, before the station is asked" {
+  with_tool(() => {
+    write_file("more", "LE-0002\nle 3\n")
+    expect run_command("top-up books more") == refusal("line 2 of more isn't a serial number")
+  })
+}

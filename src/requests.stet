@@ -1,9 +1,18 @@
 // What the operator can ask of a running station, and how it's answered.
 import json { Json }
+import semaphore
+import tasks
 import ./board { Board, Order }
 import ./ledger { Book }
+import ./protocol { Serial }
 
-pub type Request = status | pause(console: Text) | retest(console: Text)
+// Making room for many more would hold up the consoles for long enough to miss a countdown.
+pub const max_numbers_left = 5_000_000
+
+// Top-ups take turns, so that each one's numbers stay together.
+pub shared port TopUps = semaphore.Semaphore
+
+pub type Request = status | pause(console: Text) | retest(console: Text) | top_up(List<Serial>)
 
 // This has what the command prints, or the reason why nothing was changed.
 pub type Response = done(Text) | refused(Text)
@@ -16,6 +25,9 @@ pub fn answer(consoles: [Text], take request: Request) -> Response {
     :status => :done(status(consoles))
     :pause(console) => steer(consoles, console, :pause)
     :retest(console) => steer(consoles, console, :retest)
+    :top_up(list) => semaphore.with_permit(TopUps, () => top_up(consoles.size, list)) catch _ {
+      :refused("the station is stopping")
+    }
   }
 }
 
@@ -29,6 +41,34 @@ fn steer(consoles: [Text], name: Text, order: Order) -> Response {
     :left if Board.state(index) is :closed => :refused("{name} has closed")
     :left => :refused("the station has finished with {name}")
   }
+}
+
+fn top_up(consoles: Size, list: [Serial]) -> Response {
+  if Book.numbers_left() + list.size > max_numbers_left {
+    return :refused("the station can't hold more than {max_numbers_left.with_commas()} numbers")
+  }
+
+  var added = 0
+  for serial in list {
+    if not tasks.yield_now() { return :refused("the station is stopping") }
+    if Book.add_to_list(serial) { added += 1 }
+  }
+
+  text = "Added: {added}\n{numbers_left()}"
+  if added > 0 { retest_held(consoles) }
+  :done(text)
+}
+
+// Every console gets the order, since one may be saving a hold that it doesn't show yet. Only those
+// that show one are waited for, since the others may be in a long queue for the ledger.
+fn retest_held(consoles: Size) {
+  var tickets = List<Int>()
+  for index in 0..consoles {
+    ticket = Board.post(index, :retest_if_held)
+    if Board.state(index).is_held() { tickets.push(ticket) } else { _ = Board.collect(ticket) }
+  }
+
+  for ticket in tickets { _ = board.await_answer(ticket) }
 }
 
 fn status(consoles: [Text]) -> Text {

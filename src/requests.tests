@@ -296,3 +296,58 @@ test "a blank unit isn't given a number that its twin showed just before the ret
 
   expect Stock.unit(1).controller.serial == "LE-0002"
 }
+
+test "a top-up adds its new numbers in order, and retests the held units if there were any" {
+  rack: List<Script?> = [Script { chip: ann }, Script { chip: "0000000b" }, Script {}]
+  summary = attend(rack, list_size: 1, ask => {
+    wait(5s)
+    expect printed("PASS").size == 1 and printed("HOLD").size == 2
+    for added in [1, 0] {
+      expect ask(:top_up(["LE-0001", "LE-0002", "LE-0002"]))
+        == :done("Added: {added}\nNumbers left: {added}")
+
+      expect printed("retesting").size == 2
+      wait(5s)
+      expect printed("is LE-0002").size == 1 and printed("HOLD").size == 3
+    }
+
+    expect ask(:top_up(["LE-0004", "LE-0003"])) == :done("Added: 2\nNumbers left: 2")
+    wait(5s)
+    expect printed("is LE-0004").size == 1 and printed("retesting").size == 3
+    expect ask(:top_up(["LE-0003"])) == :done("Added: 0\nNumbers left: 1")
+  })
+
+  expect summary.is_all_passed()
+}
+
+test "a top-up retests no console that's silent, paused, closed, failed or left by --once" {
+  once = each(true, false)
+  rack: List<Script?> = [Script {}, Script {}, Script {}, Script { kind: :fails_test(:fan) }, none]
+  _ = attend(rack, list_size: 0, once: once, ask => {
+    wait(3s)
+    Stock.swap(0, none)
+    _ = ask(:pause("slot2"))
+    Stock.close(2)
+    wait(6s)
+    states = ask(:status).lines()
+    expect printed("HOLD").size == 3 and ask(:top_up(["LE-0001"])) is :done(_)
+    wait(1s)
+    expect printed("retesting").is_empty() and ask(:status).lines()[..5] == states[..5]
+  })
+}
+
+test "a top-up that comes while a hold is being saved doesn't strand that unit" {
+  _ = attend([Script { chip: ann }], list_size: 0, ask => {
+    _ = tasks.all(
+      () => hold_up_ledger(3s),
+      () => {
+        wait(2s)
+        expect ask(:top_up(["LE-0001"])) is :done(_) and printed("HOLD").is_empty()
+      },
+    )
+
+    wait(5s)
+  })
+
+  expect outcomes() == [with_no_miss(:unnumbered), with_no_miss(:passed("LE-0001"))]
+}

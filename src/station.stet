@@ -1,4 +1,5 @@
 // Watches the consoles, each in a task of its own, so that none waits on another's countdown.
+import semaphore
 import tasks
 import ./board { Answer, Board, Order, Rows, State }
 import ./entries { Entry }
@@ -7,7 +8,7 @@ import ./numbers { Refusal }
 import ./outcome { Outcome }
 import ./protocol { Chip, Serial }
 import ./report
-import ./requests { Request, Response }
+import ./requests { Request, Response, TopUps }
 import ./slot { Notice, Slot }
 import ./watch { Watch }
 
@@ -54,7 +55,9 @@ pub fn Station.run_attended(
   claim before ledger.open(opened, _) { opened == @ledger and ledger.lock(@ledger) returned _ }
 
   _lock = ledger.lock(@ledger)
-  with Book = ledger.open(@ledger, list), Board = Rows.new(@consoles.size) {
+  with Book = ledger.open(@ledger, list),
+      Board = Rows.new(@consoles.size),
+      TopUps = semaphore.Semaphore.new(1) {
     (_, ends) = tasks.all(
       () => {
         operator(request => requests.answer(@consoles, request))
@@ -241,7 +244,8 @@ fn Station.obey(
       :paused
     }
     :retest if watch.slot.is_busy() => :declined
-    :retest => {
+    :retest_if_held if not state_of(watch, progress).is_held() => :declined
+    :retest | :retest_if_held => {
       // What hasn't been read yet may be an earlier unit's, so it's heard as in a pause.
       watch.pause()
       @take_in(name, Consoles.backlog(index), edit watch, edit progress)

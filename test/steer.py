@@ -31,8 +31,18 @@ def status_shows_each_console():
     expect(os.listdir("mixed"), ["ledger.log"])
 
 
+def a_top_up_frees_the_held_units():
+    station = start_station("short", *start_rack("three", ["healthy"] * 3), numbers=1)
+    wait_until(lambda: run("status", "short")[1].count("HOLD") == 2)
+    write_list("more", [1, 2, 2, 3])
+    expect(run("top-up", "short", "more"), done("Added: 2", "Numbers left: 2"))
+    wait_until(lambda: run("status", "short")[1].count("PASS") == 3)
+    station.terminate()
+    expect(station.wait(60), 0)
+
+
 def expect_no_station(ledger):
-    for command, *operands in [["status"], ["pause", "spare"], ["retest", "spare"]]:
+    for command, *operands in [["status"], ["pause", "spare"], ["retest", "spare"], ["top-up", "today"]]:
         expect(run(command, ledger, *operands), refused(f"no station is using {ledger}"))
 
 
@@ -85,6 +95,7 @@ def a_station_with_no_socket_still_tests_its_units():
 
 
 status_shows_each_console()
+a_top_up_frees_the_held_units()
 a_station_is_frozen_and_killed()
 pausing_the_last_console_ends_a_station_with_once()
 each_station_answers_for_its_own_ledger()
