@@ -3,7 +3,7 @@ import io
 import tasks
 import ./ledger
 import ./outcome { Outcome, Verdict }
-import ./protocol { Address, Banner, Chip, Reply, SelfTest }
+import ./protocol { Address, Banner, Chip, Reply, SelfTest, Serial }
 import ./simulator/controller { Kind }
 import ./staged_units {
   Cables, Script, Shelves, Stock, day_list, disk_with_ledger, printed, station_with, uptime,
@@ -350,4 +350,41 @@ test "a top-up that comes while a hold is being saved doesn't strand that unit" 
   })
 
   expect outcomes() == [with_no_miss(:unnumbered), with_no_miss(:passed("LE-0001"))]
+}
+
+type Few = Int where 0 <= it <= 8
+
+// Every unit has the same ID. Swaps come during a pause, since any other can't be noticed.
+type Move = pause | retest | swap(is_good: Bool) | top_up(size: Few)
+
+data Turn { tenths: Int where 0 <= it <= 30, move: Move }
+
+test "no mix of requests from two operators sends a number to two units, or to a bad one" (
+  turns: [[Turn; 8]; 2],
+) {
+  _ = attend([Script {}, Script {}], list_size: 1, ask => tasks.each_index(2, own => {
+    for turn in turns[own] {
+      wait(100ms * turn.tenths)
+      name = "slot{own + 1}"
+      match turn.move {
+        :pause => expect ask(:pause(name)) is :done(_)
+        :retest => _ = ask(:retest(name))
+        :top_up(size) => expect ask(:top_up(day_list(size))) is :done(_)
+        :swap(is_good) => {
+          expect ask(:pause(name)) is :done(_)
+          Stock.swap(own, Stock.add(Script {
+            kind: if is_good { :healthy } else { :fails_test(:interlock) },
+          }))
+
+          expect ask(:retest(name)) is :done(_)
+        }
+      }
+    }
+  }))
+
+  var taken = Set<Serial>()
+  for unit in Stock.all_units() {
+    expect unit.script.kind is :healthy or unit.sent.is_empty()
+    for serial in Set.of(unit.sent) { expect taken.add(serial) }
+  }
 }

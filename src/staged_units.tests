@@ -33,6 +33,7 @@ pub shared port Stock = Shelves {
   take_output,
   receive,
   unit,
+  all_units,
 }
 
 // `stray` is output that comes from no unit.
@@ -95,6 +96,8 @@ fn Shelves.receive(edit self, console: Size, bytes: List<u8>, now: Duration) {
 }
 
 fn Shelves.unit(self, unit: Size) -> Unit { @units[unit] }
+
+fn Shelves.all_units(self) -> List<Unit> { @units }
 
 fn command_in(message: [u8]) -> Command {
   var frames = FrameReader.new()

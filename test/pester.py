@@ -1,0 +1,61 @@
+#!/usr/bin/env python3
+"""Sends a station slow, large and malformed requests while its units boot."""
+import random, re, resource, signal, socket
+from bench import *
+
+
+def connect(ledger, sent):
+    caller = socket.socket(socket.AF_UNIX)
+    caller.settimeout(60)
+    caller.connect(f"{ledger}/station.sock")
+    try:
+        caller.sendall(sent)
+    except (BrokenPipeError, ConnectionResetError):
+        pass  # It was refused before its end.
+    return caller
+
+
+def expect_all_pass(station, ledger, units):
+    wait_until(lambda: open(f"{ledger}.out").read().count("PASS") == units)
+    station.terminate()
+    expect(station.wait(60), 0)
+    output = open(f"{ledger}.out").read()
+    expect(len(set(re.findall(r"PASS unit \w+ is (\S+)", output))), units)
+    assert "missed" not in output, output
+
+
+def start_with_rack(ledger, units, **options):
+    """The rack is frozen until the station is ready, so that any miss is the station's."""
+    rack = start(["rack", f"{ledger}-rack", "--noise", "0", *["healthy"] * units], "rack.out")
+    wait_until(lambda: "rack is on" in open("rack.out").read())
+    rack.send_signal(signal.SIGSTOP)
+    station = start_station(ledger, *[f"{ledger}-rack/slot{n + 1}" for n in range(units)], **options)
+    rack.send_signal(signal.SIGCONT)
+    return station
+
+
+def a_full_rack_misses_no_countdown():
+    write_list("more", range(201, 100_201))
+    station = start_with_rack("full", 128, numbers=200)
+    half_sent = connect("full", b'{"numbers":["HALF-1"]}\n{"request":{"top')
+    connect("full", b'{"numbers":["CUT-1"]}\n').close()
+    connect("full", b'{"numbers":["BAD-1","bad 2"]}\n{"request":{"top_up":[]}}\n')
+    for garbage in [random.Random(1).randbytes(1 << 20), bytes(1 << 24), b"[" * 60_000 + b"\n"]:
+        connect("full", garbage)
+
+    assert run("top-up", "full", "more")[1].startswith("Added: 100000\n")
+    wait_until(lambda: [run("status", "full")[1] for _ in range(20)][-1].count("PASS") == 128)
+    assert b"refused" in half_sent.recv(100)
+    assert run("status", "full")[1].endswith(f"Numbers left: {100_200 - 128}\n")
+    expect_all_pass(station, "full", 128)
+
+
+def idle_callers_leave_descriptors_for_the_ledger():
+    limit = lambda: resource.setrlimit(resource.RLIMIT_NOFILE, (64, 64))
+    station = start_with_rack("tight", 8, preexec_fn=limit)
+    callers = [connect("tight", b"{") for _ in range(100)]
+    expect_all_pass(station, "tight", 8)
+
+
+a_full_rack_misses_no_countdown()
+idle_callers_leave_descriptors_for_the_ledger()
