@@ -3,7 +3,8 @@
 ## Open questions about the spec
 - No request may stop the station or cost a countdown, however large it is, but the ticket gives no
   limit for a top-up. A list that grows without end would do both. So a top-up is refused if its
-  numbers and those that are left come to more than 5,000,000. Is that enough?
+  numbers come to more than 5,000,000 with those that are left, or with those of other top-ups that
+  are under way. Is that enough?
 
 ## Rules that must always hold
 1. A serial number that may have been written to one unit is never given to another, even if it has

@@ -23,6 +23,16 @@ type Line = numbers(List<Serial>) | request(Request)
 
 Line is Json
 
+// Counts the numbers in all the requests that are under way, so that they can't fill the memory.
+shared port Intake = Tally { add }
+
+type Tally { numbers: Int = 0 }
+
+fn Tally.add(edit self, count: Int) -> Int {
+  @numbers += count
+  @numbers
+}
+
 // This is absolute, since a relative path to a socket can only have 103 bytes.
 fn socket_in(folder: Path) -> Path { system.any_path("{io.real_path(folder)}/station.sock") }
 
@@ -35,11 +45,13 @@ pub fn serve(folder: Path, consoles: Size, answer: concurrent fn(take Request) -
     return
   }
 
-  tasks.workers(
-    max_tasks: callers_at_once(consoles),
-    () => listener.next_client(),
-    caller => serve_caller(caller, answer),
-  )
+  with Intake = Tally {} {
+    tasks.workers(
+      max_tasks: callers_at_once(consoles),
+      () => listener.next_client(),
+      caller => serve_caller(caller, answer),
+    )
+  }
 
   // The next station replaces a socket that's left behind.
   as_cleanup(() => io.remove(socket_in(folder), durable: false)) catch _ {}
@@ -61,13 +73,20 @@ fn callers_at_once(consoles: Size) -> Int {
 }
 
 fn serve_caller(caller: net.Conn, answer: fn(take Request) -> Response) {
+  var counted = 0
   response: Response = if is_trusted(caller) {
-    answer(tasks.limit_waits(time_limit, () => read_request(caller))) catch _ {
-      :refused("the station couldn't read the request")
+    answer(tasks.limit_waits(time_limit, () => read_request(caller, edit counted))) catch e {
+      if e is TooMany(_) {
+        requests.too_many_numbers()
+      } else {
+        :refused("the station couldn't read the request")
+      }
     }
   } else {
     :refused("only the station's user, or root, can reach it")
   }
+
+  _ = Intake.add(-counted)
 
   // The request may be what ended the station. If the caller has gone, there's nobody to tell.
   tasks.uncanceled(time_limit, () => caller.add("{json.encode(response)}\n")) catch _ {}
@@ -81,14 +100,19 @@ fn is_trusted(caller: net.Conn) -> Bool {
 }
 
 data CutShort {}
+data TooMany {}
 
-fn read_request(caller: net.Conn) -> Request {
+// `counted` is how many numbers this request has added to the intake.
+fn read_request(caller: net.Conn, edit counted: Int) -> Request {
   var lines = streams.LineReader.new_fail_fast(max_line_bytes)
   var list = List<Serial>()
   while tasks.yield_now() and caller.next_line(edit lines) {
     match json.decode<Line>(lines.line()) {
-      // A list that's over the limit will be refused, so the rest of it needn't be kept.
-      :numbers(more) => if list.size <= requests.max_numbers_left { list.append(more) }
+      :numbers(more) => {
+        counted += more.size
+        if Intake.add(more.size) > requests.max_numbers_left { fail TooMany {} }
+        list.append(more)
+      }
       :request(:top_up(rest)) => return :top_up(list + rest)
       :request(request) => return request
     }
@@ -133,7 +157,7 @@ fn connect(folder: Path) -> net.Conn? {
 fn no_station(folder: Path) -> error.Error { error.other("no station is using {folder.display()}") }
 
 fn exchange(station: net.Conn, request: Request) -> Response {
-  send_request(station, request)
+  send_request(station, request) catch _ {}  // It may have been refused before its end.
   var lines = streams.LineReader.new(system.no_limit)
   if not station.next_line(edit lines) { fail CutShort {} }
   json.decode<Response>(lines.line())

@@ -2,7 +2,7 @@
 import fake_net
 import sockets { Credentials }
 
-with fake_net
+with fake_net, Intake = Tally {}
 
 test "only the station's user and root are answered" {
   (user, is_answered) = each((1000, true), (0, true), (1001, false))

@@ -43,10 +43,12 @@ fn steer(consoles: [Text], name: Text, order: Order) -> Response {
   }
 }
 
+pub fn too_many_numbers() -> Response {
+  :refused("the station can't hold more than {max_numbers_left.with_commas()} numbers")
+}
+
 fn top_up(consoles: Size, list: [Serial]) -> Response {
-  if Book.numbers_left() + list.size > max_numbers_left {
-    return :refused("the station can't hold more than {max_numbers_left.with_commas()} numbers")
-  }
+  if Book.numbers_left() + list.size > max_numbers_left { return too_many_numbers() }
 
   var added = 0
   for serial in list {

@@ -50,6 +50,18 @@ def a_full_rack_misses_no_countdown():
     expect_all_pass(station, "full", 128)
 
 
+def filling_the_list_costs_no_countdown():
+    too_many = refused("the station can't hold more than 5,000,000 numbers")
+    write_list("more", range(101, 1_000_101))
+    station = start_with_rack("largest", 8)
+    assert b"refused" in connect("largest", (b'{"numbers":[' + b'"A",' * 9999 + b'"A"]}\n') * 600).recv(100)
+    for letter in "ABCDE":
+        open("part", "w").write(open("more").read().replace("LE", letter))
+        ended = run("top-up", "largest", "part")
+        assert ended == too_many if letter == "E" else ended[1].startswith("Added: 1000000\n"), ended
+    expect_all_pass(station, "largest", 8)
+
+
 def idle_callers_leave_descriptors_for_the_ledger():
     limit = lambda: resource.setrlimit(resource.RLIMIT_NOFILE, (64, 64))
     station = start_with_rack("tight", 8, preexec_fn=limit)
@@ -58,4 +70,5 @@ def idle_callers_leave_descriptors_for_the_ledger():
 
 
 a_full_rack_misses_no_countdown()
+filling_the_list_costs_no_countdown()
 idle_callers_leave_descriptors_for_the_ledger()
