@@ -145,11 +145,11 @@ fn Station.mind(self, index: Size) -> Progress {
 
   // What came before the station started is taken in too.
   claim if succeeds {
-    last Consoles.backlog(console) returned backlog
-      and console == index
-      and last Watch.catch_up(_, given) returned earlier
-      and given == backlog
-      and every notice in earlier { was_noted(notice) }
+    last Watch.catch_up returned earlier and every notice in earlier { was_noted(notice) }
+  }
+
+  claim before Watch.catch_up(_, given) {
+    last Consoles.backlog(console) returned backlog and console == index and given == backlog
   }
 
   // A console that's left partway through a unit is unfinished. With `once`, so is any that has had
@@ -221,6 +221,9 @@ fn Station.mind(self, index: Size) -> Progress {
 
 // Call this with no other wait before `receive`, which only a later order interrupts.
 fn Station.obey_orders(self, index: Size, edit watch: Watch, edit progress: Progress) {
+  claim watch.slot.number_to_write() is none
+    or watch.slot.number_to_write() == (old watch.slot).number_to_write()
+
   while not (@once and watch.is_paused) and Board.next_order(index) is some((ticket, order)) {
     answer = @obey(index, order, edit watch, edit progress)
     Board.show(index, state_of(watch, progress))
