@@ -102,7 +102,19 @@ spec fn was_noted(notice: Notice) -> Bool {
   any Station.note(_, _, noted, _) returned _ { noted == notice }
 }
 
+spec fn has_no_unit_if_paused(watch: Watch) -> Bool {
+  not watch.is_paused or identical(watch.slot, Slot.new())
+}
+
+spec fn was_retested_since_any_pause() -> Bool {
+  after Station.obey(_, _, _, _, _) returned :paused { Station.obey returned :retesting }
+}
+
 fn Station.mind(self, index: Size) -> Progress {
+  // Once a pause has been carried out, nothing is sent and there's no verdict until a retest.
+  claim before Consoles.write(_, _) { was_retested_since_any_pause() }
+  claim before ledger.record(_, _, fact) { fact is :seen(_, _) or was_retested_since_any_pause() }
+
   // A slot only gets a number that has just been saved for the unit that's asking.
   claim before Slot.give_number(asking, serial) {
     last ledger.reserve(_, _, chip, own) returned reserved
@@ -164,6 +176,8 @@ fn Station.mind(self, index: Size) -> Progress {
   var watch = Watch.new(), progress = Progress {}, received = List<u8>()
   @note_all(name, watch.catch_up(Consoles.backlog(index)), edit progress)
   loop {
+    invariant watch.is_paused or was_retested_since_any_pause()
+    invariant has_no_unit_if_paused(watch)
     invariant if watch.slot.number_to_write() is some((chip, serial)) {
       was_saved_for(@ledger, chip, serial)
     }
@@ -221,8 +235,21 @@ fn Station.mind(self, index: Size) -> Progress {
 
 // Call this with no other wait before `receive`, which only a later order interrupts.
 fn Station.obey_orders(self, index: Size, edit watch: Watch, edit progress: Progress) {
+  // An order is only answered once it has been carried out.
+  claim before Board.answer(answered, given) {
+    last Board.next_order(console) returned some((posted, asked))
+      and last Station.obey(_, _, obeyed, _, _) returned outcome
+      and (console, posted, asked, outcome) == (index, answered, obeyed, given)
+  }
+
   claim watch.slot.number_to_write() is none
     or watch.slot.number_to_write() == (old watch.slot).number_to_write()
+
+  claim if succeeds and has_no_unit_if_paused(old watch) { has_no_unit_if_paused(watch) }
+
+  claim if succeeds and not watch.is_paused {
+    was_retested_since_any_pause() and (not old watch.is_paused or Station.obey returned :retesting)
+  }
 
   while not (@once and watch.is_paused) and Board.next_order(index) is some((ticket, order)) {
     answer = @obey(index, order, edit watch, edit progress)
@@ -238,6 +265,26 @@ fn Station.obey(
   edit watch: Watch,
   edit progress: Progress,
 ) -> Answer {
+  // A pause is never declined, and a retest only while a unit is being worked on.
+  claim if succeeds { (result is :paused) == (order is :pause) }
+  claim if succeeds and order is :retest { (result is :declined) == (old watch.slot).is_busy() }
+
+  // A top-up retests just a hold that isn't silent, so it can't end a pause.
+  claim if succeeds and order is :retest_if_held {
+    (result is :retesting)
+      == (old progress.verdict is some(Outcome { verdict: :unnumbered, .. })
+        and not (old watch.is_paused or old watch.is_silent or (old watch.slot).is_busy()))
+  }
+
+  claim if succeeds {
+    match result {
+      :paused => watch.is_paused and identical(watch.slot, Slot.new())
+      :retesting => not watch.is_paused and identical(watch.slot, Slot.for_retest())
+      :declined => identical(watch, old watch) and identical(progress, old progress)
+      :left => false
+    }
+  }
+
   name = @consoles[index]
   match order {
     :pause => {
@@ -270,6 +317,7 @@ fn state_of(watch: Watch, progress: Progress) -> State {
 // last wait before the number is sent or passed.
 fn withdraw_shared_number(console: Str, edit slot: Slot) {
   claim was_found_unshared(slot)
+  claim if (old slot).given_number() is none { identical(slot, old slot) }
   claim slot.number_to_write() is none or slot.number_to_write() == (old slot).number_to_write()
 
   (chip, serial) = slot.given_number() else return
@@ -292,6 +340,8 @@ fn Station.take_in(self, console: Str, bytes: [u8], edit watch: Watch, edit prog
 
   claim watch.slot.number_to_write() is none
     or watch.slot.number_to_write() == (old watch.slot).number_to_write()
+
+  claim if watch.is_paused { identical(watch.slot, old watch.slot) }
 
   var notices = watch.hear(bytes)
   notices.append(watch.check_time(Clock.monotonic()))
