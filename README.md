@@ -33,10 +33,11 @@ The station prints each event, and ends with a summary like this:
   folder from day to day.
 - **`station --ledger LEDGER --serials LIST CONSOLE...`** takes up each unit that appears on the
   consoles, until Ctrl-C or until they all close. With `--once` it stops when each has had a
-  verdict, or has been left unfinished because its unit restarted during ten countdowns. LIST has a
-  number on each line, of up to 32 capitals, digits and hyphens. It exits with 0 if every unit
-  passed, 1 if one didn't or was left unfinished, 2 if it couldn't start or couldn't write the
-  ledger, and 101 if its output was lost.
+  verdict, or has been left unfinished because it was paused or its unit restarted during ten
+  countdowns. LIST has a number on each line, of up to 32 capitals, digits and hyphens. It exits
+  with 0 if every unit passed, 1 if one didn't or was left unfinished, 2 if it couldn't start or
+  couldn't write the ledger, and 101 if its output was lost.
+- **`status`, `pause`, `retest` and `top-up`** reach a running station, as the next section says.
 - **`report LEDGER`** lists each unit's latest verdict, and the spent numbers that need explaining. It
   ends with any chip IDs that were given more than one number. It can run beside a station.
 - **`rack FOLDER SLOT...`** simulates a controller for each SLOT, at FOLDER/slot1 and so on, and
@@ -58,6 +59,34 @@ Boot banners are recognized with up to a quarter of their bytes garbled. Everyth
 checksummed frames that name the unit's chip and its current boot, so a late command can't reach
 another unit. src/protocol.stet defines them, and src/slot.stet has the station's rules.
 
+## Steering a running station
+
+Run these in another terminal, as the station's user or root. CONSOLE is spelled as the station was
+given it. They reach it by a Unix socket in the ledger's folder, and never over a network.
+
+- **`status LEDGER`** prints each console's state, and how many of the list's numbers are left.
+- **`pause LEDGER CONSOLE`** has the station send that console nothing, and give it no verdict or
+  warning, so its unit can be pulled out. If that was partway, the console is listed as unfinished
+  unless the unit later gets a verdict there. With `--once` the console is left for good.
+- **`retest LEDGER CONSOLE`** ends a pause, or the wait after a verdict, and takes up whatever is
+  there as a new arrival. A unit at its menu or in its application is restarted first. It's refused
+  while the station is working on a unit there, so pause that first.
+- **`top-up LEDGER LIST`** adds LIST's new numbers to the end of the station's list, for this run.
+  If there were any, each unit that's on hold, and not silent, is retested.
+
+| State | What it means |
+|-|-|
+| `empty` | Nothing has been recognized since the start or a retest |
+| `working on unit CHIP` | The unit has no verdict yet. CHIP is `unknown` until it gives its ID |
+| `PASS …`, `FAIL …`, `HOLD …` | The last verdict, until another unit is taken up |
+| `silent, was …` | Nothing has been recognized since five seconds of silence |
+| `paused`, `closed` | The console is paused, or its terminal has closed |
+| `unfinished` | `--once` has left it with no verdict |
+
+They exit with 0 once the request has taken effect. If it's refused, or there's no station, they
+give the reason and exit with 2, and nothing has changed. They also exit with 2 after five seconds
+without an answer, and then the request may still be carried out.
+
 ## Limits
 
 Chip IDs can repeat, so every blank unit gets a new number. If its ID has been given one before, the
@@ -67,7 +96,7 @@ share an ID can't be told apart:
 - A unit that's swapped in before a verdict, with the same ID as the one that left, is taken for
   that one. It may get its number, have its own written over, or be credited with its tests.
 - One that's swapped in after the verdict is taken for that one too, and is left untested, unless
-  the console was silent for five seconds in between.
+  the console was silent for five seconds in between, or it's retested.
 - A unit that arrives with both another's ID and its number is taken for that other, and keeps it.
 - Verdicts are listed by ID. The summary, the exit code and `report` go by an ID's latest verdict,
   so one unit's pass can hide another's failure. The station prints each verdict as it comes, and
@@ -75,6 +104,10 @@ share an ID can't be told apart:
 
 The ledger is the only record of what's spent. **After it's put back from a backup, only a list that
 no station has loaded before is safe.** The same goes for a ledger that was cut short.
+
+A top-up is refused if its numbers come to more than 5,000,000 with those that are left, or with
+those of other top-ups that are under way. That many can take 1 GB of memory, and hold up the
+consoles for about a tenth of a second. Up to 128 requests are served at once, and the rest wait.
 
 ## What's proved
 
@@ -96,13 +129,23 @@ only the numbers that it shows are covered. That just its last boot counts is on
   meant, and that a synced line survives a power cut, is only tested.
 - **Numbers seen on units.** Each number that a unit is recognized to show at its menu is spent from
   then on. If the ledger didn't have it under that ID, it's added and synced, or the station stops.
+- **The list.** The numbers that are counted as left are exactly the listed ones that aren't spent.
+  A top-up's number goes on the list's end unless it's spent or listed. That a file's numbers all
+  get there, or none of them, is only tested.
+- **Pauses.** From when a console answers a pause until it answers a retest, it's sent nothing and
+  gets no verdict. A top-up retests a console only if it's on hold, and neither paused nor silent.
+  Carrying requests and their answers between the command and that console is only tested.
+- **Retests.** A console that's still watched declines one only while it's working on a unit. A
+  retest starts with no test and no number. A unit that's found at its menu is told to restart, and
+  nothing that it says ends its tests or gives it a verdict until another boot is heard. The end of
+  the boot in which it's found, there or in its application, is no miss and no step toward a loop.
 - **Opening the ledger.** The numbers that a station starts with as spent, and as given to each ID,
   are exactly those in the file's entries. Every line that can be read is an entry, and only the
   last line is ever left out. Telling whether that one was torn by a crash or damaged later is only
   tested.
 - **Restarts.** A boot banner, or a reply from another boot, voids the tests so far. A unit only
   goes on to be numbered when one of its boots has passed all four. A test that fails in the boot
-  that's at the menu fails the unit.
+  that's at the menu fails the unit, unless a retest is restarting it.
 - **Missed countdowns.** Until a unit has its verdict, the key is part of every message from the
   loader's banner to the end of the countdown. Once the countdown or the application has been
   recognized, neither a restart nor silence gives the unit a verdict or counts toward a loop, until
@@ -136,15 +179,18 @@ tested, and neither is proved.
 ## What's only tested
 
 Recognizing banners and frames, the limit of three writes, the other warnings, the exit codes, the
-lock on the ledger, the summary, the report, the simulator and the terminals. So is timing, apart
-from how often a message is due, and that a pause of the station's counts as at most 250 ms of a
-hang's five seconds.
+lock on the ledger, the summary, the report, the states in `status`, the simulator, the terminals and
+the socket. Turning another user away is tested only with simulated credentials. Timing is only
+tested too, apart from how often a message is due, and that a time in which the station is held up
+counts as at most 250 ms of a hang's five seconds.
 
 The tests run every kind of unit with noise, and the station through crashes, power cuts and a
 failing disk. They compare a slot with a separate model of the rules, on mixed runs of restarts,
-misses, lost writes and hangs, and check that no number is sent to two units that share an ID. The
-scripts in test/ freeze and kill the built program on real pseudo-terminals, and run 128 consoles
-against a ledger of 100,000 units. The station has only met the simulator, and no real controller.
+misses, lost writes and hangs, and check that no number is sent to two units that share an ID, on
+generated mixes of requests too. The scripts in test/ freeze and kill the built program on real
+pseudo-terminals. They run 128 consoles against a ledger of 100,000 units, and again under slow,
+large and malformed requests, where no countdown may be missed. The station has only met the
+simulator, and no real controller.
 
 ## What's checked as it runs
 
