@@ -1,10 +1,11 @@
 # Notes
 
 ## Open questions about the spec
-- No request may stop the station or cost a countdown, however large it is, but the ticket gives no
-  limit for a top-up. A list that grows without end would do both. So a top-up is refused if its
-  numbers come to more than 5,000,000 with those that are left, or with those of other top-ups that
-  are under way. Is that enough?
+- The ticket fails any unit that has no verdict when its time is up, but rule 3 says that no missed
+  countdown is the unit's fault. Rule 3 is kept: a boot whose countdown is missed costs the unit no
+  time, and no unit fails as too slow while it's in its countdown or its application. So even with
+  `--time-limit`, a unit that can't hear the key, or sticks in one of those, gets no verdict, and
+  `--once` waits for it. Should `--once` leave such a console as unfinished after some time?
 
 ## Rules that must always hold
 1. A serial number that may have been written to one unit is never given to another, even if it has
@@ -24,6 +25,9 @@
 9. No request, however slow, large or malformed, stops the station or makes another console miss a
    countdown.
 10. Only the station's user, or root, can reach it, and never over a network.
+11. No unit is failed as too slow before it has had its full time, and none is without
+    `--time-limit`. README.md gives the limits of this.
+12. A unit that gets its verdict within the time limit gets the same one as it would with no limit.
 
 ## Other rules
 - This project defines what the controllers say. It takes for granted that a controller knows its
@@ -45,7 +49,19 @@
   that, looks the same.
 - Silence after a missed countdown gets a warning and no verdict, and so do 30 seconds of output
   without progress. A console that has never spoken is taken to be empty. `--once` waits for all of
-  these.
+  these, unless a time limit fails the unit first.
+- A unit's time runs while `status` shows it as working, through its own restarts and those that the
+  station asks for. A boot that ends during the countdown or in the application is taken off again,
+  even the one in which a retested unit is found. If the time runs out during a countdown that's
+  then caught, the unit fails at its menu, unless it passes by the number that it shows there.
+- Another ID starts from nothing. A unit's first ID keeps only the time of the boot that gave it,
+  since the boots before may have been another unit's.
+- The time is looked at whenever a console speaks, and at least every 250 ms. Any other verdict
+  that's due by then comes first. If the station is over 100 ms late for a look, it was held up, and
+  the time since the last one doesn't count.
+- A unit that's too slow is filed under the last ID that was given, even in an earlier boot. If all
+  that was heard of its latest boot is the result of a test or a write, it's taken to be at its menu.
+  Silence in that boot gives no second verdict.
 - One failed self-test fails the unit. No number is spent on a unit until it has passed them all.
 - A number that doesn't stick is written three times before the unit fails, and stays spent.
 - A unit that's taken up blank gets a number that has never been spent, even if the ledger knows its
@@ -62,9 +78,9 @@
 - A unit that has shown a number isn't taken for blank if it loses that before its verdict. A wrong
   number that it shows after it's been given one is a lost write, and is written over.
 - After a verdict, a unit is left alone until another takes its place, it's retested, or its console
-  has been silent for five seconds. So one that's swapped in sooner, and loops without ever giving
-  its ID, is taken for the last. A looping unit whose ID only gets through after its verdict gets a
-  second.
+  has been silent for five seconds. So one that's swapped in sooner, and loops or sticks without
+  ever giving its ID, is taken for the last. A unit that has restarted, and whose ID only gets
+  through after its verdict, gets a second.
 - A unit that's swapped for another before its verdict gets none. The station names it, lists its
   console as unfinished and exits with 1.
 - Of what a console printed before the station started, only the last boot counts, though any number
@@ -77,6 +93,7 @@
   spent numbers are skipped. When it runs out, good units are put on hold, and aren't failed. A
   top-up that adds a number retests each console that shows a hold and isn't silent, and any whose
   hold was just being saved.
+- A top-up may bring the numbers that are left to 5,000,000 at most.
 - `status` shows a verdict until a unit is next taken up there, and `empty` until something is
   recognized after the start or a retest. Any byte puts off `silent`, as it does a hang, but only
   something that's recognized ends it.
