@@ -1,6 +1,6 @@
-// Takes a slot through any mix of restarts, misses, lost writes, failed tests and hangs, and
-// compares it with a model of the rules in NOTES.md. The model shares no code or constant with the
-// slot.
+// Takes a slot through any mix of restarts, misses, lost writes, failed tests, delays and hangs,
+// and compares it with a model of the rules in NOTES.md. The model shares no code or constant with
+// the slot.
 import ./outcome { Outcome, Stage, Verdict }
 import ./protocol { Address, Answer, Banner, Chip, Reply, SelfTest, Serial }
 import ./slot { Notice, Slot }
@@ -20,11 +20,15 @@ type Fate =
   | fails_laser_test
   | obeys
 
+type Seconds = Int where 0 <= it <= 9
+
 // The unit loses its number before a boot that's `blank`, and a `quiet` one's banners are all lost
-// if it reaches the menu.
-data Life { fate: Fate, is_blank: Bool = false, is_quiet: Bool = false }
+// if it reaches the menu. It `lingers` at the place where it ends.
+data Life { fate: Fate, is_blank: Bool = false, is_quiet: Bool = false, lingers: Seconds = 0 }
 
 type Model {
+  time_limit: Duration?,
+  seconds_used: Int = 0,
   is_tested: Bool = false,
   is_written: Bool = false,
   has_number: Bool = false,
@@ -69,11 +73,25 @@ fn Model.boot(edit self, life: Life) -> End {
   :asked_to_restart
 }
 
+// Time that's lost to a missed countdown isn't the unit's.
+fn Model.timed_boot(edit self, life: Life) -> End {
+  end = @boot(life)
+  stage: Stage = match end {
+    :judged(_) | :missed => return end
+    :cut_off(reached) => reached
+    :asked_to_restart => :serial_check
+  }
+
+  @seconds_used += life.lingers
+  is_late = @time_limit is some(limit) and 1s * @seconds_used >= limit
+  if is_late { :judged(:failed(stage, :too_slow)) } else { end }
+}
+
 // The unit lives these boots, and goes silent in the last.
 fn Model.live(edit self, lives: [Life]) -> Outcome? {
   for index, life in lives {
     is_last = index == lives.size - 1
-    verdict: Verdict = match @boot(life) {
+    verdict: Verdict = match @timed_boot(life) {
       :judged(reached) => reached
       :missed => {
         (@missed, @run) = (@missed + 1, [])
@@ -103,6 +121,7 @@ fn Model.live(edit self, lives: [Life]) -> Outcome? {
 // A unit that does as the slot says, for as long as each boot lasts.
 type Unit {
   slot: Slot = Slot.new(),
+  time_limit: Duration? = none,
   holds: Serial? = none,
   given: Serial? = none,
   notices: List<Notice> = [],
@@ -125,6 +144,8 @@ fn Unit.boot(edit self, from: Address, life: Life) {
   }
 
   if reaches_menu { @serve_menu(from, life.fate) }
+  @slot.spend(1s * life.lingers)
+  if @time_limit is some(limit) and @slot.check_limit(limit) is some(late) { @notices.push(late) }
 }
 
 fn Unit.serve_menu(edit self, from: Address, fate: Fate) {
@@ -154,7 +175,7 @@ fn Unit.serve_menu(edit self, from: Address, fate: Fate) {
 
 // Returns the outcome that both give.
 fn expect_agreement(lives: [Life], take found: Unit = Unit {}) -> ignorable Outcome? {
-  var unit = found, model = Model {}
+  var model = Model { time_limit: found.time_limit }, unit = found
   for index, life in lives { unit.boot(Address { chip, boot: u32(index) }, life) }
   unit.notices.append(unit.slot.fall_silent())
   outcomes = unit.notices.filter_map(notice => if notice is :finished(it) { it } else { none })
@@ -174,6 +195,10 @@ fn expect_agreement(lives: [Life], take found: Unit = Unit {}) -> ignorable Outc
 test "any mix of boots gets the model's verdict" (streaks: List<(Life, u8)>) {
   lives = streaks.flat_map(((life, count)) => List.filled(1 + Int(count) % 4, life))
   for size in 0..=min(lives.size, 30) { expect_agreement(lives[..size]) }
+}
+
+test "so it does with a time limit" (lives: List<Life>) {
+  for time_limit in [1s, 8s, 20s, 60s] { expect_agreement(lives, Unit { time_limit }) }
 }
 
 // The model never hears of the boot in which the unit was found, since its end counts for nothing.

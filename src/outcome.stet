@@ -11,7 +11,13 @@ pub table Stage | title: Str {
   serial_check  | "serial number check"
 }
 
-pub type Fault = hang | restart_loop | failed_test(SelfTest) | number_lost | foreign_number
+pub type Fault =
+  | hang
+  | restart_loop
+  | failed_test(SelfTest)
+  | number_lost
+  | foreign_number
+  | too_slow
 
 // A unit is `unnumbered` if it passed its tests, but the day's list had run out.
 pub type Verdict = passed(Serial) | failed(Stage, Fault) | unnumbered
@@ -35,5 +41,6 @@ pub fn Fault.description(self) -> Text {
     :failed_test(which) => "the {which} test failed"
     :number_lost => "the number didn't stick"
     :foreign_number => "it arrived with a number from elsewhere"
+    :too_slow => "too slow"
   }
 }

@@ -26,6 +26,8 @@ type Job {
   lost_writes: Int = 0,
   missed_countdowns: Int = 0,
   cut_countdowns: Int = 0,  // boots that ended there, since one reached the menu or the application
+  boot_time: Duration = 0s,
+  earlier_time: Duration = 0s,  // what the boots before this one have used of the unit's time
 }
   claim @chip is not none or @step is :testing | :done
   claim if @step is :writing(serial) | :checking(serial, _) { @given == serial }
@@ -255,7 +257,7 @@ pub fn Slot.hear(edit self, heard: Heard) -> List<Notice> {
           and holds != given
           and reply.from != written_in
           and outcome.chip == reply.from.chip
-        :hang | :foreign_number => false
+        :hang | :foreign_number | :too_slow => false
       }
     }
   }
@@ -325,6 +327,7 @@ pub fn Slot.hear(edit self, heard: Heard) -> List<Notice> {
   }
 
   var notices = List<Notice>()
+  if @boot.is_ended_by(heard) { @job.end_boot(@boot.place) }
   if @boot.is_ended_by(heard) and @is_old_boot {
     @is_old_boot = false
   } else if @boot.is_ended_by(heard) and not @is_done() {
@@ -420,6 +423,21 @@ pub fn Slot.fall_silent(edit self) -> List<Notice> {
   notices
 }
 
+// A unit's time only runs while it's being worked on.
+pub fn Slot.spend(edit self, time: Duration) {
+  if @is_busy() { @job.boot_time += time }
+}
+
+// Fails the unit if its time is up. That waits in a boot whose countdown has been missed, or still
+// may be, since such a boot costs no time.
+pub fn Slot.check_limit(edit self, limit: Duration) -> Notice? {
+  if not @is_busy() or @job.earlier_time + @job.boot_time < limit { return none }
+
+  // A busy unit's place is only unknown if all that it's said is a result, which comes from a menu.
+  stage = try @job.stage_at(if @boot.place is :unknown { :menu } else { @boot.place })
+  @job.blame(stage, :too_slow)
+}
+
 // Returns the unit that's waiting for a number, if one is, and the number that it has: the one that
 // it's been given, or else the one that it came with. It only waits at the menu.
 pub fn Slot.wants_number(self) -> (Chip, Serial?)? {
@@ -491,6 +509,12 @@ fn Job.stage_at(self, place: Place) -> Stage? {
   }
 }
 
+// A boot whose countdown was missed has to be done again, through no fault of the unit's.
+fn Job.end_boot(edit self, place: Place) {
+  if place is not :countdown | :application { @earlier_time += @boot_time }
+  @boot_time = 0s
+}
+
 // Accounts for a boot that ended at this place.
 fn Job.count_restart(edit self, place: Place) -> Notice? {
   was_asked_for = place is :menu and @step is :checking(_, _)
@@ -508,10 +532,11 @@ fn Job.count_restart(edit self, place: Place) -> Notice? {
   if @restarts < restarts_in_a_loop { :restarted(stage) } else { @blame(@furthest, :restart_loop) }
 }
 
-// A unit that had been nameless keeps its job. Any other change of chip is a new unit.
+// A unit that had been nameless keeps its job, but not the time of the boots before, which may have
+// been another's. Any other change of chip is a new unit.
 fn Job.meet(edit self, chip: Chip) {
   if @chip is not none or @step is :done { self = Job {} }
-  @chip = chip
+  (@chip, @earlier_time) = (chip, 0s)
 }
 
 fn Job.hear_in_menu(edit self, reply: Reply, boot: Boot) -> Notice? {

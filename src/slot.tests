@@ -247,3 +247,67 @@ test "a retested unit that goes silent at its menu has hung at the self-test" {
   _ = slot.reply(at(1), :in_menu(none))
   expect slot.fall_silent() == [finished(:failed(:self_test, :hang))]
 }
+
+// The unit has exactly that much left of eight seconds. Returns what it gets when they're up.
+fn Slot.run_out(edit self, left: Duration) -> Notice? {
+  @spend(left - 1us)
+  expect @check_limit(8s) is none
+  @spend(1us)
+  @check_limit(8s)
+}
+
+fn too_slow(stage: Stage, chip: Chip? = ann, missed_countdowns: Int = 0) -> Notice {
+  :finished(Outcome { chip, verdict: :failed(stage, :too_slow), missed_countdowns })
+}
+
+test "a unit's time runs from its first banner, even if its ID comes later" {
+  var slot = each(Slot.new(), Slot.for_retest())
+  expect slot.run_out(1h) is none
+  _ = slot.hear(:banner(:rom))
+  slot.spend(3s)
+  _ = slot.reply(at(1), :in_menu(none))
+  expect slot.run_out(5s) == too_slow(:self_test)
+  expect slot.run_out(1h) is none and slot.command() == :hello
+}
+
+test "a slow unit is filed under its latest boot's stage, and the ID from an earlier one" {
+  var slot = writing()
+  slot.spend(6s)
+  _ = slot.hear(:banner(:memory))
+  expect slot.run_out(2s) == too_slow(:memory)
+}
+
+test "a slow unit of which only a result was heard is taken to be at its menu" {
+  var slot = Slot.new()
+  _ = slot.reply(at(1), :passed(:fan))
+  expect slot.run_out(8s) == too_slow(:self_test)
+}
+
+test "the next unit gets its full time, whether or not the last one gave its ID" {
+  var slot = Slot.new()
+  if each(true, false) { _ = slot.reply(at(1), :in_rom) }
+  _ = slot.hear(:banner(:memory))
+  slot.spend(6s)
+  _ = slot.boot_to(at(1, bo), :loader)
+  expect slot.run_out(8s) == too_slow(:loader, bo)
+}
+
+test "a boot whose countdown is missed costs no time, and the boots before it still do" {
+  var slot = Slot.new()
+  _ = slot.boot_to(at(1), :memory)
+  slot.spend(3s)
+  _ = slot.boot_to(at(2), :loader)
+  slot.spend(4s)
+  _ = slot.hear(:banner(each(Banner.countdown, :application)))
+  expect slot.run_out(1h) is none
+  _ = slot.boot_to(at(3), :rom)
+  expect slot.run_out(5s) == too_slow(:rom, missed_countdowns: 1)
+}
+
+test "a unit whose time runs out in a countdown fails once that's caught" {
+  var slot = Slot.new()
+  _ = slot.boot_to(at(1), :countdown)
+  expect slot.run_out(8s) is none and slot.presses_key()
+  _ = slot.reply(at(1), :in_menu(none))
+  expect slot.check_limit(8s) == too_slow(:self_test)
+}
