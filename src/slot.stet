@@ -28,7 +28,9 @@ type Job {
   cut_countdowns: Int = 0,  // boots that ended there, since one reached the menu or the application
   boot_time: Duration = 0s,
   earlier_time: Duration = 0s,  // what the boots before this one have used of the unit's time
+  is_slow_boot: Bool = false,   // The unit has failed as too slow, and hasn't restarted since.
 }
+  claim if @is_slow_boot { @step is :done }
   claim @chip is not none or @step is :testing | :done
   claim if @step is :writing(serial) | :checking(serial, _) { @given == serial }
   claim if @chip is none { @shown is none and @given is none }
@@ -385,6 +387,7 @@ pub fn Slot.fall_silent(edit self) -> List<Notice> {
 
   // A unit that's had its verdict doesn't get another for being taken out.
   claim if (old self).is_done() and old @boot.address is not none { result.is_empty() }
+  claim if old @job.is_slow_boot { result.is_empty() }
 
   // No unit is dropped without a word.
   claim if not (old self).is_done() and old @job.chip is some(earlier) and @job.chip != earlier {
@@ -407,7 +410,7 @@ pub fn Slot.fall_silent(edit self) -> List<Notice> {
 
   // A boot that didn't give its ID may be another unit's, so it isn't put down to the job's chip.
   chip = copy @boot.address?.chip
-  was_taken_out = @job.step is :done and chip is not none
+  was_taken_out = @job.step is :done and (chip is not none or @job.is_slow_boot)
   missed_countdowns = if @job.step is :done { 0 } else { @job.missed_countdowns }
   var notices = List<Notice>()
   if stage is some(reached) and not was_taken_out {
@@ -435,6 +438,7 @@ pub fn Slot.check_limit(edit self, limit: Duration) -> Notice? {
 
   // A busy unit's place is only unknown if all that it's said is a result, which comes from a menu.
   stage = try @job.stage_at(if @boot.place is :unknown { :menu } else { @boot.place })
+  @job.is_slow_boot = true
   @job.blame(stage, :too_slow)
 }
 
@@ -512,7 +516,7 @@ fn Job.stage_at(self, place: Place) -> Stage? {
 // A boot whose countdown was missed has to be done again, through no fault of the unit's.
 fn Job.end_boot(edit self, place: Place) {
   if place is not :countdown | :application { @earlier_time += @boot_time }
-  @boot_time = 0s
+  (@boot_time, @is_slow_boot) = (0s, false)
 }
 
 // Accounts for a boot that ended at this place.
@@ -535,7 +539,7 @@ fn Job.count_restart(edit self, place: Place) -> Notice? {
 // A unit that had been nameless keeps its job, but not the time of the boots before, which may have
 // been another's. Any other change of chip is a new unit.
 fn Job.meet(edit self, chip: Chip) {
-  if @chip is not none or @step is :done { self = Job {} }
+  if @chip is not none or (@step is :done and not @is_slow_boot) { self = Job {} }
   (@chip, @earlier_time) = (chip, 0s)
 }
 

@@ -311,3 +311,28 @@ test "a unit whose time runs out in a countdown fails once that's caught" {
   _ = slot.reply(at(1), :in_menu(none))
   expect slot.check_limit(8s) == too_slow(:self_test)
 }
+
+fn slow_and_nameless() -> Slot {
+  var slot = Slot.new()
+  _ = slot.hear(:banner(:memory))
+  expect slot.run_out(8s) == too_slow(:memory, none)
+  slot
+}
+
+test "a slow unit with no ID gets no second verdict for being taken out" {
+  var slot = slow_and_nameless()
+  expect slot.fall_silent().is_empty()
+  expect slot.boot_to(at(1), :loader) == [:arrived(ann)] and slot.is_busy()
+}
+
+test "a slow unit is left alone if its ID comes later in that boot, but the next is taken up" {
+  var slot = slow_and_nameless()
+  if each(true, false) {
+    _ = slot.reply(at(1), :in_application)
+    expect slot.is_done() and slot.command() == :hello
+    expect slot.boot_to(at(2), :countdown).is_empty() and not slot.presses_key()
+  }
+
+  expect slot.boot_to(at(1, bo), :loader) == [:arrived(bo)]
+  expect slot.run_out(8s) == too_slow(:loader, bo)
+}
