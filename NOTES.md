@@ -56,9 +56,9 @@
   then caught, the unit fails at its menu, unless it passes by the number that it shows there.
 - Another ID starts from nothing. A unit's first ID keeps only the time of the boot that gave it,
   since the boots before may have been another unit's.
-- The time is looked at whenever a console speaks, and at least every 250 ms. Any other verdict
-  that's due by then comes first. If the station is over 100 ms late for a look, it was held up, and
-  the time since the last one doesn't count.
+- A unit's time is looked at whenever it speaks, and at least every 50 ms. What it has said by then
+  is heard first, and a hang that's due comes first too. If two looks are over 150 ms apart, the
+  station was held up, and none of the time between them counts.
 - A unit that's too slow is filed under the last ID that was given, even in an earlier boot. If all
   that was heard of its latest boot is the result of a test or a write, it's taken to be at its menu.
   Silence in that boot gives no second verdict.

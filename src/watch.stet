@@ -7,10 +7,15 @@ const key_interval = 100ms
 const retry_interval = 250ms
 const silence_limit = 5s
 const stall_limit = 30s
+const look_interval = 50ms
+
+// Any longer between two looks at the clock, and the station was held up.
+const max_look_gap = 150ms
 const terminal_buffer_size = 4095  // A terminal keeps at least this much, and may drop the rest.
 
 // `unanswered` and `unchanged` grow by one interval for each repeat, and not by the clock. So time
 // in which the station itself was held up, and asked nothing, isn't counted against the unit.
+// That would drift too far over a long time limit, so a unit's time goes by the clock.
 pub type Watch {
   pub slot: Slot = Slot.new(),
   pub readonly repeat_at: MonotonicTime = MonotonicTime.distant_past(),
@@ -20,9 +25,11 @@ pub type Watch {
   message: Text = "",
   unanswered: Duration = 0s,
   unchanged: Duration = 0s,
+  time_limit: Duration?,
+  looked_at: MonotonicTime = MonotonicTime.distant_past(),
 }
 
-pub fn Watch.new() -> Watch { Watch {} }
+pub fn Watch.new(time_limit: Duration? = none) -> Watch { Watch { time_limit } }
 
 // Takes in what was printed before the station started. Only its last boot counts, since the unit
 // of any other may be long gone, but every number that it shows is reported.
@@ -59,7 +66,7 @@ pub fn Watch.pause(edit self) {
 pub fn Watch.retest(edit self) {
   claim not @is_paused and identical(@slot, Slot.for_retest())
 
-  self = Watch { slot: Slot.for_retest(), recognizer: @recognizer }
+  self = Watch { slot: Slot.for_retest(), recognizer: @recognizer, time_limit: @time_limit }
 }
 
 // Even bytes that can't be read show that the unit hasn't hung.
@@ -137,6 +144,26 @@ pub fn Watch.check_time(edit self, now: MonotonicTime) -> List<Notice> {
   } else {
     []
   }
+}
+
+// Adds the time since the last look to the unit's, unless the station was held up in it. Call this
+// before `hear`, since that time isn't a new arrival's.
+pub fn Watch.look_at_clock(edit self, now: MonotonicTime) {
+  gap = now - @looked_at
+  if gap <= max_look_gap { @slot.spend(gap) }
+  @looked_at = now
+}
+
+// Call this after `hear` and `check_time`, so that their verdicts come first.
+pub fn Watch.check_limit(edit self) -> Notice? {
+  if @is_paused { return none }
+  @slot.check_limit(try @time_limit)
+}
+
+// Returns when to stop waiting for the console.
+pub fn Watch.wake_at(self) -> MonotonicTime {
+  is_timing = @time_limit is not none and @slot.is_busy()
+  if is_timing { min(@repeat_at, @looked_at + look_interval) } else { @repeat_at }
 }
 
 // Returns what to send now, if it's new or due to be repeated.

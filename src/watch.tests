@@ -37,8 +37,10 @@ fn Bench.freeze(edit self, time: Duration) {
 fn Bench.step(edit self) {
   @freeze(20ms)
   now = MonotonicTime.distant_past() + @elapsed
+  @watch.look_at_clock(now)
   @notices.append(@watch.hear(replace(edit @unread, [])))
   @notices.append(@watch.check_time(now))
+  if @watch.check_limit() is some(notice) { @notices.push(notice) }
   if @watch.slot.wants_number() is some((chip, own)) {
     (@watch.slot.give_number(@numbers.give(chip, own, ["LE-1", "LE-2"]))) catch refusal {
       @notices.push(@watch.slot.refuse_number(refusal))
@@ -246,4 +248,70 @@ test "progress or a silence starts the 30 seconds before a warning again" {
 
   expect watch.ask(26s, 55s, noise: "#").is_empty()
   expect watch.ask(55s, 57s, noise: "#") is [(_, :stalled)]
+}
+
+fn Bench.with_limit(self, limit: Duration) -> Bench { Bench { ..self, watch: Watch.new(limit) } }
+
+// Returns the first outcome, and how long after the unit was taken up it came.
+fn Bench.timed_outcome(edit self) -> (Outcome, Duration) {
+  while not @watch.slot.is_busy() { @step() }
+  taken_up_at = @elapsed
+  outcome = @first_outcome()
+  (outcome, @elapsed - taken_up_at)
+}
+
+test "a limit only changes a verdict that comes after it" (case: Case, seed: u16, steps: u8) {
+  limit = 1s + 20ms * Int(steps)
+  var unlimited = Bench.new([case.kind], Conditions { noise: 1.0, surprise: 10s }, seed)
+  var limited = unlimited.with_limit(limit)
+  (usual, needed) = unlimited.timed_outcome()
+  (outcome, taken) = limited.timed_outcome()
+  if outcome.verdict is :failed(_, :too_slow) {
+    expect limit <= taken <= needed
+  } else {
+    expect (outcome, taken) == (usual, needed)
+  }
+}
+
+test "a unit that's cut off anywhere in its work gets just that one verdict" {
+  var bench = Bench.new([each(Kind.forgets, :hangs(:serial_write))]).with_limit(200ms * each(5..18))
+  bench.run(20s)
+  expect bench.outcomes() is [Outcome { verdict: :failed(_, :too_slow), .. }]
+}
+
+test "no number of missed countdowns makes a unit too slow" {
+  var bench = Bench.new([:deaf(40)]).with_limit(3s)
+  expect bench.first_outcome() is Outcome { verdict: :passed(_), missed_countdowns: 40, .. }
+}
+
+test "a station that keeps freezing doesn't make a unit too slow" (pauses: List<(u8, u8)>) {
+  var bench = Bench.new([:healthy]).with_limit(3s)
+  for (running, frozen) in pauses.first_items(12) {
+    bench.run(20ms + 2ms * Int(running))
+    bench.freeze(160ms + 10ms * Int(frozen))
+  }
+
+  expect bench.first_outcome().verdict == :passed("LE-1")
+}
+
+test "an hour's limit doesn't drift, though the station always wakes a little late" {
+  start = MonotonicTime.distant_past()
+  var watch = Watch.new(1h), now = start
+  _ = watch.hear(Banner.memory.text)
+  while watch.check_limit() is none {
+    _ = watch.message_due(now)
+    now = watch.wake_at() + 3ms
+    watch.look_at_clock(now)
+  }
+
+  expect 1h <= now - start < 1h + 100ms
+}
+
+test "a console is only woken between its messages while a unit is being timed" {
+  (limit, output) = (each(some(8s), none), each(Banner.memory.text, ""))
+  var watch = Watch.new(limit)
+  _ = watch.hear(output)
+  _ = watch.message_due(MonotonicTime.distant_past())
+  wait = watch.wake_at() - MonotonicTime.distant_past()
+  expect wait == if limit is none or output.is_empty() { 250ms } else { 50ms }
 }
