@@ -46,14 +46,18 @@ type Command =
 Command is cli.Cli
 
 type Terminals = List<cli.File> where it.size > 0
+type TimeLimit = Duration where it >= 1s
 
 data StationOptions {
-  ledger: cli.File,   // the folder that init made
-  serials: cli.File,  // the day's serial numbers, one on each line
-  once: Bool,         // stop when each console has had a verdict, or is given up on
+  ledger: cli.File,        // the folder that init made
+  serials: cli.File,       // the day's serial numbers, one on each line
+  once: Bool,              // stop when each console has had a verdict, or is given up on
+  time_limit: TimeLimit?,  // fail a unit that has no verdict after this long
 }
 
-StationOptions is cli.Cli { ledger as "--ledger FOLDER" }
+StationOptions is cli.Cli {
+  ledger as "--ledger FOLDER", time_limit as "--time-limit DURATION"
+}
 
 type Slots = List<Text> where it.size > 0
 
@@ -80,7 +84,13 @@ fn read_list(file: cli.File) -> List<Serial> {
 fn run_station(consoles: [cli.File], options: StationOptions) -> u8 {
   list = read_list(options.serials)
   names = consoles.map(console => Text(console.text()))
-  bench = Station { ledger: options.ledger.path(), consoles: names, once: options.once }
+  bench = Station {
+    ledger: options.ledger.path(),
+    consoles: names,
+    once: options.once,
+    time_limit: options.time_limit,
+  }
+
   with Consoles = Lines.open(consoles.map(console => console.path())) {
     summary = bench.run_attended(list, answer => control.serve(bench.ledger, names.size, answer))
     Console.print("\n{report.verdicts(summary.verdicts).trim_end()}")

@@ -44,3 +44,15 @@ test "one bad line refuses a top-up, before the station is asked" {
     expect run_command("top-up books more") == refusal("line 2 of more isn't a serial number")
   })
 }
+
+test "a time limit has to be a duration of a second or more" {
+  with_tool(() => {
+    command = "station tty --ledger books --serials today --time-limit"
+    for limit in ["0s", "500ms", "999ms", "-8s", "8", "soon"] {
+      ended = run_command("{command} {limit}")
+      expect ended.exit_code == 2 and ended.stderr.contains("--time-limit")
+    }
+
+    expect run_command("{command} 1s") == refusal(`"today": no such file or folder`)
+  })
+}

@@ -11,6 +11,12 @@ import ./station { Consoles, Station, Summary }
 
 const twin: Chip = "ffffffff"
 
+// What a unit has just printed, or been told to do.
+pub type Cue = banner(Banner) | self_test | write
+
+// At each cue, the unit prints a dot each second for that long, and answers nothing.
+pub data Stall { cue: Cue, time: Duration = forever, then_restarts: Bool = false }
+
 // The unit says that it has stored a number, but hasn't, in its first `lost_writes` writes. Its
 // first boots end as they print the banners in `cut_at`. Boots are counted from 1.
 pub data Script {
@@ -19,9 +25,42 @@ pub data Script {
   lost_writes: Int = 0,
   cut_at: List<Banner> = [],
   fan_fails_in_boot: u32? = none,
+  stall: Stall? = none,
 }
 
-pub data Unit { controller: Controller, script: Script, sent: List<Serial> = [], unread: Text = "" }
+pub data Unit {
+  controller: Controller,
+  script: Script,
+  sent: List<Serial> = [],
+  unread: Text = "",
+  stalled_until: Duration? = none,
+  next_dot: Duration = 0s,
+}
+
+fn Unit.take_cue(edit self, cue: Cue, now: Duration) {
+  if @script.stall is some(stall) and stall.cue == cue {
+    (@stalled_until, @next_dot) = (now + stall.time, now + 1s)
+  }
+}
+
+fn Unit.run_until(edit self, now: Duration) -> Text {
+  if @stalled_until is some(end) and now < end {
+    if now < @next_dot { return "" }
+    @next_dot += 1s
+    return "."
+  }
+
+  if @stalled_until.take() is not none and @script.stall?.then_restarts == true {
+    @controller.restart(now)
+  }
+
+  output = @controller.run_until(now)
+  if @script.stall?.cue is some(:banner(banner)) and output.contains(banner.text) {
+    @take_cue(:banner(banner), now)
+  }
+
+  output
+}
 
 pub shared port Stock = Shelves {
   add,
@@ -69,7 +108,7 @@ fn Shelves.take_output(edit self, console: Size, now: Duration) -> Text? {
   stray = replace(edit @lines[console].stray, "")
   plugged = @lines[console].unit else return stray
   edit unit = @units[plugged]
-  output = stray + replace(edit unit.unread, "") + unit.controller.run_until(now)
+  output = stray + replace(edit unit.unread, "") + unit.run_until(now)
   if unit.script.cut_at.first() is some(banner) and output.contains(banner.text) {
     _ = unit.script.cut_at.remove(0)
     unit.controller.restart(now)
@@ -81,7 +120,10 @@ fn Shelves.take_output(edit self, console: Size, now: Duration) -> Text? {
 fn Shelves.receive(edit self, console: Size, bytes: List<u8>, now: Duration) {
   plugged = @lines[console].unit else return
   edit unit = @units[plugged]
+  if unit.stalled_until is not none { return }
+  if command_in(bytes) is :order(_, :test(_)) { unit.take_cue(:self_test, now) }
   if command_in(bytes) is :order(to, :write(serial)) {
+    unit.take_cue(:write, now)
     unit.sent.push(serial)
     if unit.sent.size <= unit.script.lost_writes {
       return unit.unread.add(Reply { from: to, says: :written(serial) }.frame())
@@ -118,7 +160,7 @@ pub Cables is Consoles {
   }
 
   fn read(self, console: Size) -> Consoles.read {
-    if tasks.sleep(50ms) is not :woke { return :received([]) }
+    if tasks.sleep(50ms) is :canceled { return :received([]) }
     output = Stock.take_output(console, uptime()) else return :closed
     :received(output.into_bytes())
   }

@@ -24,8 +24,8 @@ pub port Consoles {
 }
 
 // With `once`, each console is left alone after its first verdict, or once its unit keeps
-// restarting during the countdown.
-pub data Station { ledger: Path, consoles: List<Text>, once: Bool }
+// restarting during the countdown. `time_limit` is how long each unit has to get its verdict.
+pub data Station { ledger: Path, consoles: List<Text>, once: Bool, time_limit: Duration? = none }
 
 // `verdicts` has each unit's latest, sorted by console.
 pub data Summary { verdicts: List<Entry> = [], unfinished: List<Text> = [] }
@@ -173,7 +173,7 @@ fn Station.mind(self, index: Size) -> Progress {
   claim if succeeds and @once { result.verdict is not none or result.is_unfinished }
 
   name = @consoles[index]
-  var watch = Watch.new(), progress = Progress {}, received = List<u8>()
+  var watch = Watch.new(@time_limit), progress = Progress {}, received = List<u8>()
   @note_all(name, watch.catch_up(Consoles.backlog(index)), edit progress)
   loop {
     invariant watch.is_paused or was_retested_since_any_pause()
@@ -219,7 +219,7 @@ fn Station.mind(self, index: Size) -> Progress {
 
     withdraw_shared_number(name, edit watch.slot)
     if watch.message_due(Clock.monotonic()) is some(message) { Consoles.write(index, message) }
-    received = receive(index, until: watch.repeat_at) else {
+    received = receive(index, until: watch.wake_at()) else {
       Console.print("{name}: the console has closed")
       Board.show(index, :closed)
       break
@@ -343,8 +343,10 @@ fn Station.take_in(self, console: Str, bytes: [u8], edit watch: Watch, edit prog
 
   claim if watch.is_paused { identical(watch.slot, old watch.slot) }
 
+  watch.look_at_clock(Clock.monotonic())
   var notices = watch.hear(bytes)
   notices.append(watch.check_time(Clock.monotonic()))
+  if watch.check_limit() is some(notice) { notices.push(notice) }
   @note_all(console, notices, edit progress)
 }
 

@@ -18,7 +18,7 @@ const terminal_buffer_size = 4095  // A terminal keeps at least this much, and m
 // That would drift too far over a long time limit, so a unit's time goes by the clock.
 pub type Watch {
   pub slot: Slot = Slot.new(),
-  pub readonly repeat_at: MonotonicTime = MonotonicTime.distant_past(),
+  repeat_at: MonotonicTime = MonotonicTime.distant_past(),
   pub readonly is_silent: Bool = false,  // Noise doesn't end this.
   pub readonly is_paused: Bool = false,
   recognizer: Recognizer = Recognizer.new(),
