@@ -87,7 +87,7 @@ fn Shelves.add(edit self, script: Script) -> Size {
 
 fn Shelves.plug_in(edit self, units: List<Size?>, now: Duration) {
   for unit in units {
-    if unit is some(at) { @units[at].controller.restart(now) }
+    if unit is some(at) { @restart(at, now) }
   }
 
   @lines = units.map(unit => Line { unit })
@@ -100,7 +100,10 @@ fn Shelves.print(edit self, console: Size, text: Text) { @lines[console].stray.a
 
 fn Shelves.close(edit self, console: Size) { @lines[console].is_closed = true }
 
-fn Shelves.restart(edit self, unit: Size, now: Duration) { @units[unit].controller.restart(now) }
+fn Shelves.restart(edit self, unit: Size, now: Duration) {
+  @units[unit].controller.restart(now)
+  @units[unit].stalled_until = none
+}
 
 // Returns none if the console has closed.
 fn Shelves.take_output(edit self, console: Size, now: Duration) -> Text? {

@@ -41,3 +41,100 @@ test "a unit that sticks fails as too slow, in the summary and the ledger" {
 test "with no limit, it gets no verdict" {
   expect run(stuck(), time_limit: none) == Summary { unfinished: ["slot1"] }
 }
+
+fn slow_at_tests(time: Duration) -> Script { Script { stall: Stall { cue: :self_test, time } } }
+
+// This fails the test if the station ends meanwhile.
+fn wait(time: Duration) { expect tasks.sleep(time) is :woke }
+
+test "a unit that's slow at its tests fails once, gets no further order, and spends no number" {
+  failure: Text = "slot1: FAIL unit ffffffff at the self-test: too slow"
+  _ = station_for(slow_at_tests(3s), once: false).run_attended(day_list(100), ask => {
+    wait(8300ms)
+    expect printed("FAIL") == [failure]
+    sent = Consoles.write.calls.size
+    wait(20s)
+    expect Consoles.write.calls[sent..].all(call => call.args.bytes.starts_with("$hello*"))
+    expect ask(:status) == :done("{failure}\nNumbers left: 100")
+  })
+
+  expect ledger.read("books").size == 1
+}
+
+test "it passes with a longer limit" {
+  expect run(slow_at_tests(3s), 30s).is_all_passed()
+  expect printed("PASS") == ["slot1: PASS unit ffffffff is LE-0001"]
+}
+
+test "a unit's time runs on through its restarts" {
+  (limit, restarts, reason) = each((8s, 2, "too slow"), (30s, 4, "restart loop"))
+  _ = run(Script { stall: Stall { cue: :banner(:memory), time: 3s, then_restarts: true } }, limit)
+  expect printed("restarted").size == restarts
+  expect printed("FAIL") == ["slot1: FAIL unit ffffffff at the memory check: {reason}"]
+}
+
+test "the number of a unit that sticks in its write stays spent" {
+  _ = run(Script { chip: ann, stall: Stall { cue: :write } })
+  expect printed("FAIL") == ["slot1: FAIL unit 0000000a at the serial number write: too slow"]
+  expect report.stray_numbers(ledger.read("books"))
+    == "Numbers spent on a unit that hasn't passed with them: 1\n  LE-0001  0000000a\n"
+
+  _ = run(Script {})
+  expect printed("PASS") == ["slot1: PASS unit ffffffff is LE-0002"]
+}
+
+fn needs_five_seconds() -> Script { slow_at_tests(800ms) }
+
+// Returns the summary of a station at which a good unit takes the first one's place.
+fn swap_after(time: Duration, first: Script?) -> Summary {
+  station_for(first).run_attended(day_list(100), _ => {
+    wait(time)
+    Stock.plug_in([Stock.add(needs_five_seconds())], uptime())
+    wait(4500ms)
+    _ = tasks.sleep(1m)
+  })
+}
+
+test "the time for which a console was empty isn't the unit's" {
+  expect swap_after(20s, none).is_all_passed() and printed("PASS").size == 1
+}
+
+test "nor is the time of the unit before it" {
+  expect swap_after(6s, stuck()).unfinished == ["slot1"]
+  expect printed("taken out") == ["slot1: unit 0000000a was taken out before it had a verdict"]
+  expect printed("PASS").size == 1 and printed("FAIL").is_empty()
+}
+
+test "a paused unit isn't timed, and a retested one starts from nothing" {
+  _ = station_for(stuck(), once: false).run_attended(day_list(100), ask => {
+    wait(6s)
+    expect ask(:pause("slot1")) is :done(_)
+    wait(10s)
+
+    // The second retest follows the verdict of the first.
+    for verdicts in 0..2 {
+      expect ask(:retest("slot1")) is :done(_)
+      wait(2s)
+      Stock.restart(0, uptime())
+      wait(8090ms)
+      expect printed("FAIL").size == verdicts
+      wait(200ms)
+      expect printed("FAIL") == List.filled(verdicts + 1, slow_at_memory)
+    }
+  })
+}
+
+test "a stuck unit fails, but not the ones beside it whose countdowns are missed" {
+  scripts = [
+    stuck(),
+    Script { chip: "0000000b", kind: :deaf(12) },
+    Script { chip: "0000000c", kind: :loops_in_countdown },
+    Script { chip: "0000000d", stall: Stall { cue: :banner(:application) }, kind: :deaf(1) },
+  ]
+
+  station = station_with(scripts.map(script => some(Stock.add(script))), once: true)
+  summary = Station { ..station, time_limit: 4s }.run_attended(day_list(100), _ => wait(40s))
+  expect printed("FAIL") == [slow_at_memory]
+  expect printed("PASS") == ["slot2: PASS unit 0000000b is LE-0001"]
+  expect summary.unfinished == ["slot3", "slot4"]
+}
