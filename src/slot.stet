@@ -65,9 +65,9 @@ pub type Slot { boot: Boot = Boot.new(), job: Job = Job {}, is_old_boot: Bool = 
 pub fn Slot.new() -> Slot { Slot {} }
 
 pub fn Slot.for_retest() -> Slot {
-  // No test and no number is carried over.
+  // No test, no number and no time is carried over.
   claim result.is_old_boot and result.job.step is :testing and result.boot.tests_passed == 0
-  claim result.job.given is none and result.job.shown is none
+  claim result.job.given is none and result.job.shown is none and result.time_used() == 0s
 
   Slot { is_old_boot: true }
 }
@@ -119,6 +119,9 @@ spec fn is_loop(notice: Notice) -> Bool {
 spec fn closes(notice: Notice, chip: Chip) -> Bool {
   notice == :lost_track(chip) or (notice is :finished(outcome) and outcome.chip == chip)
 }
+
+// How much of its time limit the unit has used.
+pub spec fn Slot.time_used(self) -> Duration { @job.earlier_time + @job.boot_time }
 
 // The number that the slot may order to be written, and the unit that it's for.
 pub spec fn Slot.number_to_write(self) -> (Chip, Serial)? {
@@ -207,6 +210,24 @@ pub fn Slot.hear(edit self, heard: Heard) -> List<Notice> {
 
   // Each miss is reported as one.
   claim result.any(notice => notice is :missed_countdown(_)) == (old self).is_miss(heard)
+
+  // The unit gets back the time of the boot that was missed.
+  claim if (old self).is_miss(heard) {
+    @time_used() == if @job.chip == old @job.chip { old @job.earlier_time } else { 0s }
+  }
+
+  // Its time runs on through any other boot.
+  claim if @job.chip == old @job.chip
+      and not ((old self).is_restart(heard) and old @boot.place is :countdown | :application) {
+    @time_used() == (old self).time_used()
+  }
+
+  claim if (old self).is_restart(heard) { @job.boot_time == 0s }
+
+  // Another ID starts from nothing, and a first ID from the boot that gave it.
+  claim if @job.chip != old @job.chip {
+    @time_used() == 0s or (old @job.chip is none and @time_used() == old @job.boot_time)
+  }
 
   // Boots that end during the countdown add up, until the menu, the application or another unit.
   claim if not (old self).is_done() and result.all(notice => notice is not :finished(_)) {
@@ -428,18 +449,38 @@ pub fn Slot.fall_silent(edit self) -> List<Notice> {
 
 // A unit's time only runs while it's being worked on.
 pub fn Slot.spend(edit self, time: Duration) {
+  claim identical(self, Slot { ..old self, job: Job { ..old @job, boot_time: @job.boot_time } })
+  claim @job.boot_time == old @job.boot_time + if @is_busy() { time } else { 0s }
+
   if @is_busy() { @job.boot_time += time }
 }
 
 // Fails the unit if its time is up. That waits in a boot whose countdown has been missed, or still
 // may be, since such a boot costs no time.
 pub fn Slot.check_limit(edit self, limit: Duration) -> Notice? {
+  // No unit fails before it has had its full time, or for a missed countdown. Any other does.
+  claim (result is not none)
+    == ((old self).is_busy()
+      and (old self).time_used() >= limit
+      and old @boot.place is not :countdown | :application)
+
+  // Until then, the limit changes nothing.
+  claim if result is none { identical(self, old self) } else { @is_done() }
+
+  claim if result is not none {
+    result is some(:finished(outcome))
+      and outcome.chip == old @job.chip
+      and outcome.verdict is :failed(stage, :too_slow)
+      and (old @boot.place is :unknown or (old self).stage_reached() == stage)
+  }
+
   if not @is_busy() or @job.earlier_time + @job.boot_time < limit { return none }
 
   // A busy unit's place is only unknown if all that it's said is a result, which comes from a menu.
   stage = try @job.stage_at(if @boot.place is :unknown { :menu } else { @boot.place })
+  notice = @job.blame(stage, :too_slow)
   @job.is_slow_boot = true
-  @job.blame(stage, :too_slow)
+  notice
 }
 
 // Returns the unit that's waiting for a number, if one is, and the number that it has: the one that
@@ -565,7 +606,7 @@ fn Job.hear_in_menu(edit self, reply: Reply, boot: Boot) -> Notice? {
 }
 
 fn Job.advance(edit self, step: Step) {
-  proved require @chip is not none
+  proved require @chip is not none and @step is not :done
   proved require if step is :writing(serial) | :checking(serial, _) { @given == serial }
 
   (@step, @restarts, @furthest, @cut_off_at) = (step, 0, :rom, proof_only([]))

@@ -338,6 +338,11 @@ fn Station.take_in(self, console: Str, bytes: [u8], edit watch: Watch, edit prog
     last Watch.check_time returned timed and every notice in timed { was_noted(notice) }
   }
 
+  claim if succeeds {
+    last Watch.check_limit returned late
+      and if late is some(notice) { was_noted(notice) } else { true }
+  }
+
   claim watch.slot.number_to_write() is none
     or watch.slot.number_to_write() == (old watch.slot).number_to_write()
 

@@ -64,7 +64,7 @@ pub fn Watch.pause(edit self) {
 
 // The recognizer is kept, since it may be partway through a number.
 pub fn Watch.retest(edit self) {
-  claim not @is_paused and identical(@slot, Slot.for_retest())
+  claim not @is_paused and identical(@slot, Slot.for_retest()) and @time_limit == old @time_limit
 
   self = Watch { slot: Slot.for_retest(), recognizer: @recognizer, time_limit: @time_limit }
 }
@@ -149,13 +149,30 @@ pub fn Watch.check_time(edit self, now: MonotonicTime) -> List<Notice> {
 // Adds the time since the last look to the unit's, unless the station was held up in it. Call this
 // before `hear`, since that time isn't a new arrival's.
 pub fn Watch.look_at_clock(edit self, now: MonotonicTime) {
+  claim @slot.number_to_write() == (old @slot).number_to_write()
+  claim if @is_paused { identical(@slot, old @slot) }
+
+  // Only time that has passed is counted, and only once. None is if the station was held up.
+  claim before Slot.spend(_, time) { time == now - old @looked_at }
+  claim Slot.spend.calls.size
+    == if now - old @looked_at <= 150ms and not @is_paused { 1 } else { 0 }
+  claim @looked_at == now
+
   gap = now - @looked_at
-  if gap <= max_look_gap { @slot.spend(gap) }
+  if gap <= max_look_gap and not @is_paused { @slot.spend(gap) }
   @looked_at = now
 }
 
 // Call this after `hear` and `check_time`, so that their verdicts come first.
 pub fn Watch.check_limit(edit self) -> Notice? {
+  claim if @is_paused or @time_limit is none {
+    result is none
+  } else {
+    last Slot.check_limit(_, limit) returned notice and limit == @time_limit and result == notice
+  }
+
+  claim if result is none { identical(self, old self) } else { @slot.is_done() }
+
   if @is_paused { return none }
   @slot.check_limit(try @time_limit)
 }
