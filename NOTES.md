@@ -15,7 +15,8 @@
    one boot. Once they have all passed, they stand.
 3. A countdown that the station missed is retried, and is never counted as the unit's fault. No
    number of missed countdowns fails a unit. One of which nothing at all could be read, not even the
-   application's answer, is counted as a fault at the last stage that was recognized.
+   application's answer, is counted as a fault at the last stage that was recognized. So is one of
+   which nothing has been read yet when the unit's time is up.
 4. A unit passes only if it shows its number after a restart.
 5. A failure is filed under the last stage that the unit reached.
 6. A number from elsewhere that a unit arrives with is never written over.
@@ -61,7 +62,7 @@
   station was held up, and none of the time between them counts.
 - A unit that's too slow is filed under the last ID that was given, even in an earlier boot. If all
   that was heard of its latest boot is the result of a test or a write, it's taken to be at its menu.
-  Silence in that boot gives no second verdict.
+  Neither silence nor a first ID, later in that boot, gets it a second verdict.
 - One failed self-test fails the unit. No number is spent on a unit until it has passed them all.
 - A number that doesn't stick is written three times before the unit fails, and stays spent.
 - A unit that's taken up blank gets a number that has never been spent, even if the ledger knows its

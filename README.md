@@ -36,7 +36,8 @@ The station prints each event, and ends with a summary like this:
   verdict, or has been left unfinished because it was paused or its unit restarted during ten
   countdowns. LIST has a number on each line, of up to 32 capitals, digits and hyphens. It exits
   with 0 if every unit passed, 1 if one didn't or was left unfinished, 2 if it couldn't start or
-  couldn't write the ledger, and 101 if its output was lost.
+  couldn't write the ledger, and 101 if its output was lost. With `--time-limit 60s`, a unit that
+  has no verdict after that long fails as `too slow`.
 - **`status`, `pause`, `retest` and `top-up`** reach a running station, as the next section says.
 - **`report LEDGER`** lists each unit's latest verdict, and the spent numbers that need explaining. It
   ends with any chip IDs that were given more than one number. It can run beside a station.
@@ -87,6 +88,20 @@ They exit with 0 once the request has taken effect. If it's refused, or there's 
 give the reason and exit with 2, and nothing has changed. They also exit with 2 after five seconds
 without an answer, and then the request may still be carried out.
 
+## Giving each unit a time limit
+
+`--time-limit` takes a duration of `1s` or more. A unit's time begins when `status` first shows it
+as working, and runs on through its restarts. A unit with another ID, or one that's retested, starts
+from nothing. When the time is up, the unit fails within a second, at the stage of its latest boot:
+
+    rack/slot1: FAIL unit b358faf7 at the memory check: too slow
+
+That's a failure like any other, and a number that the unit was given stays spent.
+
+Time in which the station was held up doesn't count, and nor does a boot whose countdown was missed.
+No unit fails while it's in its countdown or its application. So one that never hears the key, or
+sticks in either of those, still gets no verdict, and `--once` waits for it.
+
 ## Limits
 
 Chip IDs can repeat, so every blank unit gets a new number. If its ID has been given one before, the
@@ -94,13 +109,19 @@ station prints `chip ID CHIP has had a number before; two units may share it`. B
 share an ID can't be told apart:
 
 - A unit that's swapped in before a verdict, with the same ID as the one that left, is taken for
-  that one. It may get its number, have its own written over, or be credited with its tests.
+  that one. It may get its number, have its own written over, or take over its tests and its time.
 - One that's swapped in after the verdict is taken for that one too, and is left untested, unless
   the console was silent for five seconds in between, or it's retested.
 - A unit that arrives with both another's ID and its number is taken for that other, and keeps it.
 - Verdicts are listed by ID. The summary, the exit code and `report` go by an ID's latest verdict,
   so one unit's pass can hide another's failure. The station prints each verdict as it comes, and
   the ledger keeps them all.
+
+The station knows that it was held up only by a gap of over 150 ms between two looks at a console.
+Shorter delays count as the unit's time, and none counts while the station is too overloaded to look
+that often. A unit that's swapped in takes over the last one's time until it gives another ID. If
+the last gave none, the new one also has to be heard to boot, or it's taken for that one, even after
+that has failed as too slow.
 
 The ledger is the only record of what's spent. **After it's put back from a backup, only a list that
 no station has loaded before is safe.** The same goes for a ledger that was cut short.
@@ -160,6 +181,13 @@ only the numbers that it shows are covered. That just its last boot counts is on
   a hang under the stage that its boot had reached. A failed test, a number from elsewhere and a
   number that didn't stick are filed under the self-test, the write and the check. That the slot's
   verdicts all reach the ledger and the report is only tested.
+- **Time limits.** When its time is checked, a unit that's being worked on fails as too slow exactly
+  if it has used its whole limit, and isn't in its countdown or its application. That's filed under
+  its ID, and any stage that its boot was heard to reach. Otherwise, or with no limit, the check
+  changes nothing. A look at the clock adds the time since the last, unless that's over 150 ms. A
+  boot whose countdown was missed is taken off again, a restart at any other stage takes nothing
+  off, and another ID or a retest starts from nothing. That the looks and checks are made, in time
+  and with the limit that was asked for, is only tested.
 - **Passes.** A unit passes only by showing its number in another boot than the one that stored it.
   One that does so passes, unless that restart was the fifth of a loop.
 
@@ -176,6 +204,9 @@ there. A cable that comes loose just after the loader's banner does that. No num
 unit that hadn't passed its tests, and a unit that's put back is tested again. Both cases are
 tested, and neither is proved.
 
+In the same way, a unit whose time runs out before the application's first readable answer fails as
+too slow at that stage.
+
 ## What's only tested
 
 Recognizing banners and frames, the limit of three writes, the other warnings, the exit codes, the
@@ -186,8 +217,9 @@ counts as at most 250 ms of a hang's five seconds.
 
 The tests run every kind of unit with noise, and the station through crashes, power cuts and a
 failing disk. They compare a slot with a separate model of the rules, on mixed runs of restarts,
-misses, lost writes and hangs, and check that no number is sent to two units that share an ID, on
-generated mixes of requests too. The scripts in test/ freeze and kill the built program on real
+misses, lost writes, delays and hangs, and check that no number is sent to two units that share an
+ID, on generated mixes of requests too. They run the same units with and without a time limit, and
+compare the verdicts. The scripts in test/ freeze and kill the built program on real
 pseudo-terminals. They run 128 consoles against a ledger of 100,000 units, and again under slow,
 large and malformed requests, where no countdown may be missed. The station has only met the
 simulator, and no real controller.

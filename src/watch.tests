@@ -315,3 +315,11 @@ test "a console is only woken between its messages while a unit is being timed" 
   wait = watch.wake_at() - MonotonicTime.distant_past()
   expect wait == if limit is none or output.is_empty() { 250ms } else { 50ms }
 }
+
+test "a missed countdown that can't be read costs no time, unless that's up before any answer" {
+  (limit, verdict) =
+    each<(Duration, Verdict)>((3s, :passed("LE-1")), (1s, :failed(:loader, :too_slow)))
+  var bench = Bench.new([:deaf(7)]).with_limit(limit)
+  bench.unreadable = [:countdown, :application]
+  expect bench.first_outcome().verdict == verdict
+}
