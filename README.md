@@ -98,9 +98,12 @@ from nothing. When the time is up, the unit fails within a second, at the stage 
 
 That's a failure like any other, and a number that the unit was given stays spent.
 
-Time in which the station was held up doesn't count, and nor does a boot whose countdown was missed.
-No unit fails while it's in its countdown or its application. So one that never hears the key, or
-sticks in either of those, still gets no verdict, and `--once` waits for it.
+Time in which the station was held up doesn't count. Nor does a boot whose countdown was missed, or
+any boot before the one in which the unit first gives its ID. Time that's lost to noise does count.
+
+No unit fails while it's in its countdown or its application, and the countdown lasts until an
+answer from the menu can be read. So one that never hears the key, or sticks in either of those,
+still gets no verdict, and `--once` waits for it.
 
 ## Limits
 
@@ -136,18 +139,23 @@ The proofs start from the banners and replies that were recognized, and end at t
 handed to a console or to the ledger's file. Of what a console printed before the station started,
 only the numbers that it shows are covered. That just its last boot counts is only tested.
 
-- **Choosing a number.** A unit gets either the number that it already has, or one that has never
-  been given or seen under any ID, as far as the ledger knows. What it has is the last number that
-  it was given since it was taken up, or else the last that it showed. If that was given to its ID,
-  it keeps it, unless it's been seen under another. No number is ever freed. After each wait for the
-  console or the ledger, it's looked up again before anything is sent or heard, and withdrawn if it
-  has turned up under another ID. A swap is only noticed by a change of ID.
-- **Numbers from elsewhere.** If a unit has a number that the ledger didn't give to its ID, none is
-  chosen to go over it.
-- **Writing it.** All that the station sends is the slot's command and the key, to that slot's
-  console. If the command writes a number, that number was chosen for the unit that it names, and
-  its line was added to the ledger and synced first. That a frame or a line reads back as it was
-  meant, and that a synced line survives a power cut, is only tested.
+Several rules speak of a unit that's being worked on, which is what `status` shows as working.
+Telling when that's so is only tested, as is leaving a unit alone after its verdict. REVIEWS.md has
+two cases in which a unit that has had its verdict is wrongly given another.
+
+- **Choosing a number.** A unit gets either its own number, or one that the ledger has never known
+  under any ID. Its own is the last that it was given since it was taken up, or else the last that
+  it showed. It keeps that if the ledger gave it to its ID, and hasn't seen it under another. No
+  number is ever freed. A swap is only noticed by a change of ID.
+- **Withdrawing a number.** If a number turns up under another ID before its unit has passed, it's
+  withdrawn. That's checked after each wait for the console or the ledger, before anything more is
+  sent or heard.
+- **Numbers from elsewhere.** If a unit's own number is one that the ledger didn't give to its ID,
+  none is chosen to go over it.
+- **Writing a number.** A console is sent only the key, and the command that was chosen for it. If
+  that writes a number, the number was chosen for the unit that the command names, and was added to
+  the ledger and synced first. That a frame or a ledger line reads back as it was meant, and that a
+  synced line survives a power cut, is only tested.
 - **Numbers seen on units.** Each number that a unit is recognized to show at its menu is spent from
   then on. If the ledger didn't have it under that ID, it's added and synced, or the station stops.
 - **The list.** The numbers that are counted as left are exactly the listed ones that aren't spent.
@@ -167,7 +175,7 @@ only the numbers that it shows are covered. That just its last boot counts is on
 - **Restarts.** A boot banner, or a reply from another boot, voids the tests so far. A unit only
   goes on to be numbered when one of its boots has passed all four. A test that fails in the boot
   that's at the menu fails the unit, unless a retest is restarting it.
-- **Missed countdowns.** Until a unit has its verdict, the key is part of every message from the
+- **Missed countdowns.** While a unit is being worked on, the key is part of every message from the
   loader's banner to the end of the countdown. Once the countdown or the application has been
   recognized, neither a restart nor silence gives the unit a verdict or counts toward a loop, until
   it has been heard at another stage. A unit that has identified itself and is in its application is
@@ -179,17 +187,20 @@ only the numbers that it shows are covered. That just its last boot counts is on
   starts again at a missed countdown, a finished step or another unit.
 - **Stages.** A loop is filed under the furthest stage that its five boots were heard to reach, and
   a hang under the stage that its boot had reached. A failed test, a number from elsewhere and a
-  number that didn't stick are filed under the self-test, the write and the check. That the slot's
+  number that didn't stick are filed under the self-test, the write and the check. That the
   verdicts all reach the ledger and the report is only tested.
 - **Time limits.** When its time is checked, a unit that's being worked on fails as too slow exactly
-  if it has used its whole limit, and isn't in its countdown or its application. That's filed under
-  its ID, and any stage that its boot was heard to reach. Otherwise, or with no limit, the check
-  changes nothing. A look at the clock adds the time since the last, unless that's over 150 ms. A
-  boot whose countdown was missed is taken off again, a restart at any other stage takes nothing
-  off, and another ID or a retest starts from nothing. That the looks and checks are made, in time
-  and with the limit that was asked for, is only tested.
+  if it has used its whole limit, and isn't in its countdown or its application. The failure is
+  filed under the last ID that was heard, and the stage of the latest boot, if that's known.
+  Otherwise, or with no limit, the check changes nothing. That the checks come on time, and with the
+  limit that was asked for, is only tested.
+- **Counting a unit's time.** Each look at the clock adds the time since the last look, unless
+  that's over 150 ms. A boot whose countdown was missed is taken off again. Other restarts take
+  nothing off, but a unit's first ID leaves it with at most the time of one boot. Another ID or a
+  retest starts from nothing. That the looks come often enough is only tested.
 - **Passes.** A unit passes only by showing its number in another boot than the one that stored it.
-  One that does so passes, unless that restart was the fifth of a loop.
+  One that does so passes, unless its time ran out first, its number was withdrawn, or that restart
+  was the fifth of a loop.
 
 ### A missed countdown that couldn't be read
 
@@ -212,8 +223,8 @@ too slow at that stage.
 Recognizing banners and frames, the limit of three writes, the other warnings, the exit codes, the
 lock on the ledger, the summary, the report, the states in `status`, the simulator, the terminals and
 the socket. Turning another user away is tested only with simulated credentials. Timing is only
-tested too, apart from how often a message is due, and that a time in which the station is held up
-counts as at most 250 ms of a hang's five seconds.
+tested too, apart from the rules above, how often a message is due, and that a time in which the
+station is held up counts as at most 250 ms of a hang's five seconds.
 
 The tests run every kind of unit with noise, and the station through crashes, power cuts and a
 failing disk. They compare a slot with a separate model of the rules, on mixed runs of restarts,
