@@ -65,3 +65,73 @@ I saw each of these. Most are limits that README.md or NOTES.md gives.
   failed after 25 s under a limit of `8s`. With 32 flooded, all failed. Healthy units passed in both.
 - **Is the ledger's file enough of a record?** Cut short anywhere after its header, it's read with
   no warning, so the numbers on the lost lines count as unspent.
+
+## 2027-01-07, a second review, at 72af393
+
+The code is the same, so the two bugs above are still open. I looked elsewhere, again with the built
+program on pseudo-terminals. I tried units that store the wrong number, queue their orders, give no
+ID or print text like a banner, and the warnings after a swap. I tried odd and long names for
+consoles and ledgers, odd and piped lists, extreme options for the rack, a looped-back console and
+one that wasn't raw. I tried `nohup`, Ctrl-S, a ledger that was locked or couldn't grow, a renamed
+folder, few descriptors, and 128 consoles with a ledger of 1,000,000 units. Nothing panicked.
+
+### Bugs
+
+**3. A number that one unit says it has stored is given to another.**
+- Input: a new ledger, the list LE-0001 to LE-0100, and `station --once one two three`. Unit
+  0000000a, on `one`, passes its tests, but has a stuck bit: told to `write LE-0001`, it stores
+  LE-0003, and answers `written LE-0003` in an intact frame. Good blank units are put on `two` four
+  seconds after it, and on `three` after eight.
+- Right answer: LE-0003 is spent, and the unit on `three` gets LE-0004. SPEC.md says that a number
+  that may have been written to one unit is never given to another. And 0000000a fails, since by
+  NOTES.md a number that doesn't stick is written three times before the unit fails. The station
+  does both if the same unit answers `written LE-0001`, and only shows LE-0003 at its menu.
+- What it did: `three: PASS unit 0000000c is LE-0003`, so two units held LE-0003. `report` had no
+  sign of that, and listed only LE-0001 under 0000000a. After 40 s that unit had been written 155
+  times, and had the warning of no progress, but no verdict. With `--time-limit 8s` it failed as too
+  slow, and LE-0003 was still given out.
+
+**4. After a swap, the warning of no progress comes at once, or never.**
+- Input: `station one`, with no time limit. A good unit passes, and is taken out 35 s after it was
+  put in. Two seconds later, unit 0000000b is put in. It gives its ID, and sticks at its memory
+  check, printing a dot each second.
+- Right answer: a warning 30 s later. NOTES.md gives one for 30 seconds of output without progress.
+- What it did: it printed `found unit 0000000b`, and nothing more in 70 s. If the swap takes seven
+  seconds, the warning comes on time.
+- The rack shows the opposite. Start `rack rack --seed 7 --noise 0 --swap 32s healthy,healthy`, and
+  at once a station without `--once`. Under half a second after it found the second unit, which went
+  on to pass, it printed `the unit is talking but making no progress; check the cable and its speed`.
+
+**5. A station that stops can leave another out of the operator's reach.**
+- Input: while a station runs on the ledger `L`, run `mv L L.old` and `cp -a L.old L` (or `init L`).
+  Start a second station on `L`, with another console. `status L` reaches it. Then stop the first by
+  Ctrl-C, or let it stop by itself when it finds its ledger changed.
+- Right answer: `status L` and `pause` still reach the second station, which is using that ledger.
+- What it did: both exited with 2 and `no station is using L`, while the second station ran on. A
+  third station was refused, with `another station is using L`.
+
+### For the owner to decide
+
+I saw each of these. The first three depend on what real controllers do, and NOTES.md doesn't list
+them among the things that it takes for granted.
+
+- **Does a controller drop what it's sent during a test?** The simulator does, and the station
+  repeats each order every 250 ms. A good unit that took a second over each test, and read its
+  orders in turn, ran them 4, 16, 64 and 256 times, the last being the laser's. It was given its
+  number after 86 s, and with a limit of `60s` it failed as too slow.
+- **May a controller print anything like a banner?** It's taken for a restart, even if the frames on
+  either side name the same boot. A good unit that counted up `Checking memory banks: 8 MB`, `16 MB`
+  and so on failed as a restart loop in its first boot. So did one that printed
+  `Laser engraver test OK` during that test.
+- **Does a controller remember a failed test?** If noise garbles `failed interlock`, the test is run
+  again without a word. A unit that failed it only the first time passed.
+- **Should a list's numbers have to share a form?** With a heading, and a last line cut short, three
+  units passed as `SERIAL`, `------` and `LE-00`, with exit code 0.
+- **May a unit with no ID get another failed, or be failed twice?** One was swapped in its fourth
+  boot, within two seconds, for a good unit that gave its ID. That failed as a restart loop at its
+  first restart. Another failed as a loop, was pulled out, and was listed again as `went silent`.
+- **Should held output stop the whole rack?** After Ctrl-S in the station's terminal, all eight units
+  missed their countdowns, and `status` got no answer. They all passed after Ctrl-Q.
+- **Should the station check its consoles more when it starts?** It followed a killed rack's link to
+  an unrelated terminal, sent it `hello`, and left its modes changed. With 64 consoles and a limit of
+  100 open files it started, and exited with 2 as soon as the units needed numbers.
