@@ -6,7 +6,7 @@ import ./outcome { Outcome, Verdict }
 import ./protocol { Address, Banner, Chip, Reply, SelfTest, Serial }
 import ./simulator/controller { Kind }
 import ./staged_units {
-  Cables, Script, Shelves, Stock, day_list, disk_with_ledger, printed, station_with, uptime,
+  Cables, Script, Shelves, Stock, day_list, disk_with_ledger, printed, put_in, station_with, uptime,
 }
 import ./station { Consoles, Summary }
 
@@ -158,6 +158,28 @@ test "a number that's shown on a paused console is spent" {
     wait(5s)
     expect printed("PASS") == ["slot2: PASS unit ffffffff is LE-0002"]
   })
+}
+
+test "a number that's shown or written is spent before the start, in a pause and across a retest" {
+  is_written = each(true, false)
+  frames = day_list(3).map(serial => {
+    from = Address { chip: ann, boot: 0 }
+    Reply { from, says: if is_written { :written(serial) } else { :in_menu(serial) } }.frame()
+  })
+
+  station = station_with([none, none], once: false)
+  Stock.print(0, frames[0])
+  _ = station.run_attended(day_list(100), ask => {
+    expect ask(:pause("slot1")) is :done(_)
+    Stock.print(0, frames[1] + frames[2][..20])
+    wait(each(0s, 1s))
+    expect ask(:retest("slot1")) is :done(_)
+    Stock.print(0, frames[2][20..])
+    put_in(1, Script {})
+    wait(5s)
+  })
+
+  expect printed("PASS") == ["slot2: PASS unit ffffffff is LE-0004"]
 }
 
 test "with --once, pausing leaves a console as unfinished, and the last one ends the station" {

@@ -6,6 +6,7 @@ import ./entries
 import ./ledger
 import ./outcome { Outcome, Verdict }
 import ./protocol { Banner, Chip, Command, FrameReader, Reply, Serial }
+import ./report
 import ./simulator/controller { Controller, Kind }
 import ./station { Consoles, Station, Summary }
 
@@ -18,11 +19,13 @@ pub type Cue = banner(Banner) | self_test | write
 pub data Stall { cue: Cue, time: Duration = forever, then_restarts: Bool = false }
 
 // The unit says that it has stored a number, but hasn't, in its first `lost_writes` writes. Its
-// first boots end as they print the banners in `cut_at`. Boots are counted from 1.
+// first boots end as they print the banners in `cut_at`. Boots are counted from 1. If it `stores` a
+// number, it does so whatever it's told to write, and says so.
 pub data Script {
   chip: Chip = twin,
   kind: Kind = :healthy,
   lost_writes: Int = 0,
+  stores: Serial? = none,
   cut_at: List<Banner> = [],
   fan_fails_in_boot: u32? = none,
   stall: Stall? = none,
@@ -131,6 +134,10 @@ fn Shelves.receive(edit self, console: Size, bytes: List<u8>, now: Duration) {
     if unit.sent.size <= unit.script.lost_writes {
       return unit.unread.add(Reply { from: to, says: :written(serial) }.frame())
     }
+
+    if unit.script.stores is some(wrong) {
+      return unit.controller.receive(Command.order(to, :write(wrong)).frame(), now)
+    }
   }
 
   if command_in(bytes) is :order(to, :test(:fan)) and unit.script.fan_fails_in_boot == to.boot {
@@ -190,6 +197,25 @@ pub fn station_with(units: List<Size?>, once: Bool) -> Station {
   Stock.plug_in(units, uptime())
   consoles = List.filled_by(units.size, at => "slot{at + 1}")
   Station { ledger: "books", consoles, once }
+}
+
+// Switches on a new unit at this console. Its first banner comes 100 ms from now.
+pub fn put_in(console: Size, script: Script) {
+  unit = Stock.add(script)
+  Stock.restart(unit, uptime())
+  Stock.swap(console, unit)
+}
+
+// Runs a station with `once`, and puts a unit on each console in turn.
+fn run_staggered(scripts: [Script], gap: Duration) -> Summary {
+  station_with(List.filled(scripts.size, none), once: true).run_attended(day_list(100), _ => {
+    for console, script in scripts {
+      put_in(console, script)
+      _ = tasks.sleep(gap)
+    }
+
+    _ = tasks.sleep(40s)
+  })
 }
 
 fn run(units: List<Size>, list_size: Size = 100, once: Bool = true) -> Summary {
@@ -258,6 +284,39 @@ test "a unit that comes back with a number from elsewhere fails, and keeps it" {
   }
 
   expect Stock.unit(unit).sent.is_empty() and Stock.unit(unit).controller.serial == held
+}
+
+test "a unit that writes the wrong number fails after three writes, and that number is spent" {
+  faulty = Script { chip: "0000000a", stores: "LE-0003" }
+  summary = run_staggered([faulty, Script { chip: "0000000b" }, Script { chip: "0000000c" }], 4s)
+  expect report.verdicts(summary.verdicts) == """
+    Passed: 2
+      0000000b  slot2  LE-0002
+      0000000c  slot3  LE-0004
+    Failed at the serial number check: 1
+      0000000a  slot1  the number didn't stick
+
+    """
+
+  expect not summary.is_all_passed() and summary.unfinished.is_empty()
+  expect Stock.unit(0).sent == ["LE-0001", "LE-0001", "LE-0001"]
+  expect Stock.unit(0).controller.address.boot == 4
+  expect report.stray_numbers(ledger.read("books")) == """
+    Numbers spent on a unit that hasn't passed with them: 2
+      LE-0001  0000000a
+      LE-0003  0000000a
+
+    """
+}
+
+test "if it writes the number of a unit that has passed, the report lists both" {
+  expect judge(Script { chip: "0000000a" }) == :passed("LE-0001")
+  _ = run_staggered([Script { chip: "0000000b", stores: "LE-0001" }], 0s)
+  expect printed("FAIL")
+    == ["slot1: FAIL unit 0000000b at the serial number check: the number didn't stick"]
+
+  expect report.stray_numbers(ledger.read("books"))
+    .ends_with("Numbers that may be on more than one unit: 1\n  LE-0001  0000000a, 0000000b\n")
 }
 
 type Few = Int where 0 <= it <= 3
