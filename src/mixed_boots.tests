@@ -1,6 +1,6 @@
-// Takes a slot through any mix of restarts, misses, lost writes, failed tests, delays and hangs,
-// and compares it with a model of the rules in NOTES.md. The model shares no code or constant with
-// the slot.
+// Takes a slot through any mix of restarts, misses, lost or wrong writes, failed tests, delays and
+// hangs, and compares it with a model of the rules in NOTES.md. The model shares no code or
+// constant with the slot.
 import ./outcome { Outcome, Stage, Verdict }
 import ./protocol { Address, Answer, Banner, Chip, Reply, SelfTest, Serial }
 import ./slot { Notice, Slot }
@@ -23,8 +23,15 @@ type Fate =
 type Seconds = Int where 0 <= it <= 9
 
 // The unit loses its number before a boot that's `blank`, and a `quiet` one's banners are all lost
-// if it reaches the menu. It `lingers` at the place where it ends.
-data Life { fate: Fate, is_blank: Bool = false, is_quiet: Bool = false, lingers: Seconds = 0 }
+// if it reaches the menu. It `lingers` at the place where it ends. One that `miswrites` stores
+// another number than it's sent, and says so.
+data Life {
+  fate: Fate,
+  is_blank: Bool = false,
+  is_quiet: Bool = false,
+  lingers: Seconds = 0,
+  miswrites: Bool = false,
+}
 
 type Model {
   time_limit: Duration?,
@@ -67,7 +74,7 @@ fn Model.boot(edit self, life: Life) -> End {
   }
 
   if life.fate is :ends_in_laser_test { return :cut_off(:serial_write) }
-  @has_number = true
+  @has_number = not life.miswrites
   if life.fate is :ends_in_write { return :cut_off(:serial_write) }
   (@is_written, @run) = (true, [])
   :asked_to_restart
@@ -143,12 +150,12 @@ fn Unit.boot(edit self, from: Address, life: Life) {
     for banner in Banner.all[1..last + 1] { @print(banner) }
   }
 
-  if reaches_menu { @serve_menu(from, life.fate) }
+  if reaches_menu { @serve_menu(from, life.fate, life.miswrites) }
   @slot.spend(1s * life.lingers)
   if @time_limit is some(limit) and @slot.check_limit(limit) is some(late) { @notices.push(late) }
 }
 
-fn Unit.serve_menu(edit self, from: Address, fate: Fate) {
+fn Unit.serve_menu(edit self, from: Address, fate: Fate, miswrites: Bool) {
   @say(from, :in_menu(@holds))
   while not @slot.is_done() {
     if @slot.wants_number() is some(asking) {
@@ -164,9 +171,11 @@ fn Unit.serve_menu(edit self, from: Address, fate: Fate) {
       :test(:laser) if fate is :fails_laser_test => @say(from, :failed(:laser))
       :test(which) => @say(from, :passed(which))
       :write(sent) => {
-        @holds = sent
+        stored: Serial = if miswrites { "LE-3" } else { sent }
+        @holds = stored
         if fate is :ends_in_write { return }
-        @say(from, :written(sent))
+        @say(from, :written(stored))
+        expect @slot.command() == :order(from, :reboot)
       }
       :reboot => return
     }

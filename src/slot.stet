@@ -128,12 +128,13 @@ pub spec fn Slot.number_to_write(self) -> (Chip, Serial)? {
   if @job.step is :writing(serial) and @job.chip is some(chip) { (chip, serial) } else { none }
 }
 
-// The number that a unit says it has, if this says so, is among the notices.
+// Any number that this names is among the notices. There's no `else`, so that an answer can't be
+// added without deciding whether it names one.
 pub spec fn reports_number(notices: [Notice], heard: Heard) -> Bool {
-  if heard is :reply(Reply { from, says: :in_menu(some(serial)) }) {
-    notices.has(:holds(from.chip, serial))
-  } else {
-    true
+  :reply(reply) = heard else return true
+  match reply.says {
+    :in_menu(some(serial)) | :written(serial) => notices.has(:holds(reply.from.chip, serial))
+    :in_menu(none) | :in_rom | :in_application | :passed(_) | :failed(_) => true
   }
 }
 
