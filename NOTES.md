@@ -29,6 +29,8 @@
 11. No unit is failed as too slow before it has had its full time, and none is without
     `--time-limit`. README.md gives the limits of this.
 12. A unit that gets its verdict within the time limit gets the same one as it would with no limit.
+13. Once a unit has said that it holds or has written a number, that number is never given to
+    another. README.md gives the limits of this.
 
 ## Other rules
 - This project defines what the controllers say. It takes for granted that a controller knows its
@@ -65,6 +67,8 @@
   Neither silence nor a first ID, later in that boot, gets it a second verdict.
 - One failed self-test fails the unit. No number is spent on a unit until it has passed them all.
 - A number that doesn't stick is written three times before the unit fails, and stays spent.
+- A unit that says it wrote another number than it was sent is restarted and checked as after any
+  write, and both numbers are spent. One late answer for a withdrawn number isn't such a write.
 - A unit that's taken up blank gets a number that has never been spent, even if the ledger knows its
   ID or a station was killed partway through it. Until its verdict, its restarts and lost writes go
   on with that number.
@@ -85,7 +89,7 @@
 - A unit that's swapped for another before its verdict gets none. The station names it, lists its
   console as unfinished and exits with 1.
 - Of what a console printed before the station started, only the last boot counts, though any number
-  shown in it is spent. If that's 4,095 bytes or more, the terminal may have dropped the end, so no
+  named in it is spent. If that's 4,095 bytes or more, the terminal may have dropped the end, so no
   boot counts, and a unit that has hung by then looks like an empty slot.
 - The summary and the exit code go by each unit's latest verdict, on whichever console it was.
 - A hang in a boot that gave no ID is filed under an unknown unit. If a known unit was partway, it
@@ -101,11 +105,11 @@
 - A console that has closed, or that `--once` has left, keeps its state, and can't be paused or
   retested. It's no longer watched, so its verdict doesn't turn silent. With `--once` a paused
   console is left as `unfinished`, so a second pause of it is refused.
-- A paused console gets no warning, and a number that's shown there is still spent. A unit that was
+- A paused console gets no warning, and a number that's named there is still spent. A unit that was
   partway is dropped, and its console is listed as unfinished unless that ID later gets a verdict
   there. If it had given no ID, any later verdict there will do.
 - A retest is refused while a unit is being worked on, even a silent one. Otherwise it takes up what
-  is there as a new arrival. Of what the console printed before, only the numbers shown count.
+  is there as a new arrival. Of what the console printed before, only the numbers named count.
 - A unit that's first heard at its menu or in its application after a retest is restarted, however
   much later that is. That's neither a missed countdown nor a step toward a loop. If it goes silent
   at its menu instead, it has hung at the self-test.

@@ -156,8 +156,10 @@ two cases in which a unit that has had its verdict is wrongly given another.
   that writes a number, the number was chosen for the unit that the command names, and was added to
   the ledger and synced first. That a frame or a ledger line reads back as it was meant, and that a
   synced line survives a power cut, is only tested.
-- **Numbers seen on units.** Each number that a unit is recognized to show at its menu is spent from
-  then on. If the ledger didn't have it under that ID, it's added and synced, or the station stops.
+- **Numbers seen on units.** Each number that a unit is heard to show at its menu, or to say that it
+  has written, is spent from then on, even on a paused console. If the ledger didn't have it under
+  that ID, it's added and synced, or the station stops. That a wrong write is checked like any other
+  is only tested.
 - **The list.** The numbers that are counted as left are exactly the listed ones that aren't spent.
   A top-up's number goes on the list's end unless it's spent or listed. That a file's numbers all
   get there, or none of them, is only tested.

@@ -20,6 +20,7 @@ type Job {
   step: Step = :testing,
   shown: Serial? = none,
   given: Serial? = none,
+  withdrawn: Serial? = none,  // Its write may still be answered, which is no answer to the next.
   restarts: Int = 0,
   furthest: Stage = :rom,
   cut_off_at: ProofOnly<List<Stage>> = proof_only([]),
@@ -136,6 +137,11 @@ pub spec fn reports_number(notices: [Notice], heard: Heard) -> Bool {
     :in_menu(some(serial)) | :written(serial) => notices.has(:holds(reply.from.chip, serial))
     :in_menu(none) | :in_rom | :in_application | :passed(_) | :failed(_) => true
   }
+}
+
+pub fn number_held(heard: Heard) -> Notice? {
+  :reply(Reply { from, says: :in_menu(some(serial)) | :written(serial) }) = heard else return none
+  :holds(from.chip, serial)
 }
 
 pub fn Slot.is_done(self) -> Bool { @job.step is :done }
@@ -320,12 +326,12 @@ pub fn Slot.hear(edit self, heard: Heard) -> List<Notice> {
     @job.shown == if @job.chip == old @job.chip { old @job.shown } else { none }
   }
 
-  // The number that's checked is the one that was given, and `written_in` is who stored it.
+  // The number that's checked is the one that was given, and `written_in` is who was to store it.
   claim if @job.step is :checking(serial, written_in) and @job.step != old @job.step {
     old @job.step == :writing(serial)
       and heard is :reply(reply)
       and reply.from == written_in
-      and reply.says == :written(serial)
+      and reply.says is :written(_)
   }
 
   // A unit passes only by showing its number in another boot than the one that stored it.
@@ -372,11 +378,8 @@ pub fn Slot.hear(edit self, heard: Heard) -> List<Notice> {
     notices.push(:arrived(reply.from.chip))
   }
 
-  if reply.says is :in_menu(some(serial)) {
-    @job.shown = serial
-    notices.push(:holds(reply.from.chip, serial))
-  }
-
+  if reply.says is :in_menu(some(serial)) { @job.shown = serial }
+  if number_held(heard) is some(notice) { notices.push(notice) }
   if @boot.place is :menu and not @is_old_boot and @job.hear_in_menu(reply, @boot) is some(notice) {
     notices.push(notice)
   }
@@ -520,8 +523,12 @@ pub fn Slot.given_number(self) -> (Chip, Serial)? {
 // The unit goes back to wanting a number, and its tests stand.
 pub fn Slot.withdraw_number(edit self) {
   require @job.step is :writing(_) | :checking(_, _)
-  claim identical(self, Slot { ..old self, job: Job { ..old @job, step: :numbering } })
+  claim identical(self, Slot {
+    ..old self,
+    job: Job { ..old @job, step: :numbering, withdrawn: @job.withdrawn },
+  })
 
+  if @job.step is :writing(serial) { @job.withdrawn = serial }
   @job.step = :numbering
 }
 
@@ -592,8 +599,10 @@ fn Job.hear_in_menu(edit self, reply: Reply, boot: Boot) -> Notice? {
     (:done, _) => {}
     (_, :failed(which)) => return @blame(:self_test, :failed_test(which))
     (:testing, _) => if boot.next_test() is none { @advance(:numbering) }
-    (:writing(serial), :written(stored)) if stored == serial =>
-      @advance(:checking(serial, reply.from))
+    (step, :written(stored)) => {
+      is_late = @withdrawn.take() == stored
+      if step is :writing(serial) and not is_late { @advance(:checking(serial, reply.from)) }
+    }
     (:checking(serial, written_in), :in_menu(holds)) if reply.from != written_in => {
       if holds == serial { return @finish(:passed(serial)) }
       @lost_writes += 1

@@ -69,6 +69,16 @@ test "a number that's lost three times fails the unit" {
   expect slot.reply(at(4), :in_menu(none)) == [finished(:failed(:serial_check, :number_lost))]
 }
 
+test "a late answer for a withdrawn number is no wrong write, but a second one is" {
+  var slot = writing()
+  slot.withdraw_number()
+  slot.give_number("LE-2")
+  expect slot.reply(at(1), :written("LE-1")) == [:holds(ann, "LE-1")]
+  expect slot.command() == :order(at(1), :write("LE-2"))
+  _ = slot.reply(at(1), :written(each<Serial>("LE-1", "LE-2")))
+  expect slot.command() == :order(at(1), :reboot)
+}
+
 test "five restarts in a row are a loop, at the furthest stage that they reached" {
   var slot = Slot.new()
   for index, last in [Banner.loader, :loader, :rom, :loader, :memory] {

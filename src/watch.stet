@@ -1,7 +1,7 @@
 // Adds bytes and time to a slot's rules: when to send, when to repeat, and when to stop waiting.
-import ./protocol { Reply }
-import ./recognizer { Heard, Recognizer }
-import ./slot { Notice, Slot, reports_number }
+import ./protocol
+import ./recognizer { Recognizer }
+import ./slot { Notice, Slot, number_held, reports_number }
 
 const key_interval = 100ms
 const retry_interval = 250ms
@@ -103,13 +103,8 @@ pub fn Watch.hear(edit self, bytes: [u8]) -> List<Notice> {
   if not bytes.is_empty() { @unanswered = 0s }
   found = @recognizer.read(bytes)
   if not found.is_empty() { @is_silent = false }
-  if @is_paused { return found.filter_map(heard => number_shown(heard)) }
+  if @is_paused { return found.filter_map(heard => number_held(heard)) }
   found.flat_map(heard => @slot.hear(heard))
-}
-
-fn number_shown(heard: Heard) -> Notice? {
-  :reply(Reply { from, says: :in_menu(some(serial)) }) = heard else return none
-  :holds(from.chip, serial)
 }
 
 // Counts a wait that has run out. Call this before `message_due`.
