@@ -319,6 +319,22 @@ test "if it writes the number of a unit that has passed, the report lists both" 
     .ends_with("Numbers that may be on more than one unit: 1\n  LE-0001  0000000a, 0000000b\n")
 }
 
+test "of four units with one ID, the summary has the one that failed and the three that passed" {
+  scripts = [Script { kind: :fails_test(:interlock) }, Script {}, Script {}, Script {}]
+  summary = run_staggered(scripts, each(0s, 10s))
+  expect report.verdicts(summary.verdicts) == """
+    Passed: 3
+      ffffffff  slot2  LE-0001
+      ffffffff  slot3  LE-0002
+      ffffffff  slot4  LE-0003
+    Failed at the self-test: 1
+      ffffffff  slot1  the interlock test failed
+
+    """
+
+  expect not summary.is_all_passed() and summary.unfinished.is_empty()
+}
+
 type Few = Int where 0 <= it <= 3
 
 // One of the units that have been in the rack comes back, or a blank one is put in.
