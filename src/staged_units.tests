@@ -368,6 +368,50 @@ test "whoever comes and goes, no number is sent to two units" (shifts: [Shift; 4
   }
 }
 
+data Guest { is_twin: Bool, is_good: Bool }
+
+test "whoever comes and goes, the summary has each ID's last verdict on each console" (
+  rounds: [[Guest?; 3]; 3],
+  list_size: Few,
+) {
+  station = station_with([none, none, none], once: false)
+  summary = station.run_attended(day_list(3 * list_size), _ => {
+    for guests in rounds {
+      for console, guest in guests {
+        some(Guest { is_twin, is_good }) = guest else continue
+        put_in(console, Script {
+          chip: if is_twin { twin } else { "0000000a" },
+          kind: if is_good { :healthy } else { :fails_test(:fan) },
+        })
+      }
+
+      _ = tasks.sleep(4s)
+      Stock.plug_in([none, none, none], uptime())
+      _ = tasks.sleep(6s)
+    }
+  })
+
+  var announced = Map<(Text, Text), Text>()
+  for line in printed("") {
+    if line.words().list() is [console, "PASS" | "FAIL" | "HOLD", _, chip, ..] {
+      announced[(chip, console.trim_suffix(":"))] = line.words().list()[1]
+    }
+  }
+
+  var listed = Map<(Text, Text), Text>(), heading = ""
+  for line in report.verdicts(summary.verdicts).lines() {
+    match line.words().list() {
+      [chip, console, ..] if line.starts_with(" ") => listed[(chip, console)] = heading
+      ["Passed:", ..] => heading = "PASS"
+      ["Failed", ..] => heading = "FAIL"
+      else => heading = "HOLD"
+    }
+  }
+
+  expect listed == announced
+  expect summary.is_all_passed() == announced.all((_, verdict) => verdict == "PASS")
+}
+
 const keeps_restarting = "keeps restarting during its countdown; check its power and the cable"
 
 // The warning came once, straight after the tenth miss, and that was the last of the console.
