@@ -31,6 +31,7 @@
 12. A unit that gets its verdict within the time limit gets the same one as it would with no limit.
 13. Once a unit has said that it holds or has written a number, that number is never given to
     another. README.md gives the limits of this.
+14. A verdict on one console never hides one on another, in a run's summary or its exit code.
 
 ## Other rules
 - This project defines what the controllers say. It takes for granted that a controller knows its
@@ -91,7 +92,6 @@
 - Of what a console printed before the station started, only the last boot counts, though any number
   named in it is spent. If that's 4,095 bytes or more, the terminal may have dropped the end, so no
   boot counts, and a unit that has hung by then looks like an empty slot.
-- The summary and the exit code go by each unit's latest verdict, on whichever console it was.
 - A hang in a boot that gave no ID is filed under an unknown unit. If a known unit was partway, it
   gets no verdict, and is named and listed as unfinished in the same way.
 - The day's list is read once, at the start, and a top-up adds to its end for that run. Repeated and

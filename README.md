@@ -27,6 +27,9 @@ The station prints each event, and ends with a summary like this:
     Failed at the self-test: 1
       b03fac3c  rack/slot5  the laser test failed
 
+The summary and the exit code go by each ID's latest verdict on each console. So a unit that fails
+on one console and passes on another is listed twice, and the exit code is 1.
+
 ## Commands
 
 - **`init LEDGER`** makes the folder that remembers every spent number. Run it once, and keep that
@@ -116,9 +119,9 @@ share an ID can't be told apart:
 - One that's swapped in after the verdict is taken for that one too, and is left untested, unless
   the console was silent for five seconds in between, or it's retested.
 - A unit that arrives with both another's ID and its number is taken for that other, and keeps it.
-- Verdicts are listed by ID. The summary, the exit code and `report` go by an ID's latest verdict,
-  so one unit's pass can hide another's failure. The station prints each verdict as it comes, and
-  the ledger keeps them all.
+- Units that share an ID and a console look alike in the summary and the exit code, so one's pass
+  can hide another's failure there. In `report` it can on any console. The station prints each
+  verdict as it comes, and the ledger keeps them all.
 
 The station knows that it was held up only by a gap of over 150 ms between two looks at a console.
 Shorter delays count as the unit's time, and none counts while the station is too overloaded to look

@@ -137,7 +137,8 @@ fn run(command: Command) -> u8 {
     :top_up(folder, list) => ask_station(folder, :top_up(read_list(list)))
     :report(folder) => {
       entries = ledger.read(folder.path())
-      io.write_stdout(report.verdicts(entries) + report.stray_numbers(entries))
+      latest = report.latest_verdicts(entries)
+      io.write_stdout(report.verdicts(latest) + report.stray_numbers(entries))
       0
     }
     :rack(folder, slots, options) => run_rack(folder.path(), slots, options)

@@ -4,10 +4,10 @@ import ./entries { Entry }
 import ./outcome { Outcome, Stage, Verdict }
 import ./protocol { Chip, Serial }
 
-// Lists each unit under its latest verdict, with the failures sorted by the last stage reached.
+// Lists every verdict in these entries, with the failures sorted by the last stage reached.
 pub fn verdicts(entries: [Entry]) -> Text {
-  rows = latest_verdicts(entries).map(entry => {
-    :finished(outcome) = entry.fact else panic("these are all verdicts")
+  rows = entries.filter_map(entry => {
+    :finished(outcome) = entry.fact else return none
     (heading_of(outcome.verdict), row_of(entry.console, outcome))
   })
 

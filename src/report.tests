@@ -17,7 +17,7 @@ test "failures are sorted by stage, and a repaired unit is listed once" {
     judged("0000000a", :passed("LE-1"), 2),
   ]
 
-  expect verdicts(entries) == """
+  expect verdicts(latest_verdicts(entries)) == """
     Passed: 1
       0000000a  slot1  LE-1  (the station missed 2 countdowns)
     Failed at the boot ROM: 2

@@ -27,7 +27,7 @@ pub port Consoles {
 // restarting during the countdown. `time_limit` is how long each unit has to get its verdict.
 pub data Station { ledger: Path, consoles: List<Text>, once: Bool, time_limit: Duration? = none }
 
-// `verdicts` has each unit's latest, sorted by console.
+// `verdicts` has each ID's latest on each console, sorted by console.
 pub data Summary { verdicts: List<Entry> = [], unfinished: List<Text> = [] }
 
 // A console is unfinished if it's left partway through a unit, or with `once`, before one, or if a
@@ -74,9 +74,10 @@ pub fn Station.run_attended(
       },
     )
 
-    var summary = Summary { verdicts: report.latest_verdicts(Book.added()) }
-    summary.verdicts.sort_by(entry => @consoles.find(entry.console) else panic("it's one of these"))
+    added = Book.added()
+    var summary = Summary {}
     for index, name in @consoles {
+      summary.verdicts.append(report.latest_verdicts(added.filter(entry => entry.console == name)))
       if ends[index].is_unfinished { summary.unfinished.push(name) }
     }
 

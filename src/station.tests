@@ -291,11 +291,13 @@ fn summary_of(visits: [Visit]) -> Summary {
   }
 }
 
-test "a unit that passes and then fails on an earlier console is summed up as failed" {
+test "a unit that passes and then fails on an earlier console is listed on both" {
   summary =
     summary_of([Visit { console: 1, time: long_enough }, Visit { console: 0, time: too_short }])
 
-  expect report.verdicts(summary.verdicts).starts_with("Failed at the self-test: 1\n")
+  expect summary.only_verdicts() == [:failed(:self_test, :hang), :passed("LE-1")]
+  expect report.verdicts(report.latest_verdicts(ledger.read("books")))
+    .starts_with("Failed at the self-test: 1\n")
 }
 
 test "all is well if a unit that was pulled out passes when it's put back" {
@@ -305,14 +307,17 @@ test "all is well if a unit that was pulled out passes when it's put back" {
   expect report.verdicts(summary.verdicts).starts_with("Passed: 1\n") and summary.is_all_passed()
 }
 
-test "wherever a unit is moved, the summary and the exit code agree with the ledger's report" {
+test "wherever a unit is moved, the summary and the exit code go by each console's last verdict" {
   summary = summary_of(List.filled_by(3, _ => {
     Visit { console: each(0, 1), time: each(long_enough, too_short) }
   }))
 
-  reported = report.verdicts(ledger.read("books"))
-  expect report.verdicts(summary.verdicts) == reported
-  expect summary.is_all_passed() == not reported.contains("Failed")
+  saved = ledger.read("books").filter(entry => entry.fact is :finished(_))
+  expected =
+    ["slot0", "slot1"].filter_map(name => copy saved.last_where(entry => entry.console == name))
+
+  expect summary.verdicts == expected
+  expect summary.is_all_passed() == not report.verdicts(expected).contains("Failed")
 }
 
 test "a unit that left before the station started is passed over, but its number is spent" {
