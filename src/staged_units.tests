@@ -20,7 +20,8 @@ pub data Stall { cue: Cue, time: Duration = forever, then_restarts: Bool = false
 
 // The unit says that it has stored a number, but hasn't, in its first `lost_writes` writes. Its
 // first boots end as they print the banners in `cut_at`. Boots are counted from 1. If it `stores` a
-// number, it does so whatever it's told to write, and says so.
+// number, it does so whatever it's told to write, and says so. At the cue of each of its
+// `silences` in turn, it prints and answers nothing for that long.
 pub data Script {
   chip: Chip = twin,
   kind: Kind = :healthy,
@@ -29,6 +30,7 @@ pub data Script {
   cut_at: List<Banner> = [],
   fan_fails_in_boot: u32? = none,
   stall: Stall? = none,
+  silences: List<(Cue, Duration)> = [],
 }
 
 pub data Unit {
@@ -43,6 +45,9 @@ pub data Unit {
 fn Unit.take_cue(edit self, cue: Cue, now: Duration) {
   if @script.stall is some(stall) and stall.cue == cue {
     (@stalled_until, @next_dot) = (now + stall.time, now + 1s)
+  } else if @script.silences.first() is some((awaited, time)) and awaited == cue {
+    (@stalled_until, @next_dot) = (now + time, now + time)
+    _ = @script.silences.remove(0)
   }
 }
 
@@ -58,8 +63,8 @@ fn Unit.run_until(edit self, now: Duration) -> Text {
   }
 
   output = @controller.run_until(now)
-  if @script.stall?.cue is some(:banner(banner)) and output.contains(banner.text) {
-    @take_cue(:banner(banner), now)
+  for banner in Banner.all {
+    if output.contains(banner.text) { @take_cue(:banner(banner), now) }
   }
 
   output

@@ -4,7 +4,8 @@ import ./ledger
 import ./protocol { Chip }
 import ./report
 import ./staged_units {
-  Cables, Script, Shelves, Stall, Stock, day_list, disk_with_ledger, printed, station_with, uptime,
+  Cables, Cue, Script, Shelves, Stall, Stock, day_list, disk_with_ledger, printed, station_with,
+  uptime,
 }
 import ./station { Consoles, Station, Summary }
 
@@ -64,6 +65,44 @@ test "a unit that's slow at its tests fails once, gets no further order, and spe
 test "it passes with a longer limit" {
   expect run(slow_at_tests(3s), 30s).is_all_passed()
   expect printed("PASS") == ["slot1: PASS unit ffffffff is LE-0001"]
+}
+
+fn silent_at_tests() -> Script {
+  Script { chip: ann, silences: [2s, 2s, 2s, 6s].map(time => (Cue.self_test, time)) }
+}
+
+const slow_at_self_test: Text = "slot1: FAIL unit 0000000a at the self-test: too slow"
+
+test "a unit whose time runs out in a long, silent test isn't found again when that ends" {
+  summary = station_for(silent_at_tests(), once: false).run_attended(day_list(100), ask => {
+    wait(8300ms)
+    sent = Consoles.write.calls.size
+    wait(22s)
+    expect printed("") == ["slot1: found unit 0000000a", slow_at_self_test]
+    expect Consoles.write.calls[sent..].all(call => call.args.bytes.starts_with("$hello*"))
+    expect ask(:status) == :done("{slow_at_self_test}\nNumbers left: 100")
+  })
+
+  expect not summary.is_all_passed() and ledger.read("books").size == 1
+}
+
+test "it passes if it's retested, or taken out for seven seconds, but not after a quick restart" {
+  time_out = each(none, some(7s), some(2s))
+  summary = station_for(silent_at_tests(), once: false).run_attended(day_list(100), ask => {
+    wait(30s)
+    if time_out is some(time) {
+      Stock.swap(0, none)
+      wait(time)
+      Stock.plug_in([0], uptime())
+    } else {
+      expect ask(:retest("slot1")) is :done(_)
+    }
+
+    wait(5s)
+  })
+
+  expect printed("FAIL") == [slow_at_self_test] and summary.is_all_passed() == (time_out != 2s)
+  expect printed("PASS unit 0000000a is LE-0001").is_empty() == (time_out == 2s)
 }
 
 test "a unit's time runs on through its restarts" {
