@@ -179,6 +179,9 @@ pub fn Slot.command(self) -> Command {
     @boot.address is some(to) and result == :order(to, :reboot)
   }
 
+  // No order follows a verdict.
+  claim if @is_done() { result is :hello }
+
   address = copy @boot.address else return :hello
   match (@boot.place, @job.step) {
     (_, :done) => :hello
@@ -306,6 +309,13 @@ pub fn Slot.hear(edit self, heard: Heard) -> List<Notice> {
 
   claim if @is_old_boot { result.all(notice => notice is not :finished(_)) }
 
+  // A unit that has failed as too slow stays failed, whatever else that boot says.
+  claim if old @job.is_slow_boot
+      and not (old self).is_restart(heard)
+      and (old @job.chip is none or @job.chip == old @job.chip) {
+    @job.is_slow_boot and result.all(notice => notice is not :finished(_))
+  }
+
   claim reports_number(result, heard)
 
   // No unit is dropped without a word.
@@ -412,7 +422,9 @@ pub fn Slot.fall_silent(edit self) -> List<Notice> {
 
   // A unit that's had its verdict doesn't get another for being taken out.
   claim if (old self).is_done() and old @boot.address is not none { result.is_empty() }
-  claim if old @job.is_slow_boot { result.is_empty() }
+
+  // No silence ends the wait of one that has failed as too slow, since its boot may go on.
+  claim if old @job.is_slow_boot { result.is_empty() and identical(self, old self) }
 
   // No unit is dropped without a word.
   claim if not (old self).is_done() and old @job.chip is some(earlier) and @job.chip != earlier {
@@ -469,7 +481,7 @@ pub fn Slot.check_limit(edit self, limit: Duration) -> Notice? {
       and old @boot.place is not :countdown | :application)
 
   // Until then, the limit changes nothing.
-  claim if result is none { identical(self, old self) } else { @is_done() }
+  claim if result is none { identical(self, old self) } else { @is_done() and @job.is_slow_boot }
 
   claim if result is not none {
     result is some(:finished(outcome))

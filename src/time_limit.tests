@@ -4,8 +4,8 @@ import ./ledger
 import ./protocol { Chip }
 import ./report
 import ./staged_units {
-  Cables, Cue, Script, Shelves, Stall, Stock, day_list, disk_with_ledger, printed, station_with,
-  uptime,
+  Cables, Cue, Script, Shelves, Stall, Stock, day_list, disk_with_ledger, printed, put_in,
+  station_with, uptime,
 }
 import ./station { Consoles, Station, Summary }
 
@@ -103,6 +103,56 @@ test "it passes if it's retested, or taken out for seven seconds, but not after 
 
   expect printed("FAIL") == [slow_at_self_test] and summary.is_all_passed() == (time_out != 2s)
   expect printed("PASS unit 0000000a is LE-0001").is_empty() == (time_out == 2s)
+}
+
+table SlowAt | cue: Cue {
+  rom        | :banner(:rom)
+  memory     | :banner(:memory)
+  loader     | :banner(:loader)
+  self_test  | :self_test
+  write      | :write
+}
+
+// None of these restarts the unit.
+type Handling = leave | unplug | plug_in(is_moved: Bool) | put_in_another | retest
+
+data Turn { handling: Handling, seconds: Int where 0 <= it <= 7 }
+
+test "whatever is done with a slow unit, in this run or the next, that boot gets no test or number" (
+  slow_at: SlowAt,
+  runs: [[Turn; 3]; 2],
+) {
+  unit = Stock.add(Script { chip: ann, silences: [(slow_at.cue, 8s)] })
+  station = Station { ..station_with([unit, none], once: false), time_limit: 4s }
+  var sent = 0
+  for run, turns in runs {
+    _ = station.run_attended(day_list(100), ask => {
+      if run == 0 {
+        wait(4300ms)
+        expect printed("too slow").size == 1
+        sent = Consoles.write.calls.size
+      }
+
+      for turn in turns {
+        match turn.handling {
+          :leave => {}
+          :unplug => for console in 0..2 { Stock.swap(console, none) }
+          :plug_in(is_moved) => for console in 0..2 {
+            Stock.swap(console, if is_moved == (console == 1) { unit } else { none })
+          }
+          :put_in_another => put_in(0, Script {})
+          :retest => _ = ask(:retest("slot1"))
+        }
+
+        wait(1s * turn.seconds)
+      }
+    })
+  }
+
+  for call in Consoles.write.calls[sent..] {
+    message = call.args.bytes.utf8_lossy()
+    expect not message.contains("{ann} 1 test") and not message.contains("{ann} 1 write")
+  }
 }
 
 test "a unit's time runs on through its restarts" {
