@@ -32,6 +32,8 @@
 13. Once a unit has said that it holds or has written a number, that number is never given to
     another. README.md gives the limits of this.
 14. A verdict on one console never hides one on another, in a run's summary or its exit code.
+15. A unit that has failed as too slow is never numbered or passed in that boot. README.md gives the
+    limits of this.
 
 ## Other rules
 - This project defines what the controllers say. It takes for granted that a controller knows its
@@ -87,6 +89,8 @@
   has been silent for five seconds. So one that's swapped in sooner, and loops or sticks without
   ever giving its ID, is taken for the last. A unit that has restarted, and whose ID only gets
   through after its verdict, gets a second.
+- After `too slow`, five seconds of silence only end that wait if the next thing that's recognized
+  is from another boot. If the slow boot speaks again first, it takes another five.
 - A unit that's swapped for another before its verdict gets none. The station names it, lists its
   console as unfinished and exits with 1.
 - Of what a console printed before the station started, only the last boot counts, though any number

@@ -99,7 +99,9 @@ from nothing. When the time is up, the unit fails within a second, at the stage 
 
     rack/slot1: FAIL unit b358faf7 at the memory check: too slow
 
-That's a failure like any other, and a number that the unit was given stays spent.
+That's a failure like any other, and a number that the unit was given stays spent. The unit gets no
+further order or verdict in that boot, however long it's silent, unless it's retested. If it boots
+after five seconds of silence, it's a new arrival.
 
 Time in which the station was held up doesn't count. Nor does a boot whose countdown was missed, or
 any boot before the one in which the unit first gives its ID. Time that's lost to noise does count.

@@ -440,6 +440,7 @@ pub fn Slot.fall_silent(edit self) -> List<Notice> {
     result == [:out_of_reach] and identical(self, old self)
   }
 
+  if @job.is_slow_boot { return [] }
   stage = @job.stage_at(@boot.place)
   if stage is none and @job.step is not :done {
     return if @boot.place is :unknown { [] } else { [:out_of_reach] }
@@ -447,7 +448,7 @@ pub fn Slot.fall_silent(edit self) -> List<Notice> {
 
   // A boot that didn't give its ID may be another unit's, so it isn't put down to the job's chip.
   chip = copy @boot.address?.chip
-  was_taken_out = @job.step is :done and (chip is not none or @job.is_slow_boot)
+  was_taken_out = @job.step is :done and chip is not none
   missed_countdowns = if @job.step is :done { 0 } else { @job.missed_countdowns }
   var notices = List<Notice>()
   if stage is some(reached) and not was_taken_out {
@@ -461,6 +462,20 @@ pub fn Slot.fall_silent(edit self) -> List<Notice> {
   // Whatever speaks next is tested afresh, even if it's the same unit, back from repair.
   self = Slot {}
   notices
+}
+
+// Call this before `hear`, with the first thing that's recognized after a long silence. That didn't
+// end the wait of a unit that was too slow, but another boot now does.
+pub fn Slot.end_silence(edit self, heard: Heard) {
+  claim identical(self, old self) or (old @job.is_slow_boot and identical(self, Slot {}))
+  claim if heard is :reply(_) and not (old self).is_restart(heard) { identical(self, old self) }
+  claim if old @boot.place is not :unknown and old @job.is_slow_boot {
+    @job.is_slow_boot != (old self).is_restart(heard)
+  }
+
+  // A slow unit's place is only unknown if it has just given results, so it's past every banner.
+  is_new_boot = @is_restart(heard) or (@boot.place is :unknown and heard is :banner(_))
+  if @job.is_slow_boot and is_new_boot { self = Slot {} }
 }
 
 // A unit's time only runs while it's being worked on.

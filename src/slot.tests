@@ -332,7 +332,16 @@ fn slow_and_nameless() -> Slot {
 test "a slow unit with no ID gets no second verdict for being taken out" {
   var slot = slow_and_nameless()
   expect slot.fall_silent().is_empty()
+  slot.end_silence(:banner(:rom))
   expect slot.boot_to(at(1), :loader) == [:arrived(ann)] and slot.is_busy()
+}
+
+test "a slow unit of which only a result was heard is a new arrival if it boots after a silence" {
+  var slot = Slot.new()
+  _ = slot.reply(at(1), :passed(:fan))
+  expect slot.run_out(8s) is not none and slot.fall_silent().is_empty()
+  slot.end_silence(:banner(:rom))
+  expect slot.boot_to(at(2), :loader) == [:arrived(ann)] and slot.is_busy()
 }
 
 test "a slow unit is left alone if its ID comes later in that boot, but the next is taken up" {

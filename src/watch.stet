@@ -102,7 +102,11 @@ pub fn Watch.hear(edit self, bytes: [u8]) -> List<Notice> {
 
   if not bytes.is_empty() { @unanswered = 0s }
   found = @recognizer.read(bytes)
-  if not found.is_empty() { @is_silent = false }
+  if @is_silent and found.first() is some(first) {
+    @is_silent = false
+    if not @is_paused { @slot.end_silence(first) }
+  }
+
   if @is_paused { return found.filter_map(heard => number_held(heard)) }
   found.flat_map(heard => @slot.hear(heard))
 }
