@@ -6,6 +6,10 @@
   time, and no unit fails as too slow while it's in its countdown or its application. So even with
   `--time-limit`, a unit that can't hear the key, or sticks in one of those, gets no verdict, and
   `--once` waits for it. Should `--once` leave such a console as unfinished after some time?
+- A unit that was too slow is to get no further order in that boot unless it's retested. But its
+  cable may be moved, or a new station started, and the ledger doesn't say which boot was slow. Both
+  are taken as a retest: the unit is ordered to restart, so rule 15 is kept, and it can pass in its
+  next boot. Should it be left alone instead, though `--once` would then wait for it?
 
 ## Rules that must always hold
 1. A serial number that may have been written to one unit is never given to another, even if it has

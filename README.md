@@ -103,6 +103,10 @@ That's a failure like any other, and a number that the unit was given stays spen
 further order or verdict in that boot, however long it's silent, unless it's retested. If it boots
 after five seconds of silence, it's a new arrival.
 
+It may be found again in that boot, by the next station, on another console, or after another unit
+has had its place. So a unit whose ID has ever failed as too slow is restarted before its tests,
+unless it gave that ID from its boot ROM as it arrived.
+
 Time in which the station was held up doesn't count. Nor does a boot whose countdown was missed, or
 any boot before the one in which the unit first gives its ID. Time that's lost to noise does count.
 
@@ -129,7 +133,8 @@ The station knows that it was held up only by a gap of over 150 ms between two l
 Shorter delays count as the unit's time, and none counts while the station is too overloaded to look
 that often. A unit that's swapped in takes over the last one's time until it gives another ID. If
 the last gave none, the new one also has to be heard to boot, or it's taken for that one, even after
-that has failed as too slow.
+that has failed as too slow. A unit that failed as too slow before it gave any ID can't be
+recognized on another console or in another run.
 
 The ledger is the only record of what's spent. **After it's put back from a backup, only a list that
 no station has loaded before is safe.** The same goes for a ledger that was cut short.

@@ -4,6 +4,7 @@ import io
 import system { FileTime }
 import ./entries { Entry, Fact }
 import ./numbers { Numbers, Refusal }
+import ./outcome { Outcome }
 import ./protocol { Chip, Serial }
 
 pub shared port Book = OpenBook {
@@ -11,6 +12,7 @@ pub shared port Book = OpenBook {
   note_seen,
   is_on_another,
   is_first_given,
+  was_too_slow,
   add_to_list,
   numbers_left,
   stamp,
@@ -24,6 +26,7 @@ pub type OpenBook {
   numbers: Numbers,
   list: List<Serial>,
   unspent: Set<Serial>,
+  slow_units: Set<Chip>,
   last_stamp: Stamp,
   new_entries: List<Entry> = [],
 }
@@ -99,6 +102,13 @@ fn OpenBook.is_first_given(self, chip: Chip, serial: Serial) -> Bool {
   @numbers.is_first_given(serial, chip)
 }
 
+// A later verdict doesn't change this, since it may be that of another unit with the same ID.
+fn OpenBook.was_too_slow(self, chip: Chip) -> Bool { @slow_units.has(chip) }
+
+fn slow_unit(fact: Fact) -> Chip? {
+  if fact is :finished(Outcome { chip, verdict: :failed(_, :too_slow), .. }) { chip } else { none }
+}
+
 // Returns false if the number is spent or already listed.
 fn OpenBook.add_to_list(edit self, serial: Serial) -> Bool {
   claim result == not ((old @numbers).is_spent(serial) or (old @list).has(serial))
@@ -114,6 +124,7 @@ fn OpenBook.numbers_left(self) -> Size { @unspent.size }
 fn OpenBook.stamp(self) -> Stamp { @last_stamp }
 
 fn OpenBook.note_added(edit self, entry: Entry, stamp: Stamp) {
+  if slow_unit(entry.fact) is some(chip) { @slow_units.add(chip) }
   @new_entries.push(entry)
   @last_stamp = stamp
 }
@@ -170,7 +181,8 @@ pub fn open(folder: Path, take list: List<Serial>) -> OpenBook {
   last_stamp = Stamp { size: intact.size, modified: io.open(file_in(folder)).stat().modified }
   numbers = replay(contents.entries)
   unspent = Set.of(list.filter(serial => not numbers.is_spent(serial)))
-  OpenBook { numbers, list, unspent, last_stamp }
+  slow_units = Set.of(contents.entries.filter_map(entry => slow_unit(entry.fact)))
+  OpenBook { numbers, list, unspent, slow_units, last_stamp }
 }
 
 spec fn has_just(numbers: Numbers, saved: [Entry]) -> Bool {

@@ -28,8 +28,9 @@ type Job {
   missed_countdowns: Int = 0,
   cut_countdowns: Int = 0,  // boots that ended there, since one reached the menu or the application
   boot_time: Duration = 0s,
-  earlier_time: Duration = 0s,  // what the boots before this one have used of the unit's time
-  is_slow_boot: Bool = false,   // The unit has failed as too slow, and hasn't restarted since.
+  earlier_time: Duration = 0s,      // what the boots before this one have used of the unit's time
+  is_slow_boot: Bool = false,       // The unit has failed as too slow, and hasn't restarted since.
+  was_found_running: Bool = false,  // Its ID was first heard in this boot, and not from its ROM.
 }
   claim if @is_slow_boot { @step is :done }
   claim @chip is not none or @step is :testing | :done
@@ -54,8 +55,8 @@ pub type Notice =
   | stalled             // It's talking, but the work isn't moving.
   | finished(Outcome)
 
-// `is_old_boot` holds from a retest until the unit is heard to boot. Nothing that it does in the
-// meantime counts, and it's told to restart.
+// `is_old_boot` holds from a retest or `restart_first` until the unit is heard to boot. Nothing
+// that it does in the meantime counts, and it's told to restart.
 pub type Slot { boot: Boot = Boot.new(), job: Job = Job {}, is_old_boot: Bool = false }
   claim if @boot.address is some(address) { @job.chip == address.chip }
   claim @job.restarts < 5 or @job.step is :done
@@ -385,6 +386,7 @@ pub fn Slot.hear(edit self, heard: Heard) -> List<Notice> {
   if @job.chip != reply.from.chip {
     if @job.chip is some(earlier) and @job.step is not :done { notices.push(:taken_out(earlier)) }
     @job.meet(reply.from.chip)
+    @job.was_found_running = reply.says is not :in_rom
     notices.push(:arrived(reply.from.chip))
   }
 
@@ -514,6 +516,18 @@ pub fn Slot.check_limit(edit self, limit: Duration) -> Notice? {
   notice
 }
 
+// Returns the unit, if it's to be tested in a boot that it was already running when it was found.
+pub fn Slot.found_running(self) -> Chip? {
+  is_testing = @job.step is :testing and @boot.place is :menu and not @is_old_boot
+  if is_testing and @job.was_found_running { @job.chip } else { none }
+}
+
+pub fn Slot.restart_first(edit self) {
+  require @job.step is :testing and @boot.place is :menu
+
+  @is_old_boot = true
+}
+
 // Returns the unit that's waiting for a number, if one is, and the number that it has: the one that
 // it's been given, or else the one that it came with. It only waits at the menu.
 pub fn Slot.wants_number(self) -> (Chip, Serial?)? {
@@ -592,7 +606,7 @@ fn Job.stage_at(self, place: Place) -> Stage? {
 // A boot whose countdown was missed has to be done again, through no fault of the unit's.
 fn Job.end_boot(edit self, place: Place) {
   if place is not :countdown | :application { @earlier_time += @boot_time }
-  (@boot_time, @is_slow_boot) = (0s, false)
+  (@boot_time, @is_slow_boot, @was_found_running) = (0s, false, false)
 }
 
 // Accounts for a boot that ended at this place.

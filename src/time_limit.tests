@@ -105,6 +105,16 @@ test "it passes if it's retested, or taken out for seven seconds, but not after 
   expect printed("PASS unit 0000000a is LE-0001").is_empty() == (time_out == 2s)
 }
 
+test "the next station restarts a unit that it finds at its menu only if that was too slow" {
+  was_slow = each(true, false)
+  _ = run(if was_slow { silent_at_tests() } else { Script { chip: ann } })
+  station = Station { ledger: "books", consoles: ["slot1"], once: true }
+  boot = Stock.unit(0).controller.address.boot
+  expect station.run_attended(day_list(100), _ => { _ = tasks.sleep(1m) }).is_all_passed()
+  expect Stock.unit(0).controller.address.boot == boot + if was_slow { 2 } else { 1 }
+  expect printed("restarted").is_empty() and printed("missed").is_empty()
+}
+
 table SlowAt | cue: Cue {
   rom        | :banner(:rom)
   memory     | :banner(:memory)
