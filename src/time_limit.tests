@@ -1,7 +1,7 @@
 // Runs a station that has a time limit against staged units that stick or dawdle.
 import tasks
 import ./ledger
-import ./protocol { Chip }
+import ./protocol { Address, Answer, Banner, Chip, Reply }
 import ./report
 import ./staged_units {
   Cables, Cue, Script, Shelves, Stall, Stock, day_list, disk_with_ledger, printed, put_in,
@@ -23,6 +23,11 @@ fn station_for(script: Script?, time_limit: Duration? = 8s, once: Bool = true) -
 // The station is stopped after a minute, unless it has finished.
 fn run(script: Script, time_limit: Duration? = 8s) -> Summary {
   station_for(script, time_limit).run_attended(day_list(100), _ => { _ = tasks.sleep(1m) })
+}
+
+// This leaves the console as the last station did.
+fn next_station() -> Station {
+  Station { ledger: "books", consoles: ["slot1"], once: true, time_limit: 8s }
 }
 
 const slow_at_memory: Text = "slot1: FAIL unit 0000000a at the memory check: too slow"
@@ -108,9 +113,8 @@ test "it passes if it's retested, or taken out for seven seconds, but not after 
 test "the next station restarts a unit that it finds at its menu only if that was too slow" {
   was_slow = each(true, false)
   _ = run(if was_slow { silent_at_tests() } else { Script { chip: ann } })
-  station = Station { ledger: "books", consoles: ["slot1"], once: true }
   boot = Stock.unit(0).controller.address.boot
-  expect station.run_attended(day_list(100), _ => { _ = tasks.sleep(1m) }).is_all_passed()
+  expect next_station().run_attended(day_list(100), _ => { _ = tasks.sleep(1m) }).is_all_passed()
   expect Stock.unit(0).controller.address.boot == boot + if was_slow { 2 } else { 1 }
   expect printed("restarted").is_empty() and printed("missed").is_empty()
 }
@@ -236,4 +240,36 @@ test "a stuck unit fails, but not the ones beside it whose countdowns are missed
   expect printed("FAIL") == [slow_at_memory]
   expect printed("PASS") == ["slot2: PASS unit 0000000b is LE-0001"]
   expect summary.unfinished == ["slot3", "slot4"]
+}
+
+// A unit passes, and says this once its station has gone.
+fn pass_and_say(says: Answer) {
+  expect run(Script { chip: ann }).is_all_passed()
+  Stock.print(0, Reply { from: Stock.unit(0).controller.address, says }.frame())
+}
+
+test "a unit that has passed and gone isn't failed by the next station for its unread answer" {
+  pass_and_say(each(Answer.in_menu("LE-0001"), :passed(:fan)))
+  Stock.swap(0, none)
+  (lines, entries) = (printed(""), ledger.read("books"))
+  _ = next_station().run_attended(day_list(100), ask => {
+    _ = tasks.sleep(10s)
+    expect printed("") == lines and ask(:status) == :done("slot1: empty\nNumbers left: 99")
+  })
+
+  expect ledger.read("books") == entries
+}
+
+test "if it's still there, it's tested again and keeps its number" {
+  pass_and_say(each(Answer.in_menu("LE-0001"), :passed(:fan)))
+  expect next_station().run_attended(day_list(100), _ => { _ = tasks.sleep(1m) }).is_all_passed()
+  expect printed("passed its self-tests").size == 2 and printed("0000000a is LE-0001").size == 2
+}
+
+test "a unit whose banners are unread still fails if it hung before the start" {
+  station = station_for(none)
+  id = Reply { from: Address { chip: ann, boot: 1 }, says: :in_rom }
+  Stock.print(0, "{Banner.rom.text}{id.frame()}{Banner.memory.text}")
+  _ = station.run_attended(day_list(100), _ => { _ = tasks.sleep(1m) })
+  expect printed("FAIL") == ["slot1: FAIL unit 0000000a at the memory check: went silent"]
 }
