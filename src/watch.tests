@@ -1,7 +1,7 @@
 // These tests wire a Watch to a simulated bay, and step the time by hand.
 import random
 import ./outcome { Outcome, Stage, Verdict }
-import ./protocol { Banner }
+import ./protocol { Address, Banner, Reply }
 import ./simulator/bay { Bay, Conditions, Plan }
 import ./simulator/controller { Kind }
 import ./numbers { Numbers }
@@ -148,6 +148,24 @@ test "a unit that's still there gets its own verdict, however late the station s
   bench.notices = bench.watch.catch_up(replace(edit bench.unread, []))
   outcome = bench.first_outcome()
   expect outcome.chip == bench.bay.unit.address.chip and outcome.verdict == case.verdict
+}
+
+test "unread answers from a menu only spend their numbers" (
+  replies: List<Reply>,
+  is_one_boot: Bool,
+) {
+  var backlog = "", numbers = List<Notice>()
+  for reply in replies.filter(reply => reply.says is not :in_rom | :in_application) {
+    from = if is_one_boot { Address { chip: "0000000a", boot: 1 } } else { reply.from }
+    backlog.add("> {Reply { ..reply, from }.frame()}")
+    if reply.says is :in_menu(some(serial)) | :written(serial) {
+      numbers.push(:holds(from.chip, serial))
+    }
+  }
+
+  var watch = Watch.new()
+  expect watch.catch_up(backlog) == numbers
+  expect not watch.slot.is_busy() and watch.ask(0s, 6s).is_empty()
 }
 
 test "a line that's all noise gets a warning, and no verdict" {
