@@ -99,7 +99,8 @@
   console as unfinished and exits with 1.
 - Of what a console printed before the station started, only the last boot counts, though any number
   named in it is spent. If that's 4,095 bytes or more, the terminal may have dropped the end, so no
-  boot counts, and a unit that has hung by then looks like an empty slot.
+  boot counts, and a unit that has hung by then looks like an empty slot. Nor does one count if all
+  that's recognized there is answers from a menu, even `failed`.
 - A hang in a boot that gave no ID is filed under an unknown unit. If a known unit was partway, it
   gets no verdict, and is named and listed as unfinished in the same way.
 - The day's list is read once, at the start, and a top-up adds to its end for that run. Repeated and

@@ -136,6 +136,10 @@ the last gave none, the new one also has to be heard to boot, or it's taken for 
 that has failed as too slow. A unit that failed as too slow before it gave any ID can't be
 recognized on another console or in another run.
 
+If all that's left on a console from before the start is answers from a menu, including the results
+of tests and writes, it's `empty` until something more is recognized. Their numbers are still spent.
+So a unit that hung at its menu before the start looks like an empty slot, and `--once` waits for it.
+
 The ledger is the only record of what's spent. **After it's put back from a backup, only a list that
 no station has loaded before is safe.** The same goes for a ledger that was cut short.
 

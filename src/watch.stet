@@ -1,6 +1,6 @@
 // Adds bytes and time to a slot's rules: when to send, when to repeat, and when to stop waiting.
 import ./protocol
-import ./recognizer { Recognizer }
+import ./recognizer { Heard, Recognizer }
 import ./slot { Notice, Slot, number_held, reports_number }
 
 const key_interval = 100ms
@@ -40,14 +40,23 @@ pub fn Watch.catch_up(edit self, backlog: [u8]) -> List<Notice> {
     and every heard in recognized { reports_number(result, heard) }
 
   var notices = List<Notice>()
-  for heard in @recognizer.read(backlog) {
+  found = @recognizer.read(backlog)
+  for heard in found {
     if @slot.is_restart(heard) { @forget_unit(edit notices) }
     notices.append(@slot.hear(heard))
   }
 
-  // If the terminal filled up, even the last boot may be an old one.
-  if backlog.size >= terminal_buffer_size { @forget_unit(edit notices) }
+  // If the terminal filled up, even the last boot may be an old one. Answers from a menu were meant
+  // for an earlier station, and a unit that's still there will answer again.
+  if backlog.size >= terminal_buffer_size or found.all(heard => is_from_menu(heard)) {
+    @forget_unit(edit notices)
+  }
+
   notices
+}
+
+fn is_from_menu(heard: Heard) -> Bool {
+  heard is :reply(reply) and reply.says is :in_menu(_) | :passed(_) | :failed(_) | :written(_)
 }
 
 fn Watch.forget_unit(edit self, edit notices: List<Notice>) {
