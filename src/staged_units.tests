@@ -461,3 +461,29 @@ test "twelve countdowns that run out get no warning" {
   expect_pass_after_twelve_misses(Script { kind: :deaf(12) }, once: each(true, false))
   expect printed(keeps_restarting).is_empty()
 }
+
+// A good unit passes, and is taken out after that long. The next is put in two seconds later.
+fn swap_quickly(stay: Duration, next: Script, then: fn()) {
+  _ = station_with([Stock.add(Script {})], once: false).run_attended(day_list(100), _ => {
+    _ = tasks.sleep(stay)
+    Stock.swap(0, none)
+    _ = tasks.sleep(2s)
+    put_in(0, next)
+    then()
+  })
+}
+
+test "after a quick swap, a stuck unit gets one warning, 30 seconds after it's found" {
+  swap_quickly(35s, Script { chip: "0000000b", stall: Stall { cue: :banner(:memory) } }, () => {
+    for (time, warnings) in [(29500ms, 0), (1s, 1), (40s, 1)] {
+      _ = tasks.sleep(time)
+      expect printed("no progress").size == warnings
+    }
+  })
+}
+
+test "after a quick swap, a good unit that's slow to boot gets no warning" {
+  silences = Banner.all[..3].map(banner => (Cue.banner(banner), 2s))
+  swap_quickly(28s, Script { chip: "0000000b", silences }, () => { _ = tasks.sleep(20s) })
+  expect printed("0000000b is LE-0002").size == 1 and printed("no progress").is_empty()
+}
