@@ -268,6 +268,27 @@ test "progress or a silence starts the 30 seconds before a warning again" {
   expect watch.ask(55s, 57s, noise: "#") is [(_, :stalled)]
 }
 
+type Seconds = Int where 0 <= it <= 40
+
+test "whatever came before it, a stuck unit is warned of 30 seconds after it's taken up" (
+  earlier: Case?,
+  stay: Seconds,
+  gap: Seconds,
+  is_noisy: Bool,
+) {
+  var bench = Bench.new([(earlier else :healthy).kind])
+  if earlier is not none { bench.run(1s * stay) }
+  arrival = bench.elapsed + 1s * gap
+  _ = bench.watch.ask(bench.elapsed, arrival, if is_noisy { "#" } else { "" })
+  _ = bench.watch.hear(Banner.rom.text)
+
+  // Only a console's first unit is sure to be taken up without its ID.
+  id = Reply { from: Address { chip: "0000000b", boot: 1 }, says: :in_rom }
+  if earlier is not none { _ = bench.watch.hear(id.frame()) }
+  expect bench.watch.ask(arrival, arrival + 35s, noise: ".") is [(warned_at, :stalled)]
+    and 29750ms <= warned_at - arrival <= 30s
+}
+
 fn Bench.with_limit(self, limit: Duration) -> Bench { Bench { ..self, watch: Watch.new(limit) } }
 
 // Returns the first outcome, and how long after the unit was taken up it came.
