@@ -60,6 +60,7 @@
 - Silence after a missed countdown gets a warning and no verdict, and so do 30 seconds of output
   without progress. A console that has never spoken is taken to be empty. `--once` waits for all of
   these, unless a time limit fails the unit first.
+- Those 30 seconds start again with each unit that's taken up, and when it first gives its ID.
 - A unit's time runs while `status` shows it as working, through its own restarts and those that the
   station asks for. A boot that ends during the countdown or in the application is taken off again,
   even the one in which a retested unit is found. If the time runs out during a countdown that's

@@ -117,7 +117,11 @@ pub fn Watch.hear(edit self, bytes: [u8]) -> List<Notice> {
   }
 
   if @is_paused { return found.filter_map(heard => number_held(heard)) }
-  found.flat_map(heard => @slot.hear(heard))
+  was_busy = @slot.is_busy()
+  notices = found.flat_map(heard => @slot.hear(heard))
+  is_taken_up = notices.any(notice => notice is :arrived(_)) or (@slot.is_busy() and not was_busy)
+  if is_taken_up { @unchanged = 0s }
+  notices
 }
 
 // Counts a wait that has run out. Call this before `message_due`.
