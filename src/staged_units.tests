@@ -4,7 +4,7 @@ import system { FakeDisk }
 import tasks
 import ./entries
 import ./ledger
-import ./outcome { Outcome, Verdict }
+import ./outcome { Outcome, Stage, Verdict }
 import ./protocol { Banner, Chip, Command, FrameReader, Reply, Serial }
 import ./report
 import ./simulator/controller { Controller, Kind }
@@ -486,4 +486,16 @@ test "after a quick swap, a good unit that's slow to boot gets no warning" {
   silences = Banner.all[..3].map(banner => (Cue.banner(banner), 2s))
   swap_quickly(28s, Script { chip: "0000000b", silences }, () => { _ = tasks.sleep(20s) })
   expect printed("0000000b is LE-0002").size == 1 and printed("no progress").is_empty()
+}
+
+test "a good unit that's silent for 4.9 seconds at each stage of its boot passes" {
+  silences = Banner.all[..3].map(banner => (Cue.banner(banner), 4900ms))
+  expect judge(Script { silences }) == :passed("LE-0001")
+}
+
+test "a hang at any of those is called five to six seconds after the last byte" {
+  stage = each(Stage.all[..3])
+  last_byte_at = uptime() + 100ms + 200ms * Int(stage)
+  expect judge(Script { kind: :hangs(stage) }) == :failed(stage, :hang)
+  expect 5s <= uptime() - last_byte_at < 6s
 }
