@@ -161,7 +161,7 @@ fn Station.mind(self, index: Size) -> Progress {
     last Watch.catch_up returned earlier and every notice in earlier { was_noted(notice) }
   }
 
-  claim before Watch.catch_up(_, given) {
+  claim before Watch.catch_up(_, given, _) {
     last Consoles.backlog(console) returned backlog and console == index and given == backlog
   }
 
@@ -175,7 +175,7 @@ fn Station.mind(self, index: Size) -> Progress {
 
   name = @consoles[index]
   var watch = Watch.new(@time_limit), progress = Progress {}, received = List<u8>()
-  @note_all(name, watch.catch_up(Consoles.backlog(index)), edit progress)
+  @note_all(name, watch.catch_up(Consoles.backlog(index), Clock.monotonic()), edit progress)
   loop {
     invariant watch.is_paused or was_retested_since_any_pause()
     invariant has_no_unit_if_paused(watch)

@@ -27,18 +27,22 @@ pub type Watch {
   unchanged: Duration = 0s,
   time_limit: Duration?,
   looked_at: MonotonicTime = MonotonicTime.distant_past(),
+  heard_at: MonotonicTime = MonotonicTime.distant_past(),  // when the last byte was read
 }
 
 pub fn Watch.new(time_limit: Duration? = none) -> Watch { Watch { time_limit } }
 
 // Takes in what was printed before the station started. Only its last boot counts, since the unit
 // of any other may be long gone, but every number that it shows is reported.
-pub fn Watch.catch_up(edit self, backlog: [u8]) -> List<Notice> {
+pub fn Watch.catch_up(edit self, backlog: [u8], now: MonotonicTime) -> List<Notice> {
   claim @slot.number_to_write() is none or @slot.number_to_write() == (old @slot).number_to_write()
   claim last Recognizer.read(_, given) returned recognized
     and given == backlog
     and every heard in recognized { reports_number(result, heard) }
 
+  claim @heard_at == now
+
+  @heard_at = now
   var notices = List<Notice>()
   found = @recognizer.read(backlog)
   for heard in found {
@@ -80,7 +84,7 @@ pub fn Watch.retest(edit self) {
 
 // Even bytes that can't be read show that the unit hasn't hung.
 pub fn Watch.hear(edit self, bytes: [u8]) -> List<Notice> {
-  claim if not bytes.is_empty() { @unanswered == 0s }
+  claim if not bytes.is_empty() { @unanswered == 0s and @heard_at == @looked_at }
   claim @slot.number_to_write() is none or @slot.number_to_write() == (old @slot).number_to_write()
 
   // Every number that's recognized in these bytes is reported.
@@ -109,7 +113,7 @@ pub fn Watch.hear(edit self, bytes: [u8]) -> List<Notice> {
     @is_paused or any Slot.hear(_, _) returned notices { notices.has(notice) }
   }
 
-  if not bytes.is_empty() { @unanswered = 0s }
+  if not bytes.is_empty() { (@unanswered, @heard_at) = (0s, @looked_at) }
   found = @recognizer.read(bytes)
   if @is_silent and found.first() is some(first) {
     @is_silent = false
@@ -132,6 +136,9 @@ pub fn Watch.check_time(edit self, now: MonotonicTime) -> List<Notice> {
   // them.
   claim @unanswered <= old @unanswered + 250ms
   claim if result.any(notice => notice is :finished(_)) { @unanswered >= 5s }
+
+  // By the clock too, nothing is made of a silence until it has lasted five full seconds.
+  claim before Slot.fall_silent(_) { now - old @heard_at >= 5s }
 
   // At five seconds the slot decides, and until then time gives no verdict and changes no slot.
   claim if old @unanswered < 5s and @unanswered >= 5s {

@@ -145,7 +145,8 @@ test "a unit that's still there gets its own verdict, however late the station s
   case = each(Case.all)
   var bench = Bench.new([:loops(:loader), case.kind], Conditions { swap: 5s })
   bench.freeze(5s + each(200ms, 1s, 5s))
-  bench.notices = bench.watch.catch_up(replace(edit bench.unread, []))
+  now = MonotonicTime.distant_past() + bench.elapsed
+  bench.notices = bench.watch.catch_up(replace(edit bench.unread, []), now)
   outcome = bench.first_outcome()
   expect outcome.chip == bench.bay.unit.address.chip and outcome.verdict == case.verdict
 }
@@ -164,7 +165,7 @@ test "unread answers from a menu only spend their numbers" (
   }
 
   var watch = Watch.new()
-  expect watch.catch_up(backlog) == numbers
+  expect watch.catch_up(backlog, MonotonicTime.distant_past()) == numbers
   expect not watch.slot.is_busy() and watch.ask(0s, 6s).is_empty()
 }
 
@@ -192,6 +193,7 @@ fn Watch.ask(edit self, from: Duration, to: Duration, noise: Str = "") -> List<(
   var notices = List<(Duration, Notice)>()
   for ms in from.ms()..to.ms() by 10 {
     now = MonotonicTime.distant_past() + 1ms * ms
+    @look_at_clock(now)
     expect @hear(noise).is_empty()
     for notice in @check_time(now) { notices.push((1ms * ms, notice)) }
     _ = @message_due(now)
@@ -216,6 +218,22 @@ test "a hang takes five seconds of being asked, and is reported once" {
   (banner, stage) = each((Banner.memory, Stage.memory), (:loader, :loader))
   var watch = watch_at(banner)
   expect watch.ask(0s, 1m) == [(5s, hang_at(stage))]
+}
+
+test "a hang takes five full seconds wherever the last byte falls, even just before the start" {
+  (banner, stage) = each((Banner.memory, Stage.memory), (:loader, :loader))
+  last_byte_at = 10ms * each(0..=25)
+  var watch = Watch.new()
+  if each(true, false) {
+    _ = watch.catch_up(banner.text, MonotonicTime.distant_past() + last_byte_at)
+  } else {
+    watch = watch_at(banner)
+    _ = watch.ask(0s, last_byte_at + 10ms, noise: ".")
+  }
+
+  expect watch.ask(last_byte_at, 7s) is [(called_at, notice)]
+    and notice == hang_at(stage)
+    and 5s <= called_at - last_byte_at <= 5250ms
 }
 
 test "an hour in which the station was held up counts as one question" {
