@@ -54,9 +54,9 @@
   When it reaches ten there's one warning, and no verdict. `--once` then leaves that console, and
   lists it as unfinished. Without it the station goes on, and warns again only if the count starts
   again and reaches ten.
-- A unit has hung if it sends nothing through five seconds of being asked. Time in which the station
-  was held up doesn't count. A unit that's pulled out partway, or whose watchdog takes longer than
-  that, looks the same.
+- A unit has hung if it sends nothing through five full seconds of being asked, and that's called
+  within the next second. Time in which the station was held up, or hadn't started, doesn't count. A
+  unit that's pulled out partway, or whose watchdog takes longer than that, looks the same.
 - Silence after a missed countdown gets a warning and no verdict, and so do 30 seconds of output
   without progress. A console that has never spoken is taken to be empty. `--once` waits for all of
   these, unless a time limit fails the unit first.

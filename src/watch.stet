@@ -151,8 +151,10 @@ pub fn Watch.check_time(edit self, now: MonotonicTime) -> List<Notice> {
 
   if @is_paused or now < @repeat_at or @unanswered >= silence_limit { return [] }
   was_stalled = @unchanged >= stall_limit
-  @unanswered += @interval()
   @unchanged += @interval()
+
+  // The last byte may have come partway through this wait.
+  @unanswered = min(@unanswered + @interval(), now - @heard_at)
   if @unanswered >= silence_limit {
     (@unchanged, @is_silent) = (0s, true)
     return @slot.fall_silent()
