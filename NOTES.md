@@ -1,11 +1,6 @@
 # Notes
 
 ## Open questions about the spec
-- The ticket fails any unit that has no verdict when its time is up, but rule 3 says that no missed
-  countdown is the unit's fault. Rule 3 is kept: a boot whose countdown is missed costs the unit no
-  time, and no unit fails as too slow while it's in its countdown or its application. So even with
-  `--time-limit`, a unit that can't hear the key, or sticks in one of those, gets no verdict, and
-  `--once` waits for it. Should `--once` leave such a console as unfinished after some time?
 - A unit that was too slow is to get no further order in that boot unless it's retested. But its
   cable may be moved, or a new station started, and the ledger doesn't say which boot was slow. Both
   are taken as a retest: the unit is ordered to restart, so rule 15 is kept, and it can pass in its
@@ -40,8 +35,6 @@
     limits of this.
 
 ## Other rules
-- This project defines what the controllers say. It takes for granted that a controller knows its
-  chip ID, can tell one of its boots from the next, and can be restarted by a command.
 - A restart loop is five restarts in a row that the station didn't ask for. Finishing the tests,
   the write or a check that finds the number lost starts the count again, and so does a missed
   countdown. It's filed under the furthest stage that those five boots reached.

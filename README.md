@@ -112,7 +112,17 @@ any boot before the one in which the unit first gives its ID. Time that's lost t
 
 No unit fails while it's in its countdown or its application, and the countdown lasts until an
 answer from the menu can be read. So one that never hears the key, or sticks in either of those,
-still gets no verdict, and `--once` waits for it.
+still gets no verdict. `--once` waits for it, and `pause` ends that wait.
+
+## What's assumed of a controller
+
+This project defines what the controllers say. It takes for granted that a controller:
+
+- **Knows its chip ID,** can tell one of its boots from the next, and can be restarted by a command.
+- **Drops what it's sent during a test.** Each order is repeated every 250 ms until it's answered,
+  so one that queued them would run its tests many times.
+- **Prints nothing else like a banner.** That would be taken for a restart, and five for a loop.
+- **Fails a failed test again if it's asked.** A test whose answer is garbled is run again.
 
 ## Limits
 
@@ -125,6 +135,8 @@ share an ID can't be told apart:
 - One that's swapped in after the verdict is taken for that one too, and is left untested, unless
   the console was silent for five seconds in between, or it's retested.
 - A unit that arrives with both another's ID and its number is taken for that other, and keeps it.
+- If a unit says it has written a number that was already given to another with its ID, that other
+  keeps it, and `report` doesn't list it as on more than one unit.
 - Units that share an ID and a console look alike in the summary and the exit code, so one's pass
   can hide another's failure there. In `report` it can on any console. The station prints each
   verdict as it comes, and the ledger keeps them all.
@@ -140,6 +152,18 @@ If all that's left on a console from before the start is answers from a menu, in
 of tests and writes, it's `empty` until something more is recognized. Their numbers are still spent.
 So a unit that hung at its menu before the start looks like an empty slot, and `--once` waits for it.
 
+A console that `--once` has left isn't read, so a number that's first named there after that is
+only spent when the next station hears it.
+
+**Two stations mustn't share a console.** Nothing stops two with different ledgers from doing so,
+and one may write over a number that the other has passed.
+
+**Held output stalls the station,** as after Ctrl-S in its terminal, or in a pipe that nobody reads.
+Until it's released, countdowns are missed and requests get no answer.
+
+Don't replace the ledger's folder while a station runs. If a second is started on the new folder,
+stopping the first leaves it unreachable: it runs on, but requests say that there's no station.
+
 The ledger is the only record of what's spent. **After it's put back from a backup, only a list that
 no station has loaded before is safe.** The same goes for a ledger that was cut short.
 
@@ -151,11 +175,11 @@ consoles for about a tenth of a second. Up to 128 requests are served at once, a
 
 The proofs start from the banners and replies that were recognized, and end at the bytes that are
 handed to a console or to the ledger's file. Of what a console printed before the station started,
-only the numbers that it shows are covered. That just its last boot counts is only tested.
+only the numbers that it names are covered. Which boot counts there, if any, is only tested.
 
 Several rules speak of a unit that's being worked on, which is what `status` shows as working.
-Telling when that's so is only tested, as is leaving a unit alone after its verdict. REVIEWS.md has
-two cases in which a unit that has had its verdict is wrongly given another.
+Telling when that's so is only tested, as is leaving a unit alone after its verdict. The exception
+is a unit that was too slow, as below.
 
 - **Choosing a number.** A unit gets either its own number, or one that the ledger has never known
   under any ID. Its own is the last that it was given since it was taken up, or else the last that
@@ -190,7 +214,8 @@ two cases in which a unit that has had its verdict is wrongly given another.
   tested.
 - **Restarts.** A boot banner, or a reply from another boot, voids the tests so far. A unit only
   goes on to be numbered when one of its boots has passed all four. A test that fails in the boot
-  that's at the menu fails the unit, unless a retest is restarting it.
+  that's at the menu fails the unit, unless it's being restarted for a retest or because it was once
+  too slow.
 - **Missed countdowns.** While a unit is being worked on, the key is part of every message from the
   loader's banner to the end of the countdown. Once the countdown or the application has been
   recognized, neither a restart nor silence gives the unit a verdict or counts toward a loop, until
@@ -210,13 +235,18 @@ two cases in which a unit that has had its verdict is wrongly given another.
   filed under the last ID that was heard, and the stage of the latest boot, if that's known.
   Otherwise, or with no limit, the check changes nothing. That the checks come on time, and with the
   limit that was asked for, is only tested.
+- **After `too slow`.** Neither silence nor anything that the same boot says gets the unit an order
+  or another verdict on that console. A retest, another unit or a sign of a restart ends this.
+  Restarting a unit that's found again in its slow boot, there or anywhere else, is only tested.
+- **Hangs.** None is called until five seconds by the clock after the last byte was read. That it's
+  called within the next second is only tested.
 - **Counting a unit's time.** Each look at the clock adds the time since the last look, unless
   that's over 150 ms. A boot whose countdown was missed is taken off again. Other restarts take
   nothing off, but a unit's first ID leaves it with at most the time of one boot. Another ID or a
   retest starts from nothing. That the looks come often enough is only tested.
-- **Passes.** A unit passes only by showing its number in another boot than the one that stored it.
-  One that does so passes, unless its time ran out first, its number was withdrawn, or that restart
-  was the fifth of a loop.
+- **Passes.** A unit passes only by showing its number in another boot than the one that answered
+  its write. One that does so passes, unless its time ran out first, its number was withdrawn, or
+  that restart was the fifth of a loop.
 
 ### A missed countdown that couldn't be read
 
@@ -244,8 +274,9 @@ station is held up counts as at most 250 ms of a hang's five seconds.
 
 The tests run every kind of unit with noise, and the station through crashes, power cuts and a
 failing disk. They compare a slot with a separate model of the rules, on mixed runs of restarts,
-misses, lost writes, delays and hangs, and check that no number is sent to two units that share an
-ID, on generated mixes of requests too. They run the same units with and without a time limit, and
+misses, lost or wrong writes, delays and hangs, and check that no number is sent to two units that
+share an ID, on generated mixes of requests too. They compare the summary with the verdicts that were
+printed, as generated units come and go. They run the same units with and without a time limit, and
 compare the verdicts. The scripts in test/ freeze and kill the built program on real
 pseudo-terminals. They run 128 consoles against a ledger of 100,000 units, and again under slow,
 large and malformed requests, where no countdown may be missed. The station has only met the

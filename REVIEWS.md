@@ -1,5 +1,8 @@
 # Reviews
 
+Bugs 1 to 4 have since been fixed, and the fifth is accepted as a limit. The owner has settled
+both reviews' questions. README.md and NOTES.md say what holds today.
+
 ## 2027-01-07, at 2850406
 
 I ran the built program on pseudo-terminals, against the rack and against scripted units. I tried
