@@ -150,7 +150,8 @@ recognized on another console or in another run.
 
 If all that's left on a console from before the start is answers from a menu, including the results
 of tests and writes, it's `empty` until something more is recognized. Their numbers are still spent.
-So a unit that hung at its menu before the start looks like an empty slot, and `--once` waits for it.
+So a unit that hung at its menu before the start looks like an empty slot, and `--once` waits for
+it.
 
 A console that `--once` has left isn't read, so a number that's first named there after that is
 only spent when the next station hears it.
@@ -235,9 +236,9 @@ is a unit that was too slow, as below.
   filed under the last ID that was heard, and the stage of the latest boot, if that's known.
   Otherwise, or with no limit, the check changes nothing. That the checks come on time, and with the
   limit that was asked for, is only tested.
-- **After `too slow`.** Neither silence nor anything that the same boot says gets the unit an order
-  or another verdict on that console. A retest, another unit or a sign of a restart ends this.
-  Restarting a unit that's found again in its slow boot, there or anywhere else, is only tested.
+- **After `too slow`.** No silence ends the wait, and no reply from that boot gets the unit an order
+  or another verdict while the wait lasts. That only a pause, a retest, another unit or a restart
+  ends it is tested, as is restarting a unit that's found again in its slow boot.
 - **Hangs.** None is called until five seconds by the clock after the last byte was read. That it's
   called within the next second is only tested.
 - **Counting a unit's time.** Each look at the clock adds the time since the last look, unless
@@ -275,9 +276,9 @@ station is held up counts as at most 250 ms of a hang's five seconds.
 The tests run every kind of unit with noise, and the station through crashes, power cuts and a
 failing disk. They compare a slot with a separate model of the rules, on mixed runs of restarts,
 misses, lost or wrong writes, delays and hangs, and check that no number is sent to two units that
-share an ID, on generated mixes of requests too. They compare the summary with the verdicts that were
-printed, as generated units come and go. They run the same units with and without a time limit, and
-compare the verdicts. The scripts in test/ freeze and kill the built program on real
+share an ID, on generated mixes of requests too. They compare the summary with the verdicts that
+were printed, as generated units come and go. They run the same units with and without a time limit,
+and compare the verdicts. The scripts in test/ freeze and kill the built program on real
 pseudo-terminals. They run 128 consoles against a ledger of 100,000 units, and again under slow,
 large and malformed requests, where no countdown may be missed. The station has only met the
 simulator, and no real controller.

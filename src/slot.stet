@@ -125,6 +125,8 @@ spec fn closes(notice: Notice, chip: Chip) -> Bool {
 // How much of its time limit the unit has used.
 pub spec fn Slot.time_used(self) -> Duration { @job.earlier_time + @job.boot_time }
 
+pub spec fn Slot.is_slow_boot(self) -> Bool { @job.is_slow_boot }
+
 // The number that the slot may order to be written, and the unit that it's for.
 pub spec fn Slot.number_to_write(self) -> (Chip, Serial)? {
   if @job.step is :writing(serial) and @job.chip is some(chip) { (chip, serial) } else { none }

@@ -354,6 +354,13 @@ fn Station.take_in(self, console: Str, bytes: [u8], edit watch: Watch, edit prog
 
   claim if watch.is_paused { identical(watch.slot, old watch.slot) }
 
+  // A silence is timed from a look at the clock that's no older than the bytes.
+  claim before Watch.hear(_, _) {
+    last Clock.monotonic returned now and last Watch.look_at_clock(_, at) returned _ and at == now
+  }
+
+  claim before Watch.check_time(_, at) { last Clock.monotonic returned now and at == now }
+
   watch.look_at_clock(Clock.monotonic())
   var notices = watch.hear(bytes)
   if not watch.is_paused { restart_slow_unit(edit watch.slot) }

@@ -132,7 +132,7 @@ type Handling = leave | unplug | plug_in(is_moved: Bool) | put_in_another | rete
 
 data Turn { handling: Handling, seconds: Int where 0 <= it <= 7 }
 
-test "whatever is done with a slow unit, in this run or the next, that boot gets no test or number" (
+test "whatever is done with a slow unit, in this run or the next, that boot gets no test or write" (
   slow_at: SlowAt,
   runs: [[Turn; 3]; 2],
 ) {

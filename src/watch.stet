@@ -147,7 +147,9 @@ pub fn Watch.check_time(edit self, now: MonotonicTime) -> List<Notice> {
     identical(@slot, old @slot) and result.all(notice => notice is :stalled)
   }
 
-  claim if @is_paused { result.is_empty() and identical(@slot, old @slot) }
+  claim if @is_paused or (old @slot).is_slow_boot() {
+    result.is_empty() and identical(@slot, old @slot)
+  }
 
   if @is_paused or now < @repeat_at or @unanswered >= silence_limit { return [] }
   was_stalled = @unchanged >= stall_limit
