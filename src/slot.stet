@@ -27,12 +27,8 @@ type Job {
   lost_writes: Int = 0,
   missed_countdowns: Int = 0,
   cut_countdowns: Int = 0,  // boots that ended there, since one reached the menu or the application
-  boot_time: Duration = 0s,
-  earlier_time: Duration = 0s,      // what the boots before this one have used of the unit's time
-  is_slow_boot: Bool = false,       // The unit has failed as too slow, and hasn't restarted since.
-  was_found_running: Bool = false,  // Its ID was first heard in this boot, and not from its ROM.
+  earlier_time: Duration = 0s,  // what the boots that have ended used of the unit's time
 }
-  claim if @is_slow_boot { @step is :done }
   claim @chip is not none or @step is :testing | :done
   claim if @step is :writing(serial) | :checking(serial, _) { @given == serial }
   claim if @chip is none { @shown is none and @given is none }
@@ -55,12 +51,27 @@ pub type Notice =
   | stalled             // It's talking, but the work isn't moving.
   | finished(Outcome)
 
-// `is_old_boot` holds from a retest or `restart_first` until the unit is heard to boot. Nothing
-// that it does in the meantime counts, and it's told to restart.
-pub type Slot { boot: Boot = Boot.new(), job: Job = Job {}, is_old_boot: Bool = false }
+type Standing =
+  | ordinary
+  | old       // It was running before the unit was taken up, so it's restarted, and nothing counts.
+  | too_slow  // The unit failed as too slow in it.
+
+// What the slot has made of the boot that's running. It's dropped when that boot ends.
+type Attempt {
+  standing: Standing = :ordinary,
+  time: Duration = 0s,
+  was_found_running: Bool = false,  // The ID was first heard in this boot, and not from its ROM.
+}
+
+pub type Slot {
+  pub readonly boot: Boot = Boot.new(),
+  attempt: Attempt = Attempt {},
+  job: Job = Job {},
+}
   claim if @boot.address is some(address) { @job.chip == address.chip }
   claim @job.restarts < 5 or @job.step is :done
-  claim if @is_old_boot {
+  claim if @attempt.standing is :too_slow { @job.step is :done }
+  claim if @attempt.standing is :old {
     @job.step is :testing | :done and @boot.place is :unknown | :menu | :application
   }
 
@@ -68,10 +79,10 @@ pub fn Slot.new() -> Slot { Slot {} }
 
 pub fn Slot.for_retest() -> Slot {
   // No test, no number and no time is carried over.
-  claim result.is_old_boot and result.job.step is :testing and result.boot.tests_passed == 0
+  claim result.is_old_boot() and result.job.step is :testing and result.boot.tests_passed == 0
   claim result.job.given is none and result.job.shown is none and result.time_used() == 0s
 
-  Slot { is_old_boot: true }
+  Slot { attempt: Attempt { standing: :old } }
 }
 
 // The stage that this boot has reached. After a missed countdown there's none to blame.
@@ -91,13 +102,13 @@ spec fn Slot.stage_reached(self) -> Stage? {
 // that begin a retest and check a number are the station's.
 spec fn Slot.own_restart(self, heard: Heard) -> Stage? {
   is_own = @boot.is_ended_by(heard) and not @is_done() and @stage_reached() != :serial_check
-  if is_own and not @is_old_boot { @stage_reached() } else { none }
+  if is_own and not @is_old_boot() { @stage_reached() } else { none }
 }
 
 spec fn Slot.is_miss(self, heard: Heard) -> Bool {
   @boot.is_ended_by(heard)
     and not @is_done()
-    and not @is_old_boot
+    and not @is_old_boot()
     and @boot.place is :countdown | :application
 }
 
@@ -106,7 +117,7 @@ spec fn Slot.is_cut_countdown(self, heard: Heard) -> Bool {
 }
 
 spec fn Slot.is_at_menu_of(self, address: Address) -> Bool {
-  not @is_done() and not @is_old_boot and @boot.place is :menu and @boot.address == address
+  not @is_done() and not @is_old_boot() and @boot.place is :menu and @boot.address == address
 }
 
 spec fn is_verdict(notice: Notice, verdict: Verdict) -> Bool {
@@ -123,9 +134,11 @@ spec fn closes(notice: Notice, chip: Chip) -> Bool {
 }
 
 // How much of its time limit the unit has used.
-pub spec fn Slot.time_used(self) -> Duration { @job.earlier_time + @job.boot_time }
+pub spec fn Slot.time_used(self) -> Duration { @job.earlier_time + @attempt.time }
 
-pub spec fn Slot.is_slow_boot(self) -> Bool { @job.is_slow_boot }
+pub spec fn Slot.is_slow_boot(self) -> Bool { @attempt.standing is :too_slow }
+
+spec fn Slot.is_old_boot(self) -> Bool { @attempt.standing is :old }
 
 // The number that the slot may order to be written, and the unit that it's for.
 pub spec fn Slot.number_to_write(self) -> (Chip, Serial)? {
@@ -150,8 +163,6 @@ pub fn number_held(heard: Heard) -> Notice? {
 pub fn Slot.is_done(self) -> Bool { @job.step is :done }
 
 pub fn Slot.chip(self) -> Chip? { @job.chip }
-
-pub fn Slot.is_restart(self, heard: Heard) -> Bool { @boot.is_ended_by(heard) }
 
 pub fn Slot.is_busy(self) -> Bool {
   not @is_done() and (@job.chip is not none or @boot.place is not :unknown)
@@ -178,7 +189,7 @@ pub fn Slot.command(self) -> Command {
   }
 
   // A retested unit that's found at its menu is restarted too, before any other order.
-  claim if @is_old_boot and @boot.place is :menu and not @is_done() {
+  claim if @is_old_boot() and @boot.place is :menu and not @is_done() {
     @boot.address is some(to) and result == :order(to, :reboot)
   }
 
@@ -189,7 +200,7 @@ pub fn Slot.command(self) -> Command {
   match (@boot.place, @job.step) {
     (_, :done) => :hello
     (:application, _) => :order(address, :reboot)
-    (:menu, _) if @is_old_boot => :order(address, :reboot)
+    (:menu, _) if @attempt.standing is :old => :order(address, :reboot)
     (:menu, :testing) if @boot.next_test() is some(which) => :order(address, :test(which))
     (:menu, :writing(serial)) => :order(address, :write(serial))
     (:menu, :checking(_, _)) => :order(address, :reboot)
@@ -231,15 +242,15 @@ pub fn Slot.hear(edit self, heard: Heard) -> List<Notice> {
 
   // Its time runs on through any other boot.
   claim if @job.chip == old @job.chip
-      and not ((old self).is_restart(heard) and old @boot.place is :countdown | :application) {
+      and not ((old @boot).is_ended_by(heard) and old @boot.place is :countdown | :application) {
     @time_used() == (old self).time_used()
   }
 
-  claim if (old self).is_restart(heard) { @job.boot_time == 0s }
+  claim if (old @boot).is_ended_by(heard) { @attempt.time == 0s }
 
   // Another ID starts from nothing, and a first ID from the boot that gave it.
   claim if @job.chip != old @job.chip {
-    @time_used() == 0s or (old @job.chip is none and @time_used() == old @job.boot_time)
+    @time_used() == 0s or (old @job.chip is none and @time_used() == old @attempt.time)
   }
 
   // Boots that end during the countdown add up, until the menu, the application or another unit.
@@ -305,18 +316,18 @@ pub fn Slot.hear(edit self, heard: Heard) -> List<Notice> {
   }
 
   // After a retest, that has to be a boot that was heard to begin, or to be short of its menu.
-  claim @is_old_boot
-    == (old @is_old_boot
+  claim @is_old_boot()
+    == ((old self).is_old_boot()
       and not (old @boot).is_ended_by(heard)
       and @boot.place is :unknown | :menu | :application)
 
-  claim if @is_old_boot { result.all(notice => notice is not :finished(_)) }
+  claim if @is_old_boot() { result.all(notice => notice is not :finished(_)) }
 
   // A unit that has failed as too slow stays failed, whatever else that boot says.
-  claim if old @job.is_slow_boot
-      and not (old self).is_restart(heard)
+  claim if (old self).is_slow_boot()
+      and not (old @boot).is_ended_by(heard)
       and (old @job.chip is none or @job.chip == old @job.chip) {
-    @job.is_slow_boot and result.all(notice => notice is not :finished(_))
+    @is_slow_boot() and result.all(notice => notice is not :finished(_))
   }
 
   claim reports_number(result, heard)
@@ -370,35 +381,80 @@ pub fn Slot.hear(edit self, heard: Heard) -> List<Notice> {
   }
 
   var notices = List<Notice>()
-  if @boot.is_ended_by(heard) { @job.end_boot(@boot.place) }
-  if @boot.is_ended_by(heard) and @is_old_boot {
-    @is_old_boot = false
-  } else if @boot.is_ended_by(heard) and not @is_done() {
-    if @job.count_restart(@boot.place) is some(notice) { notices.push(notice) }
-    if @boot.place is :countdown {
-      @job.cut_countdowns += 1
-      if @job.cut_countdowns == cut_countdowns_to_warn { notices.push(:loops_in_countdown) }
-    }
+  if @boot.is_ended_by(heard) { notices = @end_boot() }
+  if heard is :reply(reply) and @job.chip != reply.from.chip { notices.append(@meet(reply)) }
+  @follow_boot(heard)
+  if number_held(heard) is some(notice) { notices.push(notice) }
+  if heard is :reply(reply) and @hear_in_menu(reply) is some(notice) { notices.push(notice) }
+  notices
+}
+
+fn Slot.end_boot(edit self) -> List<Notice> {
+  place = @boot.place
+  is_counted = @attempt.standing is :ordinary and not @is_done()
+
+  // A boot whose countdown was missed has to be done again, through no fault of the unit's.
+  if place is not :countdown | :application { @job.earlier_time += @attempt.time }
+  (@boot, @attempt) = (Boot.new(), Attempt {})
+  if is_counted { @job.count_restart(place) } else { [] }
+}
+
+// A unit that had been nameless keeps its job, but not the time of the boots before, which may have
+// been another's. Any other change of chip is a new unit.
+fn Slot.meet(edit self, reply: Reply) -> List<Notice> {
+  proved require @boot.address is none
+
+  var notices = List<Notice>()
+  if @job.chip is some(earlier) and not @is_done() { notices.push(:taken_out(earlier)) }
+  is_same_unit = @job.chip is none and (not @is_done() or @attempt.standing is :too_slow)
+  if not is_same_unit {
+    standing: Standing = if @attempt.standing is :old { :old } else { :ordinary }
+    (@attempt, @job) = (Attempt { standing }, Job {})
   }
+
+  (@job.chip, @job.earlier_time) = (reply.from.chip, 0s)
+  @attempt.was_found_running = reply.says is not :in_rom
+  notices.push(:arrived(reply.from.chip))
+  notices
+}
+
+fn Slot.follow_boot(edit self, heard: Heard) {
+  proved require if heard is :reply(reply) { @job.chip == reply.from.chip }
 
   @boot.hear(heard)
-  if @boot.place is :rom | :memory | :loader | :countdown { @is_old_boot = false }
-  if @boot.place is :menu | :application { @job.cut_countdowns = 0 }
-  :reply(reply) = heard else return notices
-  if @job.chip != reply.from.chip {
-    if @job.chip is some(earlier) and @job.step is not :done { notices.push(:taken_out(earlier)) }
-    @job.meet(reply.from.chip)
-    @job.was_found_running = reply.says is not :in_rom
-    notices.push(:arrived(reply.from.chip))
+  match @boot.place {
+    :unknown => {}
+    // A boot that's found short of its menu needn't be restarted.
+    :rom | :memory | :loader | :countdown => if @attempt.standing is :old {
+      @attempt.standing = :ordinary
+    }
+    :menu | :application => @job.cut_countdowns = 0
   }
+}
+
+fn Slot.hear_in_menu(edit self, reply: Reply) -> Notice? {
+  proved require @job.chip is not none
 
   if reply.says is :in_menu(some(serial)) { @job.shown = serial }
-  if number_held(heard) is some(notice) { notices.push(notice) }
-  if @boot.place is :menu and not @is_old_boot and @job.hear_in_menu(reply, @boot) is some(notice) {
-    notices.push(notice)
+  if @boot.place is not :menu or @attempt.standing is :old { return none }
+  match (copy @job.step, reply.says) {
+    (:done, _) => {}
+    (_, :failed(which)) => return @job.blame(:self_test, :failed_test(which))
+    (:testing, _) => if @boot.next_test() is none { @job.advance(:numbering) }
+    (step, :written(stored)) => {
+      is_late = @job.withdrawn.take() == stored
+      if step is :writing(serial) and not is_late { @job.advance(:checking(serial, reply.from)) }
+    }
+    (:checking(serial, written_in), :in_menu(holds)) if reply.from != written_in => {
+      if holds == serial { return @job.finish(:passed(serial)) }
+      @job.lost_writes += 1
+      if @job.lost_writes >= max_lost_writes { return @job.blame(:serial_check, :number_lost) }
+      @job.advance(:numbering)
+    }
+    else => {}
   }
 
-  notices
+  none
 }
 
 // Call this when the console has long been silent, in spite of the commands sent to it.
@@ -428,7 +484,7 @@ pub fn Slot.fall_silent(edit self) -> List<Notice> {
   claim if (old self).is_done() and old @boot.address is not none { result.is_empty() }
 
   // No silence ends the wait of one that has failed as too slow, since its boot may go on.
-  claim if old @job.is_slow_boot { result.is_empty() and identical(self, old self) }
+  claim if (old self).is_slow_boot() { result.is_empty() and identical(self, old self) }
 
   // No unit is dropped without a word.
   claim if not (old self).is_done() and old @job.chip is some(earlier) and @job.chip != earlier {
@@ -444,7 +500,7 @@ pub fn Slot.fall_silent(edit self) -> List<Notice> {
     result == [:out_of_reach] and identical(self, old self)
   }
 
-  if @job.is_slow_boot { return [] }
+  if @attempt.standing is :too_slow { return [] }
   stage = @job.stage_at(@boot.place)
   if stage is none and @job.step is not :done {
     return if @boot.place is :unknown { [] } else { [:out_of_reach] }
@@ -471,23 +527,27 @@ pub fn Slot.fall_silent(edit self) -> List<Notice> {
 // Call this before `hear`, with the first thing that's recognized after a long silence. That didn't
 // end the wait of a unit that was too slow, but another boot now does.
 pub fn Slot.end_silence(edit self, heard: Heard) {
-  claim identical(self, old self) or (old @job.is_slow_boot and identical(self, Slot {}))
-  claim if heard is :reply(_) and not (old self).is_restart(heard) { identical(self, old self) }
-  claim if old @boot.place is not :unknown and old @job.is_slow_boot {
-    @job.is_slow_boot != (old self).is_restart(heard)
+  claim identical(self, old self) or ((old self).is_slow_boot() and identical(self, Slot {}))
+  claim if heard is :reply(_) and not (old @boot).is_ended_by(heard) { identical(self, old self) }
+  claim if old @boot.place is not :unknown and (old self).is_slow_boot() {
+    @is_slow_boot() != (old @boot).is_ended_by(heard)
   }
 
   // A slow unit's place is only unknown if it has just given results, so it's past every banner.
-  is_new_boot = @is_restart(heard) or (@boot.place is :unknown and heard is :banner(_))
-  if @job.is_slow_boot and is_new_boot { self = Slot {} }
+  is_new_boot = @boot.is_ended_by(heard) or (@boot.place is :unknown and heard is :banner(_))
+  if @attempt.standing is :too_slow and is_new_boot { self = Slot {} }
 }
 
 // A unit's time only runs while it's being worked on.
 pub fn Slot.spend(edit self, time: Duration) {
-  claim identical(self, Slot { ..old self, job: Job { ..old @job, boot_time: @job.boot_time } })
-  claim @job.boot_time == old @job.boot_time + if @is_busy() { time } else { 0s }
+  claim identical(self, Slot {
+    ..old self,
+    attempt: Attempt { ..old @attempt, time: @attempt.time },
+  })
 
-  if @is_busy() { @job.boot_time += time }
+  claim @attempt.time == old @attempt.time + if @is_busy() { time } else { 0s }
+
+  if @is_busy() { @attempt.time += time }
 }
 
 // Fails the unit if its time is up. That waits in a boot whose countdown has been missed, or still
@@ -500,7 +560,7 @@ pub fn Slot.check_limit(edit self, limit: Duration) -> Notice? {
       and old @boot.place is not :countdown | :application)
 
   // Until then, the limit changes nothing.
-  claim if result is none { identical(self, old self) } else { @is_done() and @job.is_slow_boot }
+  claim if result is none { identical(self, old self) } else { @is_done() and @is_slow_boot() }
 
   claim if result is not none {
     result is some(:finished(outcome))
@@ -509,25 +569,25 @@ pub fn Slot.check_limit(edit self, limit: Duration) -> Notice? {
       and (old @boot.place is :unknown or (old self).stage_reached() == stage)
   }
 
-  if not @is_busy() or @job.earlier_time + @job.boot_time < limit { return none }
+  if not @is_busy() or @job.earlier_time + @attempt.time < limit { return none }
 
   // A busy unit's place is only unknown if all that it's said is a result, which comes from a menu.
   stage = try @job.stage_at(if @boot.place is :unknown { :menu } else { @boot.place })
   notice = @job.blame(stage, :too_slow)
-  @job.is_slow_boot = true
+  @attempt.standing = :too_slow
   notice
 }
 
 // Returns the unit, if it's to be tested in a boot that it was already running when it was found.
 pub fn Slot.found_running(self) -> Chip? {
-  is_testing = @job.step is :testing and @boot.place is :menu and not @is_old_boot
-  if is_testing and @job.was_found_running { @job.chip } else { none }
+  is_testing = @job.step is :testing and @boot.place is :menu and @attempt.standing is :ordinary
+  if is_testing and @attempt.was_found_running { @job.chip } else { none }
 }
 
 pub fn Slot.restart_first(edit self) {
   require @job.step is :testing and @boot.place is :menu
 
-  @is_old_boot = true
+  @attempt.standing = :old
 }
 
 // Returns the unit that's waiting for a number, if one is, and the number that it has: the one that
@@ -605,57 +665,29 @@ fn Job.stage_at(self, place: Place) -> Stage? {
   }
 }
 
-// A boot whose countdown was missed has to be done again, through no fault of the unit's.
-fn Job.end_boot(edit self, place: Place) {
-  if place is not :countdown | :application { @earlier_time += @boot_time }
-  (@boot_time, @is_slow_boot, @was_found_running) = (0s, false, false)
-}
-
 // Accounts for a boot that ended at this place.
-fn Job.count_restart(edit self, place: Place) -> Notice? {
+fn Job.count_restart(edit self, place: Place) -> List<Notice> {
   was_asked_for = place is :menu and @step is :checking(_, _)
-  if was_asked_for { return none }
-  if place is :countdown | :application {
-    (@restarts, @furthest, @cut_off_at) = (0, :rom, proof_only([]))
-    @missed_countdowns += 1
-    return :missed_countdown(@missed_countdowns)
-  }
-
-  stage = try @stage_at(place)
+  if was_asked_for { return [] }
+  if place is :countdown | :application { return @count_miss(place) }
+  stage = @stage_at(place) else return []
   @restarts += 1
   @cut_off_at = proof_only(@cut_off_at + [stage])
   if Int(stage) > Int(@furthest) { @furthest = stage }
-  if @restarts < restarts_in_a_loop { :restarted(stage) } else { @blame(@furthest, :restart_loop) }
+  if @restarts < restarts_in_a_loop { return [:restarted(stage)] }
+  [@blame(@furthest, :restart_loop)]
 }
 
-// A unit that had been nameless keeps its job, but not the time of the boots before, which may have
-// been another's. Any other change of chip is a new unit.
-fn Job.meet(edit self, chip: Chip) {
-  if @chip is not none or (@step is :done and not @is_slow_boot) { self = Job {} }
-  (@chip, @earlier_time) = (chip, 0s)
-}
-
-fn Job.hear_in_menu(edit self, reply: Reply, boot: Boot) -> Notice? {
-  proved require @chip is not none
-
-  match (copy @step, reply.says) {
-    (:done, _) => {}
-    (_, :failed(which)) => return @blame(:self_test, :failed_test(which))
-    (:testing, _) => if boot.next_test() is none { @advance(:numbering) }
-    (step, :written(stored)) => {
-      is_late = @withdrawn.take() == stored
-      if step is :writing(serial) and not is_late { @advance(:checking(serial, reply.from)) }
-    }
-    (:checking(serial, written_in), :in_menu(holds)) if reply.from != written_in => {
-      if holds == serial { return @finish(:passed(serial)) }
-      @lost_writes += 1
-      if @lost_writes >= max_lost_writes { return @blame(:serial_check, :number_lost) }
-      @advance(:numbering)
-    }
-    else => {}
+fn Job.count_miss(edit self, place: Place) -> List<Notice> {
+  (@restarts, @furthest, @cut_off_at) = (0, :rom, proof_only([]))
+  @missed_countdowns += 1
+  var notices: List<Notice> = [:missed_countdown(@missed_countdowns)]
+  if place is :countdown {
+    @cut_countdowns += 1
+    if @cut_countdowns == cut_countdowns_to_warn { notices.push(:loops_in_countdown) }
   }
 
-  none
+  notices
 }
 
 fn Job.advance(edit self, step: Step) {

@@ -46,7 +46,7 @@ pub fn Watch.catch_up(edit self, backlog: [u8], now: MonotonicTime) -> List<Noti
   var notices = List<Notice>()
   found = @recognizer.read(backlog)
   for heard in found {
-    if @slot.is_restart(heard) { @forget_unit(edit notices) }
+    if @slot.boot.is_ended_by(heard) { @forget_unit(edit notices) }
     notices.append(@slot.hear(heard))
   }
 
