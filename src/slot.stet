@@ -5,6 +5,8 @@ import ./outcome { Fault, Outcome, Stage, Verdict }
 import ./protocol { Address, Chip, Command, Reply, SelfTest, Serial }
 import ./recognizer { Heard }
 
+part slot/time_limit
+
 const restarts_in_a_loop = 5
 const cut_countdowns_to_warn = 10
 const max_lost_writes = 3
@@ -132,11 +134,6 @@ spec fn is_loop(notice: Notice) -> Bool {
 spec fn closes(notice: Notice, chip: Chip) -> Bool {
   notice == :lost_track(chip) or (notice is :finished(outcome) and outcome.chip == chip)
 }
-
-// How much of its time limit the unit has used.
-pub spec fn Slot.time_used(self) -> Duration { @job.earlier_time + @attempt.time }
-
-pub spec fn Slot.is_slow_boot(self) -> Bool { @attempt.standing is :too_slow }
 
 spec fn Slot.is_old_boot(self) -> Bool { @attempt.standing is :old }
 
@@ -406,7 +403,7 @@ fn Slot.meet(edit self, reply: Reply) -> List<Notice> {
 
   var notices = List<Notice>()
   if @job.chip is some(earlier) and not @is_done() { notices.push(:taken_out(earlier)) }
-  is_same_unit = @job.chip is none and (not @is_done() or @attempt.standing is :too_slow)
+  is_same_unit = if @is_done() { @leaves_slow_unit_alone(:new_id) } else { @job.chip is none }
   if not is_same_unit {
     standing: Standing = if @attempt.standing is :old { :old } else { :ordinary }
     (@attempt, @job) = (Attempt { standing }, Job {})
@@ -500,7 +497,7 @@ pub fn Slot.fall_silent(edit self) -> List<Notice> {
     result == [:out_of_reach] and identical(self, old self)
   }
 
-  if @attempt.standing is :too_slow { return [] }
+  if @leaves_slow_unit_alone(:silence) { return [] }
   stage = @job.stage_at(@boot.place)
   if stage is none and @job.step is not :done {
     return if @boot.place is :unknown { [] } else { [:out_of_reach] }
@@ -522,72 +519,6 @@ pub fn Slot.fall_silent(edit self) -> List<Notice> {
   // Whatever speaks next is tested afresh, even if it's the same unit, back from repair.
   self = Slot {}
   notices
-}
-
-// Call this before `hear`, with the first thing that's recognized after a long silence. That didn't
-// end the wait of a unit that was too slow, but another boot now does.
-pub fn Slot.end_silence(edit self, heard: Heard) {
-  claim identical(self, old self) or ((old self).is_slow_boot() and identical(self, Slot {}))
-  claim if heard is :reply(_) and not (old @boot).is_ended_by(heard) { identical(self, old self) }
-  claim if old @boot.place is not :unknown and (old self).is_slow_boot() {
-    @is_slow_boot() != (old @boot).is_ended_by(heard)
-  }
-
-  // A slow unit's place is only unknown if it has just given results, so it's past every banner.
-  is_new_boot = @boot.is_ended_by(heard) or (@boot.place is :unknown and heard is :banner(_))
-  if @attempt.standing is :too_slow and is_new_boot { self = Slot {} }
-}
-
-// A unit's time only runs while it's being worked on.
-pub fn Slot.spend(edit self, time: Duration) {
-  claim identical(self, Slot {
-    ..old self,
-    attempt: Attempt { ..old @attempt, time: @attempt.time },
-  })
-
-  claim @attempt.time == old @attempt.time + if @is_busy() { time } else { 0s }
-
-  if @is_busy() { @attempt.time += time }
-}
-
-// Fails the unit if its time is up. That waits in a boot whose countdown has been missed, or still
-// may be, since such a boot costs no time.
-pub fn Slot.check_limit(edit self, limit: Duration) -> Notice? {
-  // No unit fails before it has had its full time, or for a missed countdown. Any other does.
-  claim (result is not none)
-    == ((old self).is_busy()
-      and (old self).time_used() >= limit
-      and old @boot.place is not :countdown | :application)
-
-  // Until then, the limit changes nothing.
-  claim if result is none { identical(self, old self) } else { @is_done() and @is_slow_boot() }
-
-  claim if result is not none {
-    result is some(:finished(outcome))
-      and outcome.chip == old @job.chip
-      and outcome.verdict is :failed(stage, :too_slow)
-      and (old @boot.place is :unknown or (old self).stage_reached() == stage)
-  }
-
-  if not @is_busy() or @job.earlier_time + @attempt.time < limit { return none }
-
-  // A busy unit's place is only unknown if all that it's said is a result, which comes from a menu.
-  stage = try @job.stage_at(if @boot.place is :unknown { :menu } else { @boot.place })
-  notice = @job.blame(stage, :too_slow)
-  @attempt.standing = :too_slow
-  notice
-}
-
-// Returns the unit, if it's to be tested in a boot that it was already running when it was found.
-pub fn Slot.found_running(self) -> Chip? {
-  is_testing = @job.step is :testing and @boot.place is :menu and @attempt.standing is :ordinary
-  if is_testing and @attempt.was_found_running { @job.chip } else { none }
-}
-
-pub fn Slot.restart_first(edit self) {
-  require @job.step is :testing and @boot.place is :menu
-
-  @attempt.standing = :old
 }
 
 // Returns the unit that's waiting for a number, if one is, and the number that it has: the one that

@@ -327,11 +327,6 @@ fn withdraw_shared_number(console: Str, edit slot: Slot) {
   Console.print("{console}: {serial} has turned up on another unit, so this one needs a new number")
 }
 
-// A unit may still be in the boot in which it was too slow, on another console or in another run.
-fn restart_slow_unit(edit slot: Slot) {
-  if slot.found_running() is some(chip) and Book.was_too_slow(chip) { slot.restart_first() }
-}
-
 fn Station.take_in(self, console: Str, bytes: [u8], edit watch: Watch, edit progress: Progress) {
   // No notice is passed over, so each number that's seen and each verdict goes to the ledger.
   claim if succeeds {
@@ -363,7 +358,10 @@ fn Station.take_in(self, console: Str, bytes: [u8], edit watch: Watch, edit prog
 
   watch.look_at_clock(Clock.monotonic())
   var notices = watch.hear(bytes)
-  if not watch.is_paused { restart_slow_unit(edit watch.slot) }
+  if not watch.is_paused {
+    watch.slot.restart_if_once_slow(chip => Book.was_too_slow(chip))
+  }
+
   notices.append(watch.check_time(Clock.monotonic()))
   if watch.check_limit() is some(notice) { notices.push(notice) }
   @note_all(console, notices, edit progress)
