@@ -206,6 +206,8 @@ pub fn Slot.command(self) -> Command {
 }
 
 pub fn Slot.hear(edit self, heard: Heard) -> List<Notice> {
+  // --- Self-tests
+
   // The slot is at the stage that was last heard, and any sign of a restart voids its tests.
   claim @boot.is_at(heard)
   claim if heard is :banner(_) or @boot.address != old @boot.address { @boot.tests_passed == 0 }
@@ -218,11 +220,22 @@ pub fn Slot.hear(edit self, heard: Heard) -> List<Notice> {
       and Int(which) == old @boot.tests_passed
   }
 
-  // One failed test fails the unit.
-  claim if heard is :reply(Reply { from, says: :failed(which) })
-      and (old self).is_at_menu_of(from) {
-    result.any(notice => is_verdict(notice, :failed(:self_test, :failed_test(which))))
+  // A unit only gets past testing when one of its own boots has passed every test.
+  claim if @job.step is not :testing | :done {
+    (old @job.step is not :testing | :done and @job.chip == old @job.chip)
+      or (@job.step is :numbering and @boot.tests_passed >= SelfTest.all.size)
   }
+
+  // After a retest, that has to be a boot that was heard to begin, or to be short of its menu.
+  claim @is_old_boot()
+    == ((old self).is_old_boot()
+      and not (old @boot).is_ended_by(heard)
+      and @boot.place is :unknown | :menu | :application)
+
+  // Nothing that's said before that boot gives a verdict.
+  claim if @is_old_boot() { result.all(notice => notice is not :finished(_)) }
+
+  // --- Missed countdowns
 
   // Whatever follows a missed countdown, it's no step toward a restart loop, and no failure.
   claim if old @boot.place is :countdown | :application and @boot.place is not :menu {
@@ -231,24 +244,6 @@ pub fn Slot.hear(edit self, heard: Heard) -> List<Notice> {
 
   // Each miss is reported as one.
   claim result.any(notice => notice is :missed_countdown(_)) == (old self).is_miss(heard)
-
-  // The unit gets back the time of the boot that was missed.
-  claim if (old self).is_miss(heard) {
-    @time_used() == if @job.chip == old @job.chip { old @job.earlier_time } else { 0s }
-  }
-
-  // Its time runs on through any other boot.
-  claim if @job.chip == old @job.chip
-      and not ((old @boot).is_ended_by(heard) and old @boot.place is :countdown | :application) {
-    @time_used() == (old self).time_used()
-  }
-
-  claim if (old @boot).is_ended_by(heard) { @attempt.time == 0s }
-
-  // Another ID starts from nothing, and a first ID from the boot that gave it.
-  claim if @job.chip != old @job.chip {
-    @time_used() == 0s or (old @job.chip is none and @time_used() == old @attempt.time)
-  }
 
   // Boots that end during the countdown add up, until the menu, the application or another unit.
   claim if not (old self).is_done() and result.all(notice => notice is not :finished(_)) {
@@ -264,6 +259,8 @@ pub fn Slot.hear(edit self, heard: Heard) -> List<Notice> {
   // The tenth gets a warning, and nothing else does.
   claim result.has(:loops_in_countdown)
     == ((old self).is_cut_countdown(heard) and old @job.cut_countdowns == 9)
+
+  // --- Restart loops
 
   // The unit's own restarts add up, until a miss, a finished step or another unit.
   claim if not (old self).is_done() and result.all(notice => notice is not :finished(_)) {
@@ -281,6 +278,90 @@ pub fn Slot.hear(edit self, heard: Heard) -> List<Notice> {
   // The fifth is a restart loop, and nothing else is.
   claim result.any(notice => is_loop(notice))
     == ((old self).own_restart(heard) is not none and (old @job.cut_off_at).size == 4)
+
+  // --- The unit's time
+
+  // The unit gets back the time of the boot that was missed.
+  claim if (old self).is_miss(heard) {
+    @time_used() == if @job.chip == old @job.chip { old @job.earlier_time } else { 0s }
+  }
+
+  // Its time runs on through any other boot.
+  claim if @job.chip == old @job.chip
+      and not ((old @boot).is_ended_by(heard) and old @boot.place is :countdown | :application) {
+    @time_used() == (old self).time_used()
+  }
+
+  // Each boot's own time starts from nothing.
+  claim if (old @boot).is_ended_by(heard) { @attempt.time == 0s }
+
+  // Another ID starts from nothing, and a first ID from the boot that gave it.
+  claim if @job.chip != old @job.chip {
+    @time_used() == 0s or (old @job.chip is none and @time_used() == old @attempt.time)
+  }
+
+  // A unit that has failed as too slow stays failed, whatever else that boot says.
+  claim if (old self).is_slow_boot()
+      and not (old @boot).is_ended_by(heard)
+      and (old @job.chip is none or @job.chip == old @job.chip) {
+    @is_slow_boot() and result.all(notice => notice is not :finished(_))
+  }
+
+  // --- Numbers
+
+  // Every number that a unit names is reported.
+  claim reports_number(result, heard)
+
+  // Nothing that a unit says gives it a number.
+  claim if @job.step is :writing(_) { @job.step == old @job.step }
+
+  // A number that's been given stays with its unit, and isn't handed on to the next.
+  claim @job.given == if @job.chip == old @job.chip { old @job.given } else { none }
+
+  // So does the last one that it showed, even if it has shown none since.
+  claim if heard is :reply(Reply { says: :in_menu(some(serial)), .. }) {
+    @job.shown == serial
+  } else {
+    @job.shown == if @job.chip == old @job.chip { old @job.shown } else { none }
+  }
+
+  // The number that's checked is the one that was given, and `written_in` is who was to store it.
+  claim if @job.step is :checking(serial, written_in) and @job.step != old @job.step {
+    old @job.step == :writing(serial)
+      and heard is :reply(reply)
+      and reply.from == written_in
+      and reply.says is :written(_)
+  }
+
+  // --- Verdicts
+
+  // A unit passes only by showing its number in another boot than the one that stored it.
+  claim every notice in result {
+    if notice is :finished(outcome) and outcome.verdict is :passed(serial) {
+      old @job.step is :checking(given, written_in)
+        and heard is :reply(reply)
+        and reply.says == :in_menu(given)
+        and serial == given
+        and reply.from != written_in
+        and reply.from.chip == old @job.chip
+        and outcome.chip == old @job.chip
+    }
+  }
+
+  // And one that shows it does pass, unless the restart before it was the fifth of a loop.
+  claim if old @job.step is :checking(given, written_in)
+      and heard is :reply(reply)
+      and reply.says == :in_menu(given)
+      and reply.from != written_in
+      and reply.from.chip == old @job.chip {
+    result.any(notice => is_verdict(notice, :passed(given)) or is_loop(notice))
+  }
+
+  // One failed test fails the unit.
+  claim if heard is :reply(Reply { from, says: :failed(which) })
+      and (old self).is_at_menu_of(from) {
+    result.any(notice => is_verdict(notice, :failed(:self_test, :failed_test(which))))
+  }
 
   // Each failure has its cause, and is filed under the stage that the unit reached.
   claim every notice in result {
@@ -306,75 +387,9 @@ pub fn Slot.hear(edit self, heard: Heard) -> List<Notice> {
     }
   }
 
-  // A unit only gets past testing when one of its own boots has passed every test.
-  claim if @job.step is not :testing | :done {
-    (old @job.step is not :testing | :done and @job.chip == old @job.chip)
-      or (@job.step is :numbering and @boot.tests_passed >= SelfTest.all.size)
-  }
-
-  // After a retest, that has to be a boot that was heard to begin, or to be short of its menu.
-  claim @is_old_boot()
-    == ((old self).is_old_boot()
-      and not (old @boot).is_ended_by(heard)
-      and @boot.place is :unknown | :menu | :application)
-
-  claim if @is_old_boot() { result.all(notice => notice is not :finished(_)) }
-
-  // A unit that has failed as too slow stays failed, whatever else that boot says.
-  claim if (old self).is_slow_boot()
-      and not (old @boot).is_ended_by(heard)
-      and (old @job.chip is none or @job.chip == old @job.chip) {
-    @is_slow_boot() and result.all(notice => notice is not :finished(_))
-  }
-
-  claim reports_number(result, heard)
-
   // No unit is dropped without a word.
   claim if not (old self).is_done() and old @job.chip is some(earlier) and @job.chip != earlier {
     result.has(:taken_out(earlier)) or result.any(notice => is_loop(notice))
-  }
-
-  // Nothing that a unit says gives it a number.
-  claim if @job.step is :writing(_) { @job.step == old @job.step }
-
-  // A number that's been given stays with its unit, and isn't handed on to the next.
-  claim @job.given == if @job.chip == old @job.chip { old @job.given } else { none }
-
-  // So does the last one that it showed, even if it has shown none since.
-  claim if heard is :reply(Reply { says: :in_menu(some(serial)), .. }) {
-    @job.shown == serial
-  } else {
-    @job.shown == if @job.chip == old @job.chip { old @job.shown } else { none }
-  }
-
-  // The number that's checked is the one that was given, and `written_in` is who was to store it.
-  claim if @job.step is :checking(serial, written_in) and @job.step != old @job.step {
-    old @job.step == :writing(serial)
-      and heard is :reply(reply)
-      and reply.from == written_in
-      and reply.says is :written(_)
-  }
-
-  // A unit passes only by showing its number in another boot than the one that stored it.
-  claim every notice in result {
-    if notice is :finished(outcome) and outcome.verdict is :passed(serial) {
-      old @job.step is :checking(given, written_in)
-        and heard is :reply(reply)
-        and reply.says == :in_menu(given)
-        and serial == given
-        and reply.from != written_in
-        and reply.from.chip == old @job.chip
-        and outcome.chip == old @job.chip
-    }
-  }
-
-  // And one that shows it does pass, unless the restart before it was the fifth of a loop.
-  claim if old @job.step is :checking(given, written_in)
-      and heard is :reply(reply)
-      and reply.says == :in_menu(given)
-      and reply.from != written_in
-      and reply.from.chip == old @job.chip {
-    result.any(notice => is_verdict(notice, :passed(given)) or is_loop(notice))
   }
 
   var notices = List<Notice>()
