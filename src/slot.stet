@@ -5,10 +5,8 @@ import ./outcome { Fault, Outcome, Stage, Verdict }
 import ./protocol { Address, Chip, Command, Reply, SelfTest, Serial }
 import ./recognizer { Heard }
 
-part slot/time_limit
+part slot/numbering, slot/restarts, slot/time_limit
 
-const restarts_in_a_loop = 5
-const cut_countdowns_to_warn = 10
 const max_lost_writes = 3
 
 type Step = testing | numbering | writing(Serial) | checking(Serial, written_in: Address) | done
@@ -36,10 +34,6 @@ type Job {
   claim if @chip is none { @shown is none and @given is none }
   claim @restarts == @cut_off_at.size
   claim if @cut_off_at.is_empty() { @furthest is :rom } else { is_furthest(@furthest, @cut_off_at) }
-
-spec fn is_furthest(stage: Stage, reached: [Stage]) -> Bool {
-  reached.has(stage) and every other in reached { Int(other) <= Int(stage) }
-}
 
 pub type Notice =
   | arrived(Chip)
@@ -100,24 +94,6 @@ spec fn Slot.stage_reached(self) -> Stage? {
   }
 }
 
-// If this shows a restart that's the unit's own, returns the stage that it cut off. The restarts
-// that begin a retest and check a number are the station's.
-spec fn Slot.own_restart(self, heard: Heard) -> Stage? {
-  is_own = @boot.is_ended_by(heard) and not @is_done() and @stage_reached() != :serial_check
-  if is_own and not @is_old_boot() { @stage_reached() } else { none }
-}
-
-spec fn Slot.is_miss(self, heard: Heard) -> Bool {
-  @boot.is_ended_by(heard)
-    and not @is_done()
-    and not @is_old_boot()
-    and @boot.place is :countdown | :application
-}
-
-spec fn Slot.is_cut_countdown(self, heard: Heard) -> Bool {
-  @is_miss(heard) and @boot.place is :countdown
-}
-
 spec fn Slot.is_at_menu_of(self, address: Address) -> Bool {
   not @is_done() and not @is_old_boot() and @boot.place is :menu and @boot.address == address
 }
@@ -136,11 +112,6 @@ spec fn closes(notice: Notice, chip: Chip) -> Bool {
 }
 
 spec fn Slot.is_old_boot(self) -> Bool { @attempt.standing is :old }
-
-// The number that the slot may order to be written, and the unit that it's for.
-pub spec fn Slot.number_to_write(self) -> (Chip, Serial)? {
-  if @job.step is :writing(serial) and @job.chip is some(chip) { (chip, serial) } else { none }
-}
 
 // Any number that this names is among the notices. There's no `else`, so that an answer can't be
 // added without deciding whether it names one.
@@ -401,16 +372,6 @@ pub fn Slot.hear(edit self, heard: Heard) -> List<Notice> {
   notices
 }
 
-fn Slot.end_boot(edit self) -> List<Notice> {
-  place = @boot.place
-  is_counted = @attempt.standing is :ordinary and not @is_done()
-
-  // A boot whose countdown was missed has to be done again, through no fault of the unit's.
-  if place is not :countdown | :application { @job.earlier_time += @attempt.time }
-  (@boot, @attempt) = (Boot.new(), Attempt {})
-  if is_counted { @job.count_restart(place) } else { [] }
-}
-
 // A unit that had been nameless keeps its job, but not the time of the boots before, which may have
 // been another's. Any other change of chip is a new unit.
 fn Slot.meet(edit self, reply: Reply) -> List<Notice> {
@@ -536,66 +497,6 @@ pub fn Slot.fall_silent(edit self) -> List<Notice> {
   notices
 }
 
-// Returns the unit that's waiting for a number, if one is, and the number that it has: the one that
-// it's been given, or else the one that it came with. It only waits at the menu.
-pub fn Slot.wants_number(self) -> (Chip, Serial?)? {
-  claim if result is some((chip, _)) { @job.step is :numbering and @job.chip == chip }
-  claim if result is some((_, own)) {
-    own == if @job.given is none { @job.shown } else { @job.given }
-  }
-
-  if @job.step is not :numbering or @boot.place is not :menu { return none }
-  (copy try @job.chip, copy (@job.given else @job.shown))
-}
-
-// The number has to be in the ledger by now, since the next command writes it.
-pub fn Slot.give_number(edit self, serial: Serial) {
-  require @job.step is :numbering
-  claim identical(self, Slot {
-    ..old self,
-    job: Job { ..old @job, step: :writing(serial), given: serial },
-  })
-
-  (@job.step, @job.given) = (:writing(serial), serial)
-}
-
-// Returns the unit and the number that it's been given, until its verdict.
-pub fn Slot.given_number(self) -> (Chip, Serial)? {
-  claim if @job.step is :writing(serial) | :checking(serial, _) and @job.chip is some(chip) {
-    result == (chip, serial)
-  }
-
-  :writing(serial) | :checking(serial, _) = @job.step else return none
-  (copy try @job.chip, copy serial)
-}
-
-// The unit goes back to wanting a number, and its tests stand.
-pub fn Slot.withdraw_number(edit self) {
-  require @job.step is :writing(_) | :checking(_, _)
-  claim identical(self, Slot {
-    ..old self,
-    job: Job { ..old @job, step: :numbering, withdrawn: @job.withdrawn },
-  })
-
-  if @job.step is :writing(serial) { @job.withdrawn = serial }
-  @job.step = :numbering
-}
-
-pub fn Slot.refuse_number(edit self, refusal: Refusal) -> Notice {
-  claim @is_done() and result is :finished(outcome) and outcome.chip == old @job.chip
-
-  // It's no fault of the unit's that the list ran out.
-  claim result is :finished(outcome) and match refusal {
-    :foreign_number => outcome.verdict is :failed(:serial_write, :foreign_number)
-    :list_used_up => outcome.verdict is :unnumbered
-  }
-
-  @job.finish(match refusal {
-    :foreign_number => :failed(:serial_write, :foreign_number)
-    :list_used_up => :unnumbered
-  })
-}
-
 // Returns none where nothing that happens can be the unit's fault.
 fn Job.stage_at(self, place: Place) -> Stage? {
   match place {
@@ -609,31 +510,6 @@ fn Job.stage_at(self, place: Place) -> Stage? {
       :checking(_, _) | :done => :serial_check
     }
   }
-}
-
-// Accounts for a boot that ended at this place.
-fn Job.count_restart(edit self, place: Place) -> List<Notice> {
-  was_asked_for = place is :menu and @step is :checking(_, _)
-  if was_asked_for { return [] }
-  if place is :countdown | :application { return @count_miss(place) }
-  stage = @stage_at(place) else return []
-  @restarts += 1
-  @cut_off_at = proof_only(@cut_off_at + [stage])
-  if Int(stage) > Int(@furthest) { @furthest = stage }
-  if @restarts < restarts_in_a_loop { return [:restarted(stage)] }
-  [@blame(@furthest, :restart_loop)]
-}
-
-fn Job.count_miss(edit self, place: Place) -> List<Notice> {
-  (@restarts, @furthest, @cut_off_at) = (0, :rom, proof_only([]))
-  @missed_countdowns += 1
-  var notices: List<Notice> = [:missed_countdown(@missed_countdowns)]
-  if place is :countdown {
-    @cut_countdowns += 1
-    if @cut_countdowns == cut_countdowns_to_warn { notices.push(:loops_in_countdown) }
-  }
-
-  notices
 }
 
 fn Job.advance(edit self, step: Step) {
