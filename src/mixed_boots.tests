@@ -152,7 +152,9 @@ fn Unit.boot(edit self, from: Address, life: Life) {
 
   if reaches_menu { @serve_menu(from, life.fate, life.miswrites) }
   @slot.spend(1s * life.lingers)
-  if @time_limit is some(limit) and @slot.check_limit(limit) is some(late) { @notices.push(late) }
+  if @time_limit is some(limit) and @slot.check_time_limit(limit) is some(late) {
+    @notices.push(late)
+  }
 }
 
 fn Unit.serve_menu(edit self, from: Address, fate: Fate, miswrites: Bool) {

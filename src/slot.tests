@@ -261,9 +261,9 @@ test "a retested unit that goes silent at its menu has hung at the self-test" {
 // The unit has exactly that much left of eight seconds. Returns what it gets when they're up.
 fn Slot.run_out(edit self, left: Duration) -> Notice? {
   @spend(left - 1us)
-  expect @check_limit(8s) is none
+  expect @check_time_limit(8s) is none
   @spend(1us)
-  @check_limit(8s)
+  @check_time_limit(8s)
 }
 
 fn too_slow(stage: Stage, chip: Chip? = ann, missed_countdowns: Int = 0) -> Notice {
@@ -319,7 +319,7 @@ test "a unit whose time runs out in a countdown fails once that's caught" {
   _ = slot.boot_to(at(1), :countdown)
   expect slot.run_out(8s) is none and slot.presses_key()
   _ = slot.reply(at(1), :in_menu(none))
-  expect slot.check_limit(8s) == too_slow(:self_test)
+  expect slot.check_time_limit(8s) == too_slow(:self_test)
 }
 
 fn slow_and_nameless() -> Slot {

@@ -336,11 +336,11 @@ fn Station.take_in(self, console: Str, bytes: [u8], edit watch: Watch, edit prog
   }
 
   claim if succeeds {
-    last Watch.check_time returned timed and every notice in timed { was_noted(notice) }
+    last Watch.check_for_hang returned timed and every notice in timed { was_noted(notice) }
   }
 
   claim if succeeds {
-    last Watch.check_limit returned late
+    last Watch.check_time_limit returned late
       and if late is some(notice) { was_noted(notice) } else { true }
   }
 
@@ -354,16 +354,13 @@ fn Station.take_in(self, console: Str, bytes: [u8], edit watch: Watch, edit prog
     last Clock.monotonic returned now and last Watch.look_at_clock(_, at) returned _ and at == now
   }
 
-  claim before Watch.check_time(_, at) { last Clock.monotonic returned now and at == now }
+  claim before Watch.check_for_hang(_, at) { last Clock.monotonic returned now and at == now }
 
-  watch.look_at_clock(Clock.monotonic())
-  var notices = watch.hear(bytes)
+  notices = watch.take_in(bytes, () => Clock.monotonic())
   if not watch.is_paused {
     watch.slot.restart_if_once_slow(chip => Book.was_too_slow(chip))
   }
 
-  notices.append(watch.check_time(Clock.monotonic()))
-  if watch.check_limit() is some(notice) { notices.push(notice) }
   @note_all(console, notices, edit progress)
 }
 

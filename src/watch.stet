@@ -82,8 +82,39 @@ pub fn Watch.retest(edit self) {
   self = Watch { slot: Slot.for_retest(), recognizer: @recognizer, time_limit: @time_limit }
 }
 
+// Takes in the time that has passed and the bytes that came in it, if any. Call this before each
+// `message_due`.
+pub fn Watch.take_in(edit self, bytes: [u8], clock: fn() -> MonotonicTime) -> List<Notice> {
+  // The time so far is counted first, since it isn't a new arrival's.
+  @look_at_clock(clock())
+  var notices = @hear(bytes)
+
+  // The clock is read again, since a wait may have run out while a flood of bytes was heard.
+  notices.append(@check_for_hang(clock()))
+
+  // Any other verdict that's due comes before this one.
+  if @check_time_limit() is some(notice) { notices.push(notice) }
+  notices
+}
+
+// Adds the time since the last look to the unit's, unless the station was held up in it.
+fn Watch.look_at_clock(edit self, now: MonotonicTime) {
+  claim @slot.number_to_write() == (old @slot).number_to_write()
+  claim if @is_paused { identical(@slot, old @slot) }
+
+  // Only time that has passed is counted, and only once. None is if the station was held up.
+  claim before Slot.spend(_, time) { time == now - old @looked_at }
+  claim Slot.spend.calls.size
+    == if now - old @looked_at <= 150ms and not @is_paused { 1 } else { 0 }
+  claim @looked_at == now
+
+  gap = now - @looked_at
+  if gap <= max_look_gap and not @is_paused { @slot.spend(gap) }
+  @looked_at = now
+}
+
 // Even bytes that can't be read show that the unit hasn't hung.
-pub fn Watch.hear(edit self, bytes: [u8]) -> List<Notice> {
+fn Watch.hear(edit self, bytes: [u8]) -> List<Notice> {
   claim if not bytes.is_empty() { @unanswered == 0s and @heard_at == @looked_at }
   claim @slot.number_to_write() is none or @slot.number_to_write() == (old @slot).number_to_write()
 
@@ -128,8 +159,8 @@ pub fn Watch.hear(edit self, bytes: [u8]) -> List<Notice> {
   notices
 }
 
-// Counts a wait that has run out. Call this before `message_due`.
-pub fn Watch.check_time(edit self, now: MonotonicTime) -> List<Notice> {
+// Counts a wait that has run out toward a hang, and toward the warning of no progress.
+fn Watch.check_for_hang(edit self, now: MonotonicTime) -> List<Notice> {
   claim @slot.number_to_write() is none or @slot.number_to_write() == (old @slot).number_to_write()
 
   // However long the station was held up, that counts as one question, and a hang takes 5 s of
@@ -169,35 +200,19 @@ pub fn Watch.check_time(edit self, now: MonotonicTime) -> List<Notice> {
   }
 }
 
-// Adds the time since the last look to the unit's, unless the station was held up in it. Call this
-// before `hear`, since that time isn't a new arrival's.
-pub fn Watch.look_at_clock(edit self, now: MonotonicTime) {
-  claim @slot.number_to_write() == (old @slot).number_to_write()
-  claim if @is_paused { identical(@slot, old @slot) }
-
-  // Only time that has passed is counted, and only once. None is if the station was held up.
-  claim before Slot.spend(_, time) { time == now - old @looked_at }
-  claim Slot.spend.calls.size
-    == if now - old @looked_at <= 150ms and not @is_paused { 1 } else { 0 }
-  claim @looked_at == now
-
-  gap = now - @looked_at
-  if gap <= max_look_gap and not @is_paused { @slot.spend(gap) }
-  @looked_at = now
-}
-
-// Call this after `hear` and `check_time`, so that their verdicts come first.
-pub fn Watch.check_limit(edit self) -> Notice? {
+fn Watch.check_time_limit(edit self) -> Notice? {
   claim if @is_paused or @time_limit is none {
     result is none
   } else {
-    last Slot.check_limit(_, limit) returned notice and limit == @time_limit and result == notice
+    last Slot.check_time_limit(_, limit) returned notice
+      and limit == @time_limit
+      and result == notice
   }
 
   claim if result is none { identical(self, old self) } else { @slot.is_done() }
 
   if @is_paused { return none }
-  @slot.check_limit(try @time_limit)
+  @slot.check_time_limit(try @time_limit)
 }
 
 // Returns when to stop waiting for the console.

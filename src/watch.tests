@@ -37,10 +37,7 @@ fn Bench.freeze(edit self, time: Duration) {
 fn Bench.step(edit self) {
   @freeze(20ms)
   now = MonotonicTime.distant_past() + @elapsed
-  @watch.look_at_clock(now)
-  @notices.append(@watch.hear(replace(edit @unread, [])))
-  @notices.append(@watch.check_time(now))
-  if @watch.check_limit() is some(notice) { @notices.push(notice) }
+  @notices.append(@watch.take_in(replace(edit @unread, []), () => now))
   if @watch.slot.wants_number() is some((chip, own)) {
     (@watch.slot.give_number(@numbers.give(chip, own, ["LE-1", "LE-2"]))) catch refusal {
       @notices.push(@watch.slot.refuse_number(refusal))
@@ -193,9 +190,7 @@ fn Watch.ask(edit self, from: Duration, to: Duration, noise: Str = "") -> List<(
   var notices = List<(Duration, Notice)>()
   for ms in from.ms()..to.ms() by 10 {
     now = MonotonicTime.distant_past() + 1ms * ms
-    @look_at_clock(now)
-    expect @hear(noise).is_empty()
-    for notice in @check_time(now) { notices.push((1ms * ms, notice)) }
+    for notice in @take_in(noise, () => now) { notices.push((1ms * ms, notice)) }
     _ = @message_due(now)
   }
 
@@ -355,7 +350,7 @@ test "an hour's limit doesn't drift, though the station always wakes a little la
   start = MonotonicTime.distant_past()
   var watch = Watch.new(1h), now = start
   _ = watch.hear(Banner.memory.text)
-  while watch.check_limit() is none {
+  while watch.check_time_limit() is none {
     _ = watch.message_due(now)
     now = watch.wake_at() + 3ms
     watch.look_at_clock(now)

@@ -23,7 +23,7 @@ pub fn Slot.spend(edit self, time: Duration) {
 
 // Fails the unit if its time is up. That waits in a boot whose countdown has been missed, or still
 // may be, since such a boot costs no time.
-pub fn Slot.check_limit(edit self, limit: Duration) -> Notice? {
+pub fn Slot.check_time_limit(edit self, limit: Duration) -> Notice? {
   // No unit fails before it has had its full time, or for a missed countdown. Any other does.
   claim (result is not none)
     == ((old self).is_busy()
