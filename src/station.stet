@@ -357,8 +357,8 @@ fn Station.take_in(self, console: Str, bytes: [u8], edit watch: Watch, edit prog
   claim before Watch.check_for_hang(_, at) { last Clock.monotonic returned now and at == now }
 
   notices = watch.take_in(bytes, () => Clock.monotonic())
-  if not watch.is_paused {
-    watch.slot.restart_if_once_slow(chip => Book.was_too_slow(chip))
+  if not watch.is_paused and watch.slot.chip() is some(chip) and Book.was_too_slow(chip) {
+    watch.slot.restart_if_found_running()
   }
 
   @note_all(console, notices, edit progress)

@@ -1,7 +1,7 @@
 // A unit's time limit, and the rule that one which runs over it can't pass in that boot.
 //
 // While the slot follows that boot, `leaves_slow_unit_alone` keeps it from being taken for a new
-// unit. If the boot is found anew, as on another console, `restart_if_once_slow` ends it.
+// unit. If the boot is found anew, as on another console, `restart_if_found_running` ends it.
 part of slot
 
 // How much of its time limit the unit has used.
@@ -77,11 +77,9 @@ pub fn Slot.end_silence(edit self, heard: Heard) {
   if not @leaves_slow_unit_alone(:heard_after_silence(heard)) { self = Slot {} }
 }
 
-// The ledger doesn't say which boot was too slow. So if a unit's ID ever was, it isn't tested in a
-// boot that it was already running when it was found.
-pub fn Slot.restart_if_once_slow(edit self, was_too_slow: fn(Chip) -> Bool) {
-  is_testing = @job.step is :testing and @boot.place is :menu and @attempt.standing is :ordinary
-  if is_testing and @attempt.was_found_running and @job.chip is some(chip) and was_too_slow(chip) {
-    @attempt.standing = :old
-  }
+// Call this if the unit's ID has ever failed as too slow. The ledger doesn't say in which boot, so
+// it may be the one that the unit was already running when it was found.
+pub fn Slot.restart_if_found_running(edit self) {
+  is_testing = @job.step is :testing and @boot.place is :menu
+  if is_testing and @attempt.was_found_running { @attempt.standing = :old }
 }
