@@ -111,6 +111,7 @@ spec fn was_retested_since_any_pause() -> Bool {
   after Station.obey(_, _, _, _, _) returned :paused { Station.obey returned :retesting }
 }
 
+// This is one console's task, which takes in what the console has said and responds, in turn.
 fn Station.mind(self, index: Size) -> Progress {
   // Once a pause has been carried out, nothing is sent and there's no verdict until a retest.
   claim before Consoles.write(_, _) { was_retested_since_any_pause() }
@@ -189,49 +190,68 @@ fn Station.mind(self, index: Size) -> Progress {
 
     withdraw_shared_number(name, edit watch.slot)
     @take_in(name, received, edit watch, edit progress)
-    if @once and progress.loops_in_countdown {
-      Board.show(index, :unfinished)
-      break
-    }
-
-    Board.show(index, state_of(watch, progress))
-    if @once and progress.verdict is not none { return progress }
-    if not tasks.yield_now() { break }
-
-    if watch.slot.wants_number() is some((chip, own)) {
-      serial = ledger.reserve(@ledger, name, chip, own) catch Refusal(refusal) {
-        @note(name, watch.slot.refuse_number(refusal), edit progress)
-        received = []
-        continue
-      }
-
-      watch.slot.give_number(serial)
-      Console.print("{name}: passed its self-tests, and is given {serial}")
-      if own is none and not Book.is_first_given(chip, serial) {
-        Console.print("{name}: chip ID {chip} has had a number before; two units may share it")
-      }
-    }
-
-    @obey_orders(index, edit watch, edit progress)
-    if @once and watch.is_paused {
-      Board.show(index, :unfinished)
-      break
-    }
-
-    withdraw_shared_number(name, edit watch.slot)
-    if watch.message_due(Clock.monotonic()) is some(message) { Consoles.write(index, message) }
-    received = receive(index, until: watch.wake_at()) else {
+    @show(index, watch, progress)
+    if @is_leaving(watch, progress) or not tasks.yield_now() { break }
+    received = @respond(index, edit watch, edit progress) else {
       Console.print("{name}: the console has closed")
       Board.show(index, :closed)
       break
     }
   }
 
-  if @once or watch.slot.is_busy() or not progress.paused_units.is_empty() {
-    progress.is_unfinished = true
+  if @ends_partway(watch, progress) { progress.is_unfinished = true }
+  progress
+}
+
+// These are all the reasons for which `once` leaves a console.
+fn Station.is_leaving(self, watch: Watch, progress: Progress) -> Bool {
+  (@once and progress.verdict is not none) or @gives_up(watch, progress)
+}
+
+fn Station.gives_up(self, watch: Watch, progress: Progress) -> Bool {
+  @once and (watch.is_paused or progress.loops_in_countdown)
+}
+
+fn Station.ends_partway(self, watch: Watch, progress: Progress) -> Bool {
+  if @once {
+    return progress.verdict is none or @gives_up(watch, progress)
   }
 
-  progress
+  watch.slot.is_busy() or not progress.paused_units.is_empty()
+}
+
+fn Station.show(self, index: Size, watch: Watch, progress: Progress) {
+  state: State = if @gives_up(watch, progress) { :unfinished } else { state_of(watch, progress) }
+  Board.show(index, state)
+}
+
+// Acts on what has been taken in, and returns the next bytes, or none if the console has closed.
+fn Station.respond(self, index: Size, edit watch: Watch, edit progress: Progress) -> List<u8>? {
+  name = @consoles[index]
+  @number_unit(name, edit watch.slot) catch Refusal(refusal) {
+    // A refusal is a verdict. This returns at once, with no bytes, so that `mind` shows it, and
+    // perhaps leaves, before anything more is sent.
+    @note(name, watch.slot.refuse_number(refusal), edit progress)
+    return []
+  }
+
+  @obey_orders(index, edit watch, edit progress)
+  if @is_leaving(watch, progress) { return [] }
+
+  withdraw_shared_number(name, edit watch.slot)
+  if watch.message_due(Clock.monotonic()) is some(message) { Consoles.write(index, message) }
+  receive(index, until: watch.wake_at())
+}
+
+// Gives the unit a number, if it's waiting for one.
+fn Station.number_unit(self, console: Str, edit slot: Slot) {
+  (chip, own) = slot.wants_number() else return
+  serial = ledger.reserve(@ledger, console, chip, own)
+  slot.give_number(serial)
+  Console.print("{console}: passed its self-tests, and is given {serial}")
+  if own is none and not Book.is_first_given(chip, serial) {
+    Console.print("{console}: chip ID {chip} has had a number before; two units may share it")
+  }
 }
 
 // Call this with no other wait before `receive`, which only a later order interrupts.
@@ -254,7 +274,7 @@ fn Station.obey_orders(self, index: Size, edit watch: Watch, edit progress: Prog
 
   while not (@once and watch.is_paused) and Board.next_order(index) is some((ticket, order)) {
     answer = @obey(index, order, edit watch, edit progress)
-    Board.show(index, state_of(watch, progress))
+    @show(index, watch, progress)
     Board.answer(ticket, answer)
   }
 }
