@@ -6,28 +6,13 @@ import ./outcome { Outcome, Verdict }
 import ./protocol { Address, Banner, Chip, Reply, SelfTest, Serial }
 import ./report
 import ./simulator/controller { Kind }
-import ./staged_units {
-  Cables, Script, Shelves, Stock, day_list, disk_with_ledger, printed, put_in, station_with, uptime,
+import ./station { Consoles }
+import ./station_tests/fixture {
+  Cables, Script, Shelves, Stock, ann, attend, day_list, disk_with_ledger, printed, put_in,
+  station_with, uptime, wait,
 }
-import ./station { Consoles, Summary }
-
-const ann: Chip = "0000000a"
 
 with Fs, Disk, FileInfo, FileControl = disk_with_ledger(), Stock = Shelves {}, Consoles = Cables {}
-
-// Runs a station until the operator has finished. A console has no unit if its script is none.
-fn attend(
-  scripts: [Script?],
-  list_size: Size = 100,
-  once: Bool = false,
-  operator: fn(concurrent fn(take Request) -> Response),
-) -> Summary {
-  station = station_with(scripts.map(script => script.map(staged => Stock.add(staged))), once)
-  station.run_attended(day_list(list_size), operator)
-}
-
-// This fails the test if the station ends meanwhile.
-fn wait(time: Duration) { expect tasks.sleep(time) is :woke }
 
 fn Response.lines(self) -> List<Text> {
   :done(text) = self else panic("it was refused")

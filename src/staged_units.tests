@@ -1,249 +1,15 @@
-// Runs the station against units whose chip IDs and mishaps are chosen by the test, and keeps what
-// each one was sent. Here a unit is known by its place in the stock, whatever its ID.
-import system { FakeDisk }
 import tasks
-import ./entries
 import ./ledger
 import ./outcome { Outcome, Stage, Verdict }
-import ./protocol { Banner, Chip, Command, FrameReader, Reply, Serial }
+import ./protocol { Banner, Serial }
 import ./report
-import ./simulator/controller { Controller, Kind }
-import ./station { Consoles, Station, Summary }
-
-const twin: Chip = "ffffffff"
-
-// What a unit has just printed, or been told to do.
-pub type Cue = banner(Banner) | self_test | write
-
-// At each cue, the unit prints a dot each second for that long, and answers nothing.
-pub data Stall { cue: Cue, time: Duration = forever, then_restarts: Bool = false }
-
-// The unit says that it has stored a number, but hasn't, in its first `lost_writes` writes. Its
-// first boots end as they print the banners in `cut_at`. Boots are counted from 1. If it `stores` a
-// number, it does so whatever it's told to write, and says so. At the cue of each of its
-// `silences` in turn, it prints and answers nothing for that long.
-pub data Script {
-  chip: Chip = twin,
-  kind: Kind = :healthy,
-  lost_writes: Int = 0,
-  stores: Serial? = none,
-  cut_at: List<Banner> = [],
-  fan_fails_in_boot: u32? = none,
-  stall: Stall? = none,
-  silences: List<(Cue, Duration)> = [],
-}
-
-pub data Unit {
-  controller: Controller,
-  script: Script,
-  sent: List<Serial> = [],
-  unread: Text = "",
-  stalled_until: Duration? = none,
-  next_dot: Duration = 0s,
-}
-
-fn Unit.take_cue(edit self, cue: Cue, now: Duration) {
-  if @script.stall is some(stall) and stall.cue == cue {
-    (@stalled_until, @next_dot) = (now + stall.time, now + 1s)
-  } else if @script.silences.first() is some((awaited, time)) and awaited == cue {
-    (@stalled_until, @next_dot) = (now + time, now + time)
-    _ = @script.silences.remove(0)
-  }
-}
-
-fn Unit.run_until(edit self, now: Duration) -> Text {
-  if @stalled_until is some(end) and now < end {
-    if now < @next_dot { return "" }
-    @next_dot += 1s
-    return "."
-  }
-
-  if @stalled_until.take() is not none and @script.stall?.then_restarts == true {
-    @controller.restart(now)
-  }
-
-  output = @controller.run_until(now)
-  for banner in Banner.all {
-    if output.contains(banner.text) { @take_cue(:banner(banner), now) }
-  }
-
-  output
-}
-
-pub shared port Stock = Shelves {
-  add,
-  plug_in,
-  swap,
-  print,
-  close,
-  restart,
-  take_output,
-  receive,
-  unit,
-  all_units,
-}
-
-// `stray` is output that comes from no unit.
-pub data Line { unit: Size?, stray: Text = "", is_closed: Bool = false }
-
-pub data Shelves { units: List<Unit> = [], lines: List<Line> = [] }
-
-fn Shelves.add(edit self, script: Script) -> Size {
-  @units.push(Unit { controller: Controller.new(script.chip, script.kind, 0s), script })
-  @units.size - 1
-}
-
-fn Shelves.plug_in(edit self, units: List<Size?>, now: Duration) {
-  for unit in units {
-    if unit is some(at) { @restart(at, now) }
-  }
-
-  @lines = units.map(unit => Line { unit })
-}
-
-// Only the cable is moved, so the unit doesn't restart.
-fn Shelves.swap(edit self, console: Size, unit: Size?) { @lines[console].unit = unit }
-
-fn Shelves.print(edit self, console: Size, text: Text) { @lines[console].stray.add(text) }
-
-fn Shelves.close(edit self, console: Size) { @lines[console].is_closed = true }
-
-fn Shelves.restart(edit self, unit: Size, now: Duration) {
-  @units[unit].controller.restart(now)
-  @units[unit].stalled_until = none
-}
-
-// Returns none if the console has closed.
-fn Shelves.take_output(edit self, console: Size, now: Duration) -> Text? {
-  if @lines[console].is_closed { return none }
-  stray = replace(edit @lines[console].stray, "")
-  plugged = @lines[console].unit else return stray
-  edit unit = @units[plugged]
-  output = stray + replace(edit unit.unread, "") + unit.run_until(now)
-  if unit.script.cut_at.first() is some(banner) and output.contains(banner.text) {
-    _ = unit.script.cut_at.remove(0)
-    unit.controller.restart(now)
-  }
-
-  output
-}
-
-fn Shelves.receive(edit self, console: Size, bytes: List<u8>, now: Duration) {
-  plugged = @lines[console].unit else return
-  edit unit = @units[plugged]
-  if unit.stalled_until is not none { return }
-  if command_in(bytes) is :order(_, :test(_)) { unit.take_cue(:self_test, now) }
-  if command_in(bytes) is :order(to, :write(serial)) {
-    unit.take_cue(:write, now)
-    unit.sent.push(serial)
-    if unit.sent.size <= unit.script.lost_writes {
-      return unit.unread.add(Reply { from: to, says: :written(serial) }.frame())
-    }
-
-    if unit.script.stores is some(wrong) {
-      return unit.controller.receive(Command.order(to, :write(wrong)).frame(), now)
-    }
-  }
-
-  if command_in(bytes) is :order(to, :test(:fan)) and unit.script.fan_fails_in_boot == to.boot {
-    return unit.unread.add(Reply { from: to, says: :failed(:fan) }.frame())
-  }
-
-  unit.controller.receive(bytes, now)
-}
-
-fn Shelves.unit(self, unit: Size) -> Unit { @units[unit] }
-
-fn Shelves.all_units(self) -> List<Unit> { @units }
-
-fn command_in(message: [u8]) -> Command {
-  var frames = FrameReader.new()
-  for byte in message {
-    if frames.push(byte) is some(body) and Command.parse(body) is some(command) { return command }
-  }
-
-  panic("every message has a command")
-}
-
-pub fn uptime() -> Duration { Clock.monotonic() - MonotonicTime.distant_past() }
-
-pub data Cables {}
-
-pub Cables is Consoles {
-  fn backlog(self, console: Size) -> List<u8> {
-    (Stock.take_output(console, uptime()) else "").into_bytes()
-  }
-
-  fn read(self, console: Size) -> Consoles.read {
-    if tasks.sleep(50ms) is :canceled { return :received([]) }
-    output = Stock.take_output(console, uptime()) else return :closed
-    :received(output.into_bytes())
-  }
-
-  fn write(self, console: Size, bytes: [u8]) { Stock.receive(console, bytes, uptime()) }
-}
-
-pub fn disk_with_ledger() -> FakeDisk {
-  var disk = FakeDisk.new()
-  disk.files["books/ledger.log"] = copy entries.header.bytes
-  disk
+import ./station { Consoles, Summary }
+import ./station_tests/fixture {
+  Cables, Cue, Script, Shelves, Stall, Stock, day_list, disk_with_ledger, judge, printed, put_in,
+  run, run_staggered, station_for, station_with, twin, uptime, verdict_of,
 }
 
 with Fs, Disk, FileInfo, FileControl = disk_with_ledger(), Stock = Shelves {}, Consoles = Cables {}
-
-pub fn day_list(size: Size) -> List<Serial> {
-  List.filled_by(size, at => {
-    Serial.of("LE-{(at + 1).zero_pad(4)}") else panic("that's a serial number")
-  })
-}
-
-// Puts these units on the consoles.
-pub fn station_with(units: List<Size?>, once: Bool) -> Station {
-  Stock.plug_in(units, uptime())
-  consoles = List.filled_by(units.size, at => "slot{at + 1}")
-  Station { ledger: "books", consoles, once }
-}
-
-// Switches on a new unit at this console. Its first banner comes 100 ms from now.
-pub fn put_in(console: Size, script: Script) {
-  unit = Stock.add(script)
-  Stock.restart(unit, uptime())
-  Stock.swap(console, unit)
-}
-
-// Runs a station with `once`, and puts a unit on each console in turn.
-fn run_staggered(scripts: [Script], gap: Duration) -> Summary {
-  station_with(List.filled(scripts.size, none), once: true).run_attended(day_list(100), _ => {
-    for console, script in scripts {
-      put_in(console, script)
-      _ = tasks.sleep(gap)
-    }
-
-    _ = tasks.sleep(40s)
-  })
-}
-
-fn run(units: List<Size>, list_size: Size = 100, once: Bool = true) -> Summary {
-  station = station_with(units.map(unit => some(unit)), once)
-  station.run_attended(day_list(list_size), _ => { _ = tasks.sleep(forever) })
-}
-
-// Runs a station for one new unit, and returns its verdict.
-fn judge(script: Script, list_size: Size = 100) -> Verdict {
-  verdict_of(Stock.add(script), list_size)
-}
-
-fn verdict_of(unit: Size, list_size: Size = 100) -> Verdict {
-  summary = run([unit], list_size)
-  [entry] = summary.verdicts else panic("one unit gets one verdict")
-  :finished(outcome) = entry.fact else panic("a summary has only verdicts")
-  expect summary.is_all_passed() == (outcome.verdict is :passed(_))
-  outcome.verdict
-}
-
-pub fn printed(words: Str) -> List<Text> {
-  Console.print.calls.map(call => Text(call.args.t)).filter(line => line.contains(words))
-}
 
 test "a second blank unit with the same ID gets a number of its own, and a warning" {
   expect judge(Script {}) == :passed("LE-0001") and printed("share").is_empty()
@@ -262,7 +28,7 @@ test "a unit that comes back with any number of its ID keeps it, with no warning
 
 test "two units with one ID keep their own numbers side by side, though a write is lost" {
   (first, second) = (Stock.add(Script { lost_writes: 1 }), Stock.add(Script {}))
-  expect run([first, second]).is_all_passed()
+  expect run(station_with([first, second])).is_all_passed()
   expect Stock.unit(first).sent == ["LE-0001", "LE-0001"] and Stock.unit(second).sent == ["LE-0002"]
   expect printed("PASS")
     == ["slot2: PASS unit ffffffff is LE-0002", "slot1: PASS unit ffffffff is LE-0001"]
@@ -364,7 +130,10 @@ test "whoever comes and goes, no number is sent to two units" (shifts: [Shift; 4
       _ = stock.push_unique(unit)
     }
 
-    _ = tasks.limit_waits(100ms * shift.tenths, () => run(plugged))
+    _ = tasks.limit_waits(
+      100ms * shift.tenths,
+      () => run(station_with(plugged.map(unit => some(unit)))),
+    )
   }
 
   var taken = Set<Serial>()
@@ -431,7 +200,7 @@ fn expect_left_at_tenth_miss(console: Str) {
 
 test "with --once, a unit that restarts in every countdown is left unfinished" {
   looping = Script { chip: "0000000a", kind: :loops_in_countdown }
-  summary = tasks.limit_waits(1m, () => run([Stock.add(Script {}), Stock.add(looping)]))
+  summary = tasks.limit_waits(1m, () => run(station_for([Script {}, looping])))
   expect_left_at_tenth_miss("slot2")
   expect summary.unfinished == ["slot2"] and not summary.is_all_passed()
   expect printed("PASS") == ["slot1: PASS unit ffffffff is LE-0001"]
@@ -440,13 +209,13 @@ test "with --once, a unit that restarts in every countdown is left unfinished" {
 
 test "restarts at the loader between the countdowns neither put off the warning nor make a loop" {
   cut_at = List.filled_by(60, boot => if boot % 2 == 0 { Banner.loader } else { :countdown })
-  summary = tasks.limit_waits(1m, () => run([Stock.add(Script { cut_at })]))
+  summary = tasks.limit_waits(1m, () => run(station_for([Script { cut_at }])))
   expect_left_at_tenth_miss("slot1")
   expect summary == Summary { unfinished: ["slot1"] } and ledger.read("books").is_empty()
 }
 
 fn expect_pass_after_twelve_misses(script: Script, once: Bool) {
-  summary = tasks.limit_waits(1m, () => run([Stock.add(script)], once: once))
+  summary = tasks.limit_waits(1m, () => run(station_for([script], once)))
   expect summary.is_all_passed()
   expect summary.verdicts.map(entry => copy entry.fact)
     == [:finished(Outcome { chip: twin, verdict: :passed("LE-0001"), missed_countdowns: 12 })]

@@ -3,38 +3,25 @@ import tasks
 import ./ledger
 import ./protocol { Address, Answer, Banner, Chip, Reply }
 import ./report
-import ./staged_units {
-  Cables, Cue, Script, Shelves, Stall, Stock, day_list, disk_with_ledger, printed, put_in,
-  station_with, uptime,
-}
 import ./station { Consoles, Station, Summary }
-
-const ann: Chip = "0000000a"
+import ./station_tests/fixture {
+  Cables, Cue, Script, Shelves, Stall, Stock, ann, attend, day_list, disk_with_ledger, printed,
+  put_in, run, station_for, station_with, uptime, wait,
+}
 
 with Fs, Disk, FileInfo, FileControl = disk_with_ledger(), Stock = Shelves {}, Consoles = Cables {}
 
 fn stuck() -> Script { Script { chip: ann, stall: Stall { cue: :banner(:memory) } } }
 
-// The unit's first banner comes 100 ms from now.
-fn station_for(script: Script?, time_limit: Duration? = 8s, once: Bool = true) -> Station {
-  Station { ..station_with([script.map(staged => Stock.add(staged))], once), time_limit }
-}
-
-// The station is stopped after a minute, unless it has finished.
-fn run(script: Script, time_limit: Duration? = 8s) -> Summary {
-  station_for(script, time_limit).run_attended(day_list(100), _ => { _ = tasks.sleep(1m) })
-}
-
-// This leaves the console as the last station did.
-fn next_station() -> Station {
-  Station { ledger: "books", consoles: ["slot1"], once: true, time_limit: 8s }
+fn run_timed(script: Script, time_limit: Duration? = 8s) -> Summary {
+  run(station_for([script], time_limit: time_limit), stop_after: 1m)
 }
 
 const slow_at_memory: Text = "slot1: FAIL unit 0000000a at the memory check: too slow"
 
 test "a unit that sticks fails as too slow, in the summary and the ledger" {
   began = uptime()
-  summary = run(stuck())
+  summary = run_timed(stuck())
   expect 8100ms <= uptime() - began < 8300ms
   expect printed("FAIL") == [slow_at_memory]
   expect not summary.is_all_passed() and summary.unfinished.is_empty()
@@ -45,17 +32,14 @@ test "a unit that sticks fails as too slow, in the summary and the ledger" {
 }
 
 test "with no limit, it gets no verdict" {
-  expect run(stuck(), time_limit: none) == Summary { unfinished: ["slot1"] }
+  expect run_timed(stuck(), time_limit: none) == Summary { unfinished: ["slot1"] }
 }
 
 fn slow_at_tests(time: Duration) -> Script { Script { stall: Stall { cue: :self_test, time } } }
 
-// This fails the test if the station ends meanwhile.
-fn wait(time: Duration) { expect tasks.sleep(time) is :woke }
-
 test "a unit that's slow at its tests fails once, gets no further order, and spends no number" {
   failure: Text = "slot1: FAIL unit ffffffff at the self-test: too slow"
-  _ = station_for(slow_at_tests(3s), once: false).run_attended(day_list(100), ask => {
+  _ = attend([slow_at_tests(3s)], time_limit: 8s, ask => {
     wait(8300ms)
     expect printed("FAIL") == [failure]
     sent = Consoles.write.calls.size
@@ -68,7 +52,7 @@ test "a unit that's slow at its tests fails once, gets no further order, and spe
 }
 
 test "it passes with a longer limit" {
-  expect run(slow_at_tests(3s), 30s).is_all_passed()
+  expect run_timed(slow_at_tests(3s), 30s).is_all_passed()
   expect printed("PASS") == ["slot1: PASS unit ffffffff is LE-0001"]
 }
 
@@ -79,7 +63,7 @@ fn silent_at_tests() -> Script {
 const slow_at_self_test: Text = "slot1: FAIL unit 0000000a at the self-test: too slow"
 
 test "a unit whose time runs out in a long, silent test isn't found again when that ends" {
-  summary = station_for(silent_at_tests(), once: false).run_attended(day_list(100), ask => {
+  summary = attend([silent_at_tests()], time_limit: 8s, ask => {
     wait(8300ms)
     sent = Consoles.write.calls.size
     wait(22s)
@@ -93,7 +77,7 @@ test "a unit whose time runs out in a long, silent test isn't found again when t
 
 test "it passes if it's retested, or taken out for seven seconds, but not after a quick restart" {
   time_out = each(none, some(7s), some(2s))
-  summary = station_for(silent_at_tests(), once: false).run_attended(day_list(100), ask => {
+  summary = attend([silent_at_tests()], time_limit: 8s, ask => {
     wait(30s)
     if time_out is some(time) {
       Stock.swap(0, none)
@@ -112,9 +96,11 @@ test "it passes if it's retested, or taken out for seven seconds, but not after 
 
 test "the next station restarts a unit that it finds at its menu only if that was too slow" {
   was_slow = each(true, false)
-  _ = run(if was_slow { silent_at_tests() } else { Script { chip: ann } })
+  script = if was_slow { silent_at_tests() } else { Script { chip: ann } }
+  station = station_for([script], time_limit: 8s)
+  _ = run(station, stop_after: 1m)
   boot = Stock.unit(0).controller.address.boot
-  expect next_station().run_attended(day_list(100), _ => { _ = tasks.sleep(1m) }).is_all_passed()
+  expect run(station, stop_after: 1m).is_all_passed()
   expect Stock.unit(0).controller.address.boot == boot + if was_slow { 2 } else { 1 }
   expect printed("restarted").is_empty() and printed("missed").is_empty()
 }
@@ -137,11 +123,11 @@ test "whatever is done with a slow unit, in this run or the next, that boot gets
   runs: [[Turn; 3]; 2],
 ) {
   unit = Stock.add(Script { chip: ann, silences: [(slow_at.cue, 8s)] })
-  station = Station { ..station_with([unit, none], once: false), time_limit: 4s }
+  station = station_with([unit, none], once: false, time_limit: 4s)
   var sent = 0
-  for run, turns in runs {
+  for index, turns in runs {
     _ = station.run_attended(day_list(100), ask => {
-      if run == 0 {
+      if index == 0 {
         wait(4300ms)
         expect printed("too slow").size == 1
         sent = Consoles.write.calls.size
@@ -171,18 +157,21 @@ test "whatever is done with a slow unit, in this run or the next, that boot gets
 
 test "a unit's time runs on through its restarts" {
   (limit, restarts, reason) = each((8s, 2, "too slow"), (30s, 4, "restart loop"))
-  _ = run(Script { stall: Stall { cue: :banner(:memory), time: 3s, then_restarts: true } }, limit)
+  _ = run_timed(
+    Script { stall: Stall { cue: :banner(:memory), time: 3s, then_restarts: true } },
+    limit,
+  )
   expect printed("restarted").size == restarts
   expect printed("FAIL") == ["slot1: FAIL unit ffffffff at the memory check: {reason}"]
 }
 
 test "the number of a unit that sticks in its write stays spent" {
-  _ = run(Script { chip: ann, stall: Stall { cue: :write } })
+  _ = run_timed(Script { chip: ann, stall: Stall { cue: :write } })
   expect printed("FAIL") == ["slot1: FAIL unit 0000000a at the serial number write: too slow"]
   expect report.stray_numbers(ledger.read("books"))
     == "Numbers spent on a unit that hasn't passed with them: 1\n  LE-0001  0000000a\n"
 
-  _ = run(Script {})
+  _ = run_timed(Script {})
   expect printed("PASS") == ["slot1: PASS unit ffffffff is LE-0002"]
 }
 
@@ -190,7 +179,7 @@ fn needs_five_seconds() -> Script { slow_at_tests(800ms) }
 
 // Returns the summary of a station at which a good unit takes the first one's place.
 fn swap_after(time: Duration, first: Script?) -> Summary {
-  station_for(first).run_attended(day_list(100), _ => {
+  attend([first], once: true, time_limit: 8s, _ => {
     wait(time)
     Stock.plug_in([Stock.add(needs_five_seconds())], uptime())
     wait(4500ms)
@@ -209,7 +198,7 @@ test "nor is the time of the unit before it" {
 }
 
 test "a paused unit isn't timed, and a retested one starts from nothing" {
-  _ = station_for(stuck(), once: false).run_attended(day_list(100), ask => {
+  _ = attend([stuck()], time_limit: 8s, ask => {
     wait(6s)
     expect ask(:pause("slot1")) is :done(_)
     wait(10s)
@@ -228,31 +217,32 @@ test "a paused unit isn't timed, and a retested one starts from nothing" {
 }
 
 test "a stuck unit fails, but not the ones beside it whose countdowns are missed" {
-  scripts = [
+  scripts: List<Script?> = [
     stuck(),
     Script { chip: "0000000b", kind: :deaf(12) },
     Script { chip: "0000000c", kind: :loops_in_countdown },
     Script { chip: "0000000d", stall: Stall { cue: :banner(:application) }, kind: :deaf(1) },
   ]
 
-  station = station_with(scripts.map(script => some(Stock.add(script))), once: true)
-  summary = Station { ..station, time_limit: 4s }.run_attended(day_list(100), _ => wait(40s))
+  summary = attend(scripts, once: true, time_limit: 4s, _ => wait(40s))
   expect printed("FAIL") == [slow_at_memory]
   expect printed("PASS") == ["slot2: PASS unit 0000000b is LE-0001"]
   expect summary.unfinished == ["slot3", "slot4"]
 }
 
-// A unit passes, and says this once its station has gone.
-fn pass_and_say(says: Answer) {
-  expect run(Script { chip: ann }).is_all_passed()
+// A unit passes, and says this once its station has gone. Returns that station, to be run again.
+fn pass_and_say(says: Answer) -> Station {
+  station = station_for([Script { chip: ann }], time_limit: 8s)
+  expect run(station, stop_after: 1m).is_all_passed()
   Stock.print(0, Reply { from: Stock.unit(0).controller.address, says }.frame())
+  station
 }
 
 test "a unit that has passed and gone isn't failed by the next station for its unread answer" {
-  pass_and_say(each(Answer.in_menu("LE-0001"), :passed(:fan)))
+  station = pass_and_say(each(Answer.in_menu("LE-0001"), :passed(:fan)))
   Stock.swap(0, none)
   (lines, entries) = (printed(""), ledger.read("books"))
-  _ = next_station().run_attended(day_list(100), ask => {
+  _ = station.run_attended(day_list(100), ask => {
     _ = tasks.sleep(10s)
     expect printed("") == lines and ask(:status) == :done("slot1: empty\nNumbers left: 99")
   })
@@ -261,15 +251,15 @@ test "a unit that has passed and gone isn't failed by the next station for its u
 }
 
 test "if it's still there, it's tested again and keeps its number" {
-  pass_and_say(each(Answer.in_menu("LE-0001"), :passed(:fan)))
-  expect next_station().run_attended(day_list(100), _ => { _ = tasks.sleep(1m) }).is_all_passed()
+  station = pass_and_say(each(Answer.in_menu("LE-0001"), :passed(:fan)))
+  expect run(station, stop_after: 1m).is_all_passed()
   expect printed("passed its self-tests").size == 2 and printed("0000000a is LE-0001").size == 2
 }
 
 test "a unit whose banners are unread still fails if it hung before the start" {
-  station = station_for(none)
+  station = station_for([none], time_limit: 8s)
   id = Reply { from: Address { chip: ann, boot: 1 }, says: :in_rom }
   Stock.print(0, "{Banner.rom.text}{id.frame()}{Banner.memory.text}")
-  _ = station.run_attended(day_list(100), _ => { _ = tasks.sleep(1m) })
+  _ = run(station, stop_after: 1m)
   expect printed("FAIL") == ["slot1: FAIL unit 0000000a at the memory check: went silent"]
 }
