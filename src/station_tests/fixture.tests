@@ -214,6 +214,13 @@ pub fn station_for(scripts: [Script?], once: Bool = true, time_limit: Duration? 
   station_with(scripts.map(script => script.map(staged => Stock.add(staged))), once, time_limit)
 }
 
+// Returns a script for each of these kinds, with IDs that differ.
+pub fn rack_of(kinds: [Kind]) -> List<Script?> {
+  List.filled_by(kinds.size, at => {
+    some(Script { chip: Chip.of(at.hex(8)) else panic("that's an ID"), kind: kinds[at] })
+  })
+}
+
 // Switches on a new unit at this console. Its first banner comes 100 ms from now.
 pub fn put_in(console: Size, script: Script) {
   unit = Stock.add(script)
@@ -259,10 +266,16 @@ pub fn judge(script: Script, list_size: Size = 100) -> Verdict {
 
 pub fn verdict_of(unit: Size, list_size: Size = 100) -> Verdict {
   summary = run(station_with([unit]), list_size)
-  [entry] = summary.verdicts else panic("one unit gets one verdict")
-  :finished(outcome) = entry.fact else panic("a summary has only verdicts")
-  expect summary.is_all_passed() == (outcome.verdict is :passed(_))
-  outcome.verdict
+  [verdict] = verdicts_in(summary) else panic("one unit gets one verdict")
+  expect summary.is_all_passed() == (verdict is :passed(_))
+  verdict
+}
+
+pub fn verdicts_in(summary: Summary) -> List<Verdict> {
+  summary.verdicts.map(entry => {
+    :finished(outcome) = entry.fact else panic("a summary has only verdicts")
+    outcome.verdict
+  })
 }
 
 pub fn printed(words: Str) -> List<Text> {
