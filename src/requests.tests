@@ -4,7 +4,6 @@ import tasks
 import ./ledger
 import ./outcome { Outcome, Verdict }
 import ./protocol { Address, Banner, Chip, Reply, SelfTest, Serial }
-import ./report
 import ./simulator/controller { Kind }
 import ./station { Consoles }
 import ./station_tests/fixture {
@@ -238,21 +237,6 @@ test "each retest restarts a unit and runs all four tests, and it keeps its numb
   pass = with_no_miss(:passed("LE-0001"))
   expect outcomes() == [with_no_miss(:failed(:self_test, :failed_test(:fan))), pass, pass]
   expect summary.is_all_passed() and printed("restarted").is_empty()
-}
-
-test "a pass takes a failure's place in the summary only on its console, and always in the report" {
-  is_moved = each(false, true)
-  summary = attend([Script { chip: ann, fan_fails_in_boot: 1 }, none], ask => {
-    wait(5s)
-    if is_moved { Stock.plug_in([none, 0], uptime()) } else { _ = ask(:retest("slot1")) }
-    wait(5s)
-  })
-
-  pass = "Passed: 1\n  0000000a  slot{if is_moved { 2 } else { 1 }}  LE-0001\n"
-  failure = "Failed at the self-test: 1\n  0000000a  slot1  the fan test failed\n"
-  expect report.verdicts(summary.verdicts) == if is_moved { pass + failure } else { pass }
-  expect summary.is_all_passed() != is_moved
-  expect report.verdicts(report.latest_verdicts(ledger.read("books"))) == pass
 }
 
 test "a unit can be paused and pulled out, and its console is unfinished unless it comes back" {

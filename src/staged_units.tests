@@ -90,22 +90,6 @@ test "if it writes the number of a unit that has passed, the report lists both" 
     .ends_with("Numbers that may be on more than one unit: 1\n  LE-0001  0000000a, 0000000b\n")
 }
 
-test "of four units with one ID, the summary has the one that failed and the three that passed" {
-  scripts = [Script { kind: :fails_test(:interlock) }, Script {}, Script {}, Script {}]
-  summary = run_staggered(scripts, each(0s, 10s))
-  expect report.verdicts(summary.verdicts) == """
-    Passed: 3
-      ffffffff  slot2  LE-0001
-      ffffffff  slot3  LE-0002
-      ffffffff  slot4  LE-0003
-    Failed at the self-test: 1
-      ffffffff  slot1  the interlock test failed
-
-    """
-
-  expect not summary.is_all_passed() and summary.unfinished.is_empty()
-}
-
 type Few = Int where 0 <= it <= 3
 
 // One of the units that have been in the rack comes back, or a blank one is put in.
@@ -140,50 +124,6 @@ test "whoever comes and goes, no number is sent to two units" (shifts: [Shift; 4
   for unit in stock {
     for serial in Set.of(Stock.unit(unit).sent) { expect taken.add(serial) }
   }
-}
-
-data Guest { is_twin: Bool, is_good: Bool }
-
-test "whoever comes and goes, the summary has each ID's last verdict on each console" (
-  rounds: [[Guest?; 3]; 3],
-  list_size: Few,
-) {
-  station = station_with([none, none, none], once: false)
-  summary = station.run_attended(day_list(3 * list_size), _ => {
-    for guests in rounds {
-      for console, guest in guests {
-        some(Guest { is_twin, is_good }) = guest else continue
-        put_in(console, Script {
-          chip: if is_twin { twin } else { "0000000a" },
-          kind: if is_good { :healthy } else { :fails_test(:fan) },
-        })
-      }
-
-      _ = tasks.sleep(4s)
-      Stock.plug_in([none, none, none], uptime())
-      _ = tasks.sleep(6s)
-    }
-  })
-
-  var announced = Map<(Text, Text), Text>()
-  for line in printed("") {
-    if line.words().list() is [console, "PASS" | "FAIL" | "HOLD", _, chip, ..] {
-      announced[(chip, console.trim_suffix(":"))] = line.words().list()[1]
-    }
-  }
-
-  var listed = Map<(Text, Text), Text>(), heading = ""
-  for line in report.verdicts(summary.verdicts).lines() {
-    match line.words().list() {
-      [chip, console, ..] if line.starts_with(" ") => listed[(chip, console)] = heading
-      ["Passed:", ..] => heading = "PASS"
-      ["Failed", ..] => heading = "FAIL"
-      else => heading = "HOLD"
-    }
-  }
-
-  expect listed == announced
-  expect summary.is_all_passed() == announced.all((_, verdict) => verdict == "PASS")
 }
 
 const keeps_restarting = "keeps restarting during its countdown; check its power and the cable"

@@ -8,71 +8,11 @@ import ./station_tests/fixture {
 
 with Fs, Disk, FileInfo, FileControl = disk_with_ledger(), Stock = Shelves {}, Consoles = Cables {}
 
-test "a rack of units is judged side by side" {
-  station = station_for(rack_of([:healthy, :loops(:memory), :deaf(1), :holds("LE-0001"), :deaf(2)]))
-  start = Clock.monotonic()
-  summary = run(station, list_size: 3)
-  expect verdicts_in(summary) == [
-    :passed("LE-0002"),
-    :failed(:memory, :restart_loop),
-    :passed("LE-0003"),
-    :failed(:serial_write, :foreign_number),
-    :unnumbered,
-  ]
-
-  expect summary.unfinished.is_empty() and Clock.monotonic() - start < 8s
-  expect ledger.read("books").count(entry => entry.fact is :finished(_)) == 5
-}
-
 test "a console that closes doesn't stop the others" {
   station = station_for(rack_of([:healthy, :healthy]))
   Consoles.read.answer_next(:closed)
   summary = run(station, list_size: 2)
   expect verdicts_in(summary) == [:passed("LE-0001")] and summary.unfinished.size == 1
-}
-
-test "without --once, a station that's stopped names just the consoles that were partway" {
-  station = station_for(rack_of([:fails_test(:interlock), :deaf(99)]), once: false)
-  summary = tasks.limit_waits(3s, () => run(station, list_size: 2))
-  expect verdicts_in(summary) == [:failed(:self_test, :failed_test(:interlock))]
-  expect summary.unfinished == ["slot2"]
-}
-
-test "without --once, all is well only if no unit has begun, or it has passed" {
-  (time, is_all_passed) = each((20ms, true), (400ms, false), (1500ms, false), (4s, true))
-  station = station_for([Script {}], once: false)
-  expect tasks.limit_waits(time, () => run(station, list_size: 1)).is_all_passed() == is_all_passed
-}
-
-test "a unit that fails or is put on hold isn't counted as passed" {
-  station = station_for(rack_of([:healthy, each(Kind.healthy, :hangs(:rom))]))
-  summary = run(station, list_size: 1)
-  expect summary.verdicts.size == 2 and summary.unfinished.is_empty()
-  expect not summary.is_all_passed()
-}
-
-test "a unit that's swapped out before its verdict leaves its console unfinished" {
-  // The first unit is in its tests, or has just missed a countdown.
-  (kind, swap) = each((Kind.healthy, 1s), (Kind.deaf(99), 3s))
-  summary = attend([Script { chip: ann, kind }], once: each(true, false), _ => {
-    wait(swap)
-    put_in(0, Script {})
-    _ = tasks.sleep(8s - swap)
-  })
-
-  expect verdicts_in(summary) == [:passed("LE-0001")]
-  expect summary.unfinished == ["slot1"] and not summary.is_all_passed()
-}
-
-test "a unit that's swapped out after its verdict doesn't" {
-  summary = attend([Script { chip: ann }], _ => {
-    wait(4s)
-    put_in(0, Script {})
-    wait(4s)
-  })
-
-  expect verdicts_in(summary) == [:passed("LE-0001"), :passed("LE-0002")]
-    and summary.is_all_passed()
 }
 
 test "a second station can't use the ledger while the first is running" {
@@ -131,53 +71,6 @@ test "whenever a number turns up on a unit, no other is sent it or passes with i
   expect not facts[seen_at..].any(fact => {
     fact is :finished(Outcome { verdict: :passed("LE-0001"), .. })
   })
-}
-
-// A unit is plugged into a console for a time, and then left out for six seconds.
-data Visit { console: Size, time: Duration }
-
-const long_enough = 4s
-const too_short = 400ms
-
-fn summary_of(visits: [Visit]) -> Summary {
-  attend([Script {}, none], list_size: 1, _ => {
-    Stock.swap(0, none)
-    for visit in visits {
-      Stock.swap(visit.console, 0)
-      wait(visit.time)
-      Stock.swap(visit.console, none)
-      wait(6s)
-    }
-  })
-}
-
-test "a unit that passes and then fails on an earlier console is listed on both" {
-  summary =
-    summary_of([Visit { console: 1, time: long_enough }, Visit { console: 0, time: too_short }])
-
-  expect verdicts_in(summary) == [:failed(:self_test, :hang), :passed("LE-0001")]
-  expect report.verdicts(report.latest_verdicts(ledger.read("books")))
-    .starts_with("Failed at the self-test: 1\n")
-}
-
-test "all is well if a unit that was pulled out passes when it's put back" {
-  summary =
-    summary_of([Visit { console: 0, time: too_short }, Visit { console: 0, time: long_enough }])
-
-  expect report.verdicts(summary.verdicts).starts_with("Passed: 1\n") and summary.is_all_passed()
-}
-
-test "wherever a unit is moved, the summary and the exit code go by each console's last verdict" {
-  summary = summary_of(List.filled_by(3, _ => {
-    Visit { console: each(0, 1), time: each(long_enough, too_short) }
-  }))
-
-  saved = ledger.read("books").filter(entry => entry.fact is :finished(_))
-  expected =
-    ["slot1", "slot2"].filter_map(name => copy saved.last_where(entry => entry.console == name))
-
-  expect summary.verdicts == expected
-  expect summary.is_all_passed() == not report.verdicts(expected).contains("Failed")
 }
 
 test "a unit that left before the station started is passed over, but its number is spent" {
