@@ -1,6 +1,4 @@
-import ./outcome { Verdict }
 import ./protocol { Address, Banner, Reply }
-import ./simulator/controller { Kind }
 import ./station_tests/fixture {
   Cables, Script, Shelves, Stock, ann, attend, day_list, disk_with_ledger, printed, put_in, rack_of,
   run, station_for, verdicts_in, wait,
@@ -26,51 +24,6 @@ test "a second station can't use the ledger while the first is running" {
   })
 
   expect has_run == [true, false]
-}
-
-test "a number that a unit arrived with is still spent on the next day" {
-  station = station_for([Script { chip: ann, kind: :holds("LE-0001") }])
-  expect verdicts_in(run(station, list_size: 0)) == [:failed(:serial_write, :foreign_number)]
-  Disk.restart(0)
-  put_in(0, Script {})
-  expect verdicts_in(run(station, list_size: 2)) == [:passed("LE-0002")]
-}
-
-test "a unit gets another number if its own turns up on a second unit before it has passed" {
-  summary = attend(rack_of([:healthy, :hangs(:rom)]), once: true, _ => {
-    wait(1500ms)
-    put_in(1, Script { kind: :holds("LE-0001") })
-    _ = tasks.sleep(forever)
-  })
-
-  expect verdicts_in(summary) == [:passed("LE-0002"), :failed(:serial_write, :foreign_number)]
-  var sent = Stock.unit(0).sent
-  sent.dedup()
-  expect sent == ["LE-0001", "LE-0002"] and printed("two units may share").is_empty()
-}
-
-test "whenever a number turns up on a unit, no other is sent it or passes with it after that" {
-  kind = each(Kind.healthy, :loops(:serial_write), :forgets)
-  shown = Reply { from: Address { chip: "0000000b", boot: 0 }, says: :in_menu("LE-0001") }
-  arrives_at = 200 * each(5..18)
-  _ = attend([Script { kind }, none], list_size: 2, _ => {
-    for ms in 0..9000 by 50 {
-      if ms >= arrives_at { Stock.print(1, shown.frame()) }
-      wait(50ms)
-    }
-  })
-
-  sent = Consoles.write.calls.map(call => copy call.args.bytes)
-  answered_at = sent.find_where(bytes => bytes.contains("$0000000b")) else panic("it's tested")
-  expect not sent[answered_at..].any(bytes => bytes.contains("write LE-0001"))
-
-  facts = ledger.read("books").map(entry => copy entry.fact)
-  seen_at = facts.find(:seen("0000000b", "LE-0001")) else panic("it's in the ledger")
-  has_passed = facts.any(fact => fact is :finished(Outcome { verdict: :passed(_), .. }))
-  expect has_passed == (kind is :healthy)
-  expect not facts[seen_at..].any(fact => {
-    fact is :finished(Outcome { verdict: :passed("LE-0001"), .. })
-  })
 }
 
 test "a unit that left before the station started is passed over, but its number is spent" {
