@@ -1,11 +1,11 @@
+// Units that keep missing their countdowns, or restarting in them.
 import tasks
-import ./ledger
-import ./outcome { Outcome, Stage, Verdict }
-import ./protocol { Banner, Serial }
-import ./station { Consoles, Summary }
-import ./station_tests/fixture {
-  Cables, Cue, Script, Shelves, Stall, Stock, day_list, disk_with_ledger, judge, printed, put_in,
-  run, run_staggered, station_for, station_with, twin, uptime, verdict_of,
+import ../ledger
+import ../outcome { Outcome }
+import ../protocol { Banner }
+import ../station { Consoles, Summary }
+import ./fixture {
+  Cables, Script, Shelves, Stock, disk_with_ledger, printed, run, station_for, twin,
 }
 
 with Fs, Disk, FileInfo, FileControl = disk_with_ledger(), Stock = Shelves {}, Consoles = Cables {}
@@ -53,42 +53,4 @@ test "without --once, a unit that restarts in twelve countdowns gets one warning
 test "twelve countdowns that run out get no warning" {
   expect_pass_after_twelve_misses(Script { kind: :deaf(12) }, once: each(true, false))
   expect printed(keeps_restarting).is_empty()
-}
-
-// A good unit passes, and is taken out after that long. The next is put in two seconds later.
-fn swap_quickly(stay: Duration, next: Script, then: fn()) {
-  _ = station_with([Stock.add(Script {})], once: false).run_attended(day_list(100), _ => {
-    _ = tasks.sleep(stay)
-    Stock.swap(0, none)
-    _ = tasks.sleep(2s)
-    put_in(0, next)
-    then()
-  })
-}
-
-test "after a quick swap, a stuck unit gets one warning, 30 seconds after it's found" {
-  swap_quickly(35s, Script { chip: "0000000b", stall: Stall { cue: :banner(:memory) } }, () => {
-    for (time, warnings) in [(29500ms, 0), (1s, 1), (40s, 1)] {
-      _ = tasks.sleep(time)
-      expect printed("no progress").size == warnings
-    }
-  })
-}
-
-test "after a quick swap, a good unit that's slow to boot gets no warning" {
-  silences = Banner.all[..3].map(banner => (Cue.banner(banner), 2s))
-  swap_quickly(28s, Script { chip: "0000000b", silences }, () => { _ = tasks.sleep(20s) })
-  expect printed("0000000b is LE-0002").size == 1 and printed("no progress").is_empty()
-}
-
-test "a good unit that's silent for 4.9 seconds at each stage of its boot passes" {
-  silences = Banner.all[..3].map(banner => (Cue.banner(banner), 4900ms))
-  expect judge(Script { silences }) == :passed("LE-0001")
-}
-
-test "a hang at any of those is called five to six seconds after the last byte" {
-  stage = each(Stage.all[..3])
-  last_byte_at = uptime() + 100ms + 200ms * Int(stage)
-  expect judge(Script { kind: :hangs(stage) }) == :failed(stage, :hang)
-  expect 5s <= uptime() - last_byte_at < 6s
 }

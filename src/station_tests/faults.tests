@@ -1,5 +1,6 @@
-// Stops the station, crashes it and fails its disk. These tests use the simulator's bays in place
-// of the fixture's stock, since their lines are noisy, and their units are swapped while it's down.
+// What goes wrong with the station itself: stops, crashes, a failing disk and closed consoles.
+// These tests use the simulator's bays in place of the fixture's stock, since those have noisy
+// lines, and swap their units while the station is down.
 import io
 import random
 import sim
@@ -111,4 +112,30 @@ test "a full disk stops the station before it writes a number" {
   Fs.free_bytes = 40
   expect run(station, list_size: 2) fails io.Error { reason: :full, .. }
   expect Rack.stored().is_empty()
+}
+
+test "a console that closes doesn't stop the others" {
+  station = start_rack([[:healthy], [:healthy]])
+  Consoles.read.answer_next(:closed)
+  summary = run(station, list_size: 2)
+  expect verdicts_in(summary) == [:passed("LE-0001")] and summary.unfinished.size == 1
+}
+
+test "a broken console counts as closed" {
+  station = start_rack([[:healthy]])
+  Consoles.read.answer_next(:malformed)
+  expect run(station, list_size: 1) == Summary { unfinished: ["slot1"] }
+}
+
+test "a second station can't use the ledger while the first is running" {
+  station = start_rack([[:healthy]])
+  has_run = tasks.map([0s, 500ms], delay => {
+    _ = tasks.sleep(delay)
+    run(station, list_size: 2).is_all_passed() catch e {
+      expect "{e}".contains("another station is using")
+      false
+    }
+  })
+
+  expect has_run == [true, false]
 }

@@ -1,12 +1,13 @@
-// These tests play the operator of a station whose units are staged.
+// The operator's requests: status, pause, retest and top-up.
 import io
 import tasks
-import ./ledger
-import ./outcome { Outcome, Verdict }
-import ./protocol { Address, Banner, Chip, Reply, SelfTest, Serial }
-import ./simulator/controller { Kind }
-import ./station { Consoles }
-import ./station_tests/fixture {
+import ../ledger
+import ../outcome { Outcome, Verdict }
+import ../protocol { Address, Banner, Reply, SelfTest, Serial }
+import ../requests { Response }
+import ../simulator/controller { Kind }
+import ../station { Consoles }
+import ./fixture {
   Cables, Script, Shelves, Stock, ann, attend, day_list, disk_with_ledger, printed, put_in,
   station_with, uptime, wait,
 }

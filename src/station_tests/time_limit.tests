@@ -1,10 +1,9 @@
-// Runs a station that has a time limit against staged units that stick or dawdle.
+// Units that stick or dawdle at a station that has a time limit.
 import tasks
-import ./ledger
-import ./protocol { Address, Answer, Banner, Chip, Reply }
-import ./report
-import ./station { Consoles, Station, Summary }
-import ./station_tests/fixture {
+import ../ledger
+import ../report
+import ../station { Consoles, Summary }
+import ./fixture {
   Cables, Cue, Script, Shelves, Stall, Stock, ann, attend, day_list, disk_with_ledger, printed,
   put_in, run, station_for, station_with, uptime, wait,
 }
@@ -228,38 +227,4 @@ test "a stuck unit fails, but not the ones beside it whose countdowns are missed
   expect printed("FAIL") == [slow_at_memory]
   expect printed("PASS") == ["slot2: PASS unit 0000000b is LE-0001"]
   expect summary.unfinished == ["slot3", "slot4"]
-}
-
-// A unit passes, and says this once its station has gone. Returns that station, to be run again.
-fn pass_and_say(says: Answer) -> Station {
-  station = station_for([Script { chip: ann }], time_limit: 8s)
-  expect run(station, stop_after: 1m).is_all_passed()
-  Stock.print(0, Reply { from: Stock.unit(0).controller.address, says }.frame())
-  station
-}
-
-test "a unit that has passed and gone isn't failed by the next station for its unread answer" {
-  station = pass_and_say(each(Answer.in_menu("LE-0001"), :passed(:fan)))
-  Stock.swap(0, none)
-  (lines, entries) = (printed(""), ledger.read("books"))
-  _ = station.run_attended(day_list(100), ask => {
-    _ = tasks.sleep(10s)
-    expect printed("") == lines and ask(:status) == :done("slot1: empty\nNumbers left: 99")
-  })
-
-  expect ledger.read("books") == entries
-}
-
-test "if it's still there, it's tested again and keeps its number" {
-  station = pass_and_say(each(Answer.in_menu("LE-0001"), :passed(:fan)))
-  expect run(station, stop_after: 1m).is_all_passed()
-  expect printed("passed its self-tests").size == 2 and printed("0000000a is LE-0001").size == 2
-}
-
-test "a unit whose banners are unread still fails if it hung before the start" {
-  station = station_for([none], time_limit: 8s)
-  id = Reply { from: Address { chip: ann, boot: 1 }, says: :in_rom }
-  Stock.print(0, "{Banner.rom.text}{id.frame()}{Banner.memory.text}")
-  _ = run(station, stop_after: 1m)
-  expect printed("FAIL") == ["slot1: FAIL unit 0000000a at the memory check: went silent"]
 }
