@@ -208,7 +208,7 @@ test "any mix of boots gets the model's verdict" (streaks: List<(Life, u8)>) {
   for size in 0..=min(lives.size, 30) { expect_agreement(lives[..size]) }
 }
 
-test "so it does with a time limit" (lives: List<Life>) {
+test "with a time limit, any mix of boots gets the model's verdict" (lives: List<Life>) {
   for time_limit in [1s, 8s, 20s, 60s] { expect_agreement(lives, Unit { time_limit }) }
 }
 

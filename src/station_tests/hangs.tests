@@ -15,7 +15,7 @@ test "a good unit that's silent for 4.9 seconds at each stage of its boot passes
   expect judge(Script { silences }) == :passed("LE-0001")
 }
 
-test "a hang at any of those is called five to six seconds after the last byte" {
+test "a hang at any stage of a boot is called five to six seconds after the last byte" {
   stage = each(Stage.all[..3])
   last_byte_at = uptime() + 100ms + 200ms * Int(stage)
   expect judge(Script { kind: :hangs(stage) }) == :failed(stage, :hang)

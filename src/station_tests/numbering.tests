@@ -127,7 +127,7 @@ test "a unit that writes the wrong number fails after three writes, and that num
     """
 }
 
-test "if it writes the number of a unit that has passed, the report lists both" {
+test "if a unit writes the number of one that has passed, the report lists both" {
   expect judge(Script { chip: "0000000a" }) == :passed("LE-0001")
   _ = run_staggered([Script { chip: "0000000b", stores: "LE-0001" }], 0s)
   expect printed("FAIL")

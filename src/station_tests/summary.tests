@@ -60,7 +60,7 @@ test "a unit that's swapped out before its verdict leaves its console unfinished
   expect summary.unfinished == ["slot1"] and not summary.is_all_passed()
 }
 
-test "a unit that's swapped out after its verdict doesn't" {
+test "a unit that's swapped out after its verdict doesn't leave its console unfinished" {
   summary = attend([Script { chip: ann }], _ => {
     wait(4s)
     put_in(0, Script {})
@@ -149,13 +149,13 @@ test "wherever a unit is moved, the summary and the exit code go by each console
   expect summary.is_all_passed() == not report.verdicts(expected).contains("Failed")
 }
 
-type Rounds = Int where 0 <= it <= 3
+type Batches = Int where 0 <= it <= 3
 
 data Guest { is_twin: Bool, is_good: Bool }
 
 test "whoever comes and goes, the summary has each ID's last verdict on each console" (
   rounds: [[Guest?; 3]; 3],
-  list_size: Rounds,
+  list_size: Batches,
 ) {
   station = station_with([none, none, none], once: false)
   summary = station.run_attended(day_list(3 * list_size), _ => {

@@ -30,7 +30,7 @@ test "a unit that sticks fails as too slow, in the summary and the ledger" {
   }
 }
 
-test "with no limit, it gets no verdict" {
+test "with no time limit, a unit that sticks gets no verdict" {
   expect run_timed(stuck(), time_limit: none) == Summary { unfinished: ["slot1"] }
 }
 
@@ -50,7 +50,7 @@ test "a unit that's slow at its tests fails once, gets no further order, and spe
   expect ledger.read("books").size == 1
 }
 
-test "it passes with a longer limit" {
+test "a unit that's slow at its tests passes if the limit is long enough" {
   expect run_timed(slow_at_tests(3s), 30s).is_all_passed()
   expect printed("PASS") == ["slot1: PASS unit ffffffff is LE-0001"]
 }
@@ -74,7 +74,7 @@ test "a unit whose time runs out in a long, silent test isn't found again when t
   expect not summary.is_all_passed() and ledger.read("books").size == 1
 }
 
-test "it passes if it's retested, or taken out for seven seconds, but not after a quick restart" {
+test "a slow unit passes after a retest, or seven seconds out, but not after a quick restart" {
   time_out = each(none, some(7s), some(2s))
   summary = attend([silent_at_tests()], time_limit: 8s, ask => {
     wait(30s)
@@ -190,7 +190,7 @@ test "the time for which a console was empty isn't the unit's" {
   expect swap_after(20s, none).is_all_passed() and printed("PASS").size == 1
 }
 
-test "nor is the time of the unit before it" {
+test "a unit that's swapped in doesn't take over the time of the one before it" {
   expect swap_after(6s, stuck()).unfinished == ["slot1"]
   expect printed("taken out") == ["slot1: unit 0000000a was taken out before it had a verdict"]
   expect printed("PASS").size == 1 and printed("FAIL").is_empty()

@@ -45,7 +45,7 @@ test "a unit that has passed and gone isn't failed by the next station for its u
   expect ledger.read("books") == entries
 }
 
-test "if it's still there, it's tested again and keeps its number" {
+test "a unit that has passed and left an answer unread is tested again, and keeps its number" {
   station = pass_and_say(each(Answer.in_menu("LE-0001"), :passed(:fan)))
   expect run(station, stop_after: 1m).is_all_passed()
   expect printed("passed its self-tests").size == 2 and printed("0000000a is LE-0001").size == 2
