@@ -4,8 +4,10 @@
 import system { FakeDisk }
 import tasks
 import ../entries
+import ../ledger
 import ../outcome { Outcome, Stage, Verdict }
-import ../protocol { Banner, Chip, Command, FrameReader, Reply, Serial }
+import ../protocol { Banner, Chip, Command, FrameReader, Reply, SelfTest, Serial }
+import ../report
 import ../requests { Request, Response }
 import ../simulator/controller { Controller, Kind }
 import ../station { Consoles, Station, Summary }
@@ -19,17 +21,17 @@ pub type Cue = banner(Banner) | self_test | write
 // At each cue, the unit prints a dot each second for that long, and answers nothing.
 pub data Stall { cue: Cue, time: Duration = forever, then_restarts: Bool = false }
 
-// The unit says that it has stored a number, but hasn't, in its first `lost_writes` writes. Its
-// first boots end as they print the banners in `cut_at`. Boots are counted from 1. If it `stores` a
-// number, it does so whatever it's told to write, and says so. At the cue of each of its
-// `silences` in turn, it prints and answers nothing for that long.
+// The unit says that it has stored a number, but hasn't, in its first `lost_writes` writes. At its
+// first writes it `stores` those numbers in turn, whatever it's told to write, and says so. Its
+// first boots end as they print the banners in `cut_at`. Boots are counted from 1. At the cue of
+// each of its `silences` in turn, it prints and answers nothing for that long.
 pub data Script {
   chip: Chip = twin,
   kind: Kind = :healthy,
   lost_writes: Int = 0,
-  stores: Serial? = none,
+  stores: List<Serial> = [],
   cut_at: List<Banner> = [],
-  fan_fails_in_boot: u32? = none,
+  fails_in_boot: (SelfTest, u32)? = none,
   stall: Stall? = none,
   silences: List<(Cue, Duration)> = [],
 }
@@ -141,13 +143,14 @@ fn Shelves.receive(edit self, console: Size, bytes: List<u8>, now: Duration) {
       return unit.unread.add(Reply { from: to, says: :written(serial) }.frame())
     }
 
-    if unit.script.stores is some(wrong) {
+    if unit.script.stores.get(unit.sent.size - 1) is some(wrong) {
       return unit.controller.receive(Command.order(to, :write(wrong)).frame(), now)
     }
   }
 
-  if command_in(bytes) is :order(to, :test(:fan)) and unit.script.fan_fails_in_boot == to.boot {
-    return unit.unread.add(Reply { from: to, says: :failed(:fan) }.frame())
+  if command_in(bytes) is :order(to, :test(which))
+      and unit.script.fails_in_boot == (which, to.boot) {
+    return unit.unread.add(Reply { from: to, says: :failed(which) }.frame())
   }
 
   unit.controller.receive(bytes, now)
@@ -280,4 +283,10 @@ pub fn verdicts_in(summary: Summary) -> List<Verdict> {
 
 pub fn printed(words: Str) -> List<Text> {
   Console.print.calls.map(call => Text(call.args.t)).filter(line => line.contains(words))
+}
+
+// Returns what the `report` command would print.
+pub fn ledger_report() -> Text {
+  saved = ledger.read("books")
+  report.verdicts(report.latest_verdicts(saved)) + report.stray_numbers(saved)
 }

@@ -7,8 +7,9 @@ import ../report
 import ../simulator/controller { Kind }
 import ../station { Consoles }
 import ./fixture {
-  Cables, Script, Shelves, Stock, ann, attend, disk_with_ledger, judge, printed, put_in, rack_of,
-  run, run_staggered, station_for, station_with, twin, verdict_of, verdicts_in, wait,
+  Cables, Script, Shelves, Stock, ann, attend, disk_with_ledger, judge, ledger_report, printed,
+  put_in, rack_of, run, run_staggered, station_for, station_with, twin, verdict_of, verdicts_in,
+  wait,
 }
 
 with Fs, Disk, FileInfo, FileControl = disk_with_ledger(), Stock = Shelves {}, Consoles = Cables {}
@@ -105,7 +106,7 @@ test "whenever a number turns up on a unit, no other is sent it or passes with i
 }
 
 test "a unit that writes the wrong number fails after three writes, and that number is spent" {
-  faulty = Script { chip: "0000000a", stores: "LE-0003" }
+  faulty = Script { chip: "0000000a", stores: List.filled(3, "LE-0003") }
   summary = run_staggered([faulty, Script { chip: "0000000b" }, Script { chip: "0000000c" }], 4s)
   expect report.verdicts(summary.verdicts) == """
     Passed: 2
@@ -127,9 +128,55 @@ test "a unit that writes the wrong number fails after three writes, and that num
     """
 }
 
+test "a unit that writes two wrong numbers and then its own passes, and all three are spent" {
+  summary = attend([Script { chip: ann, stores: ["LE-0002", "LE-0003"] }, none], ask => {
+    wait(8s)
+    put_in(1, Script { chip: "0000000b" })
+    wait(4s)
+    expect ask(:status) is :done(status) and status.ends_with("Numbers left: 96")
+  })
+
+  expect Stock.unit(0).sent == ["LE-0001", "LE-0001", "LE-0001"] and summary.is_all_passed()
+  expect ledger_report() == """
+    Passed: 2
+      0000000a  slot1  LE-0001
+      0000000b  slot2  LE-0004
+    Numbers spent on a unit that hasn't passed with them: 2
+      LE-0002  0000000a
+      LE-0003  0000000a
+
+    """
+}
+
+test "the wrong number that a unit wrote is from elsewhere when it's retested" {
+  summary = attend([Script { chip: ann, stores: List.filled(3, "LE-0003") }], ask => {
+    wait(8s)
+    expect printed("didn't stick").size == 1 and ask(:retest("slot1")) is :done(_)
+    wait(4s)
+    expect ask(:status) is :done(status) and status.ends_with("Numbers left: 98")
+  })
+
+  expect Stock.unit(0).sent.size == 3 and not summary.is_all_passed()
+  expect verdicts_in(summary) == [:failed(:serial_write, :foreign_number)]
+}
+
+test "a wrong write can use up the list, and a top-up doesn't bring that number back" {
+  summary = attend([Script { chip: ann, stores: ["LE-0002"] }, none], list_size: 2, ask => {
+    wait(6s)
+    put_in(1, Script { chip: "0000000b" })
+    wait(4s)
+    expect printed("HOLD unit 0000000b").size == 1
+    expect ask(:top_up(["LE-0002", "LE-0003"])) == :done("Added: 1\nNumbers left: 1")
+    wait(4s)
+  })
+
+  expect verdicts_in(summary) == [:passed("LE-0001"), :passed("LE-0003")]
+  expect summary.is_all_passed()
+}
+
 test "if a unit writes the number of one that has passed, the report lists both" {
   expect judge(Script { chip: "0000000a" }) == :passed("LE-0001")
-  _ = run_staggered([Script { chip: "0000000b", stores: "LE-0001" }], 0s)
+  _ = run_staggered([Script { chip: "0000000b", stores: List.filled(3, "LE-0001") }], 0s)
   expect printed("FAIL")
     == ["slot1: FAIL unit 0000000b at the serial number check: the number didn't stick"]
 

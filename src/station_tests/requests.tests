@@ -223,7 +223,7 @@ fn with_no_miss(verdict: Verdict) -> Outcome {
 }
 
 test "each retest restarts a unit and runs all four tests, and it keeps its number" {
-  summary = attend([Script { chip: ann, fan_fails_in_boot: 1 }], ask => {
+  summary = attend([Script { chip: ann, fails_in_boot: (:fan, 1) }], ask => {
     wait(5s)
     for _ in 0..2 {
       before = SelfTest.all.map(which => sent("test {which}"))

@@ -1,12 +1,13 @@
 // What a run's summary lists, and whether its exit code says that all is well.
 import tasks
 import ../ledger
+import ../protocol { Banner }
 import ../report
 import ../simulator/controller { Kind }
 import ../station { Consoles, Summary }
 import ./fixture {
-  Cables, Script, Shelves, Stock, ann, attend, day_list, disk_with_ledger, printed, put_in, rack_of,
-  run, run_staggered, station_for, station_with, twin, uptime, verdicts_in, wait,
+  Cables, Script, Shelves, Stock, ann, attend, day_list, disk_with_ledger, ledger_report, printed,
+  put_in, rack_of, run, run_staggered, station_for, station_with, twin, uptime, verdicts_in, wait,
 }
 
 with Fs, Disk, FileInfo, FileControl = disk_with_ledger(), Stock = Shelves {}, Consoles = Cables {}
@@ -89,7 +90,7 @@ test "of four units with one ID, the summary has the one that failed and the thr
 
 test "a pass takes a failure's place in the summary only on its console, and always in the report" {
   is_moved = each(false, true)
-  summary = attend([Script { chip: ann, fan_fails_in_boot: 1 }, none], ask => {
+  summary = attend([Script { chip: ann, fails_in_boot: (:fan, 1) }, none], ask => {
     wait(5s)
     if is_moved { Stock.plug_in([none, 0], uptime()) } else { _ = ask(:retest("slot1")) }
     wait(5s)
@@ -100,6 +101,52 @@ test "a pass takes a failure's place in the summary only on its console, and alw
   expect report.verdicts(summary.verdicts) == if is_moved { pass + failure } else { pass }
   expect summary.is_all_passed() != is_moved
   expect report.verdicts(report.latest_verdicts(ledger.read("books"))) == pass
+}
+
+test "a failed retest takes a pass's place, and the report lists its number as spent" {
+  summary = attend([Script { chip: ann, fails_in_boot: (:motors, 3) }, none], ask => {
+    wait(4s)
+    expect printed("PASS").size == 1 and ask(:retest("slot1")) is :done(_)
+    wait(4s)
+    put_in(1, Script { chip: "0000000b" })
+    wait(4s)
+  })
+
+  verdicts = """
+    Passed: 1
+      0000000b  slot2  LE-0002
+    Failed at the self-test: 1
+      0000000a  slot1  the motors test failed
+
+    """
+
+  expect report.verdicts(summary.verdicts) == verdicts and not summary.is_all_passed()
+  expect ledger_report()
+    == "{verdicts}Numbers spent on a unit that hasn't passed with them: 1\n  LE-0001  0000000a\n"
+}
+
+test "each unit that fails with no ID is listed, though a later one passes on that console" {
+  summary = attend([none], _ => {
+    for last in [Banner.loader, :memory] {
+      Stock.print(0, "{Banner.rom.text}{last.text}")
+      wait(6s)
+    }
+
+    put_in(0, Script { chip: "0000000b" })
+    wait(4s)
+  })
+
+  expect report.verdicts(summary.verdicts) == """
+    Passed: 1
+      0000000b  slot1  LE-0001
+    Failed at the memory check: 1
+      unknown  slot1  went silent
+    Failed at the firmware loader: 1
+      unknown  slot1  went silent
+
+    """
+
+  expect ledger_report() == report.verdicts(summary.verdicts) and not summary.is_all_passed()
 }
 
 // A unit is plugged into a console for a time, and then left out for six seconds.

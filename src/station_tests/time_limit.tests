@@ -1,11 +1,12 @@
 // Units that stick or dawdle at a station that has a time limit.
 import tasks
 import ../ledger
+import ../protocol { SelfTest }
 import ../report
 import ../station { Consoles, Summary }
 import ./fixture {
-  Cables, Cue, Script, Shelves, Stall, Stock, ann, attend, day_list, disk_with_ledger, printed,
-  put_in, run, station_for, station_with, uptime, wait,
+  Cables, Cue, Script, Shelves, Stall, Stock, ann, attend, day_list, disk_with_ledger,
+  ledger_report, verdicts_in, printed, put_in, run, station_for, station_with, uptime, wait,
 }
 
 with Fs, Disk, FileInfo, FileControl = disk_with_ledger(), Stock = Shelves {}, Consoles = Cables {}
@@ -102,6 +103,30 @@ test "the next station restarts a unit that it finds at its menu only if that wa
   expect run(station, stop_after: 1m).is_all_passed()
   expect Stock.unit(0).controller.address.boot == boot + if was_slow { 2 } else { 1 }
   expect printed("restarted").is_empty() and printed("missed").is_empty()
+}
+
+test "a slow unit whose cable is moved is restarted first, and can pass in its next boot" {
+  summary = attend([silent_at_tests(), none], time_limit: 8s, ask => {
+    wait(20s)
+    Stock.swap(0, none)
+    Stock.swap(1, 0)
+    wait(10s)
+    expect ask(:status) == :done("""
+      slot1: silent, was FAIL unit 0000000a at the self-test: too slow
+      slot2: PASS unit 0000000a is LE-0001
+      Numbers left: 99
+      """)
+  })
+
+  orders = Consoles.write.calls
+    .filter(call => call.args.console == 1 and call.args.bytes.contains(ann))
+    .map(call => copy call.args.bytes)
+
+  expect orders[0].contains("reboot")
+  expect SelfTest.all.all(which => orders.any(order => order.contains("test {which}")))
+  expect verdicts_in(summary) == [:failed(:self_test, :too_slow), :passed("LE-0001")]
+  expect not summary.is_all_passed()
+    and ledger_report() == "Passed: 1\n  0000000a  slot2  LE-0001\n"
 }
 
 table SlowAt | cue: Cue {
