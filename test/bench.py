@@ -1,4 +1,4 @@
-"""What the scripts that steer a station share."""
+"""What the Python scripts share. Whatever they start is killed when they end."""
 import atexit, os, subprocess, time
 
 PROGRAM = os.environ["PROGRAM"]
@@ -10,9 +10,9 @@ def start(arguments, output, **options):
     return process
 
 
-def run(*arguments):
+def run(*arguments, timeout=60):
     """Returns the exit code, the output and the errors."""
-    ended = subprocess.run([PROGRAM, *arguments], capture_output=True, text=True, timeout=60)
+    ended = subprocess.run([PROGRAM, *arguments], capture_output=True, text=True, timeout=timeout)
     return ended.returncode, ended.stdout, ended.stderr
 
 
@@ -32,7 +32,7 @@ def wait_until(condition):
     deadline = time.monotonic() + 60
     while not condition():
         assert time.monotonic() < deadline, "timed out"
-        time.sleep(0.05)
+        time.sleep(0.02)
 
 
 def write_list(path, numbers):
@@ -40,10 +40,25 @@ def write_list(path, numbers):
         file.writelines(f"LE-{n:04}\n" for n in numbers)
 
 
-def start_rack(name, slots):
-    start(["rack", name, "--seed", "7", "--noise", "0", *slots], f"{name}.out")
-    wait_until(lambda: "rack is on" in open(f"{name}.out").read())
-    return [f"{name}/slot{n + 1}" for n in range(len(slots))]
+class Rack:
+    """A simulated rack that has been switched on. An option that's None is left to the program."""
+
+    def __init__(self, name, slots, seed=7, noise=0, **options):
+        flags = []
+        for option, value in {"seed": seed, "noise": noise, **options}.items():
+            if value is not None:
+                flags += [f"--{option}", str(value)]
+        self.name = name
+        self.consoles = [f"{name}/slot{n + 1}" for n in range(len(slots))]
+        self.process = start(["rack", name, *flags, *slots], f"{name}.out")
+        wait_until(lambda: self.output().startswith("The rack is on"))
+
+    def output(self):
+        return open(f"{self.name}.out").read()
+
+    def stop(self):
+        self.process.terminate()
+        self.process.wait(60)
 
 
 def silent_console(name):
@@ -51,12 +66,16 @@ def silent_console(name):
     return name
 
 
-def start_station(ledger, *arguments, numbers=100, **options):
-    """Returns once it answers. Its output goes to LEDGER.out."""
+def prepare_station(ledger, *arguments, numbers=100):
+    """Makes the day's list, and the ledger if there's none, and returns the station's command."""
     if not os.path.exists(ledger):
         expect(run("init", ledger), done())
     write_list("today", range(1, numbers + 1))
-    command = ["station", "--ledger", ledger, "--serials", "today", *arguments]
-    station = start(command, f"{ledger}.out", **options)
+    return ["station", "--ledger", ledger, "--serials", "today", *arguments]
+
+
+def start_station(ledger, *arguments, numbers=100, **options):
+    """Returns once it answers. Its output goes to LEDGER.out."""
+    station = start(prepare_station(ledger, *arguments, numbers=numbers), f"{ledger}.out", **options)
     wait_until(lambda: run("status", ledger)[0] == 0)
     return station

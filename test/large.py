@@ -1,8 +1,8 @@
 #!/usr/bin/env python3
 """Runs 128 consoles against a ledger of 100,000 units, with a list that repeats all their numbers."""
-import json, os, re, subprocess, time, zlib
+import json, re, time, zlib
+from bench import *
 
-PROGRAM = os.environ["PROGRAM"]
 SLOTS, EARLIER = 128, 100_000
 
 
@@ -11,31 +11,21 @@ def line(fact):
     return f"{body} {zlib.crc32(body.encode()):08x}\n"
 
 
-subprocess.run([PROGRAM, "init", "ledger"], check=True)
+expect(run("init", "ledger"), done())
 with open("ledger/ledger.log", "a") as ledger:
-    for n in range(EARLIER):
-        chip, serial = f"{n:08x}", f"LE-{n}"
+    for n in range(1, EARLIER + 1):
+        chip, serial = f"{n:08x}", f"LE-{n:04}"
         outcome = {"chip": chip, "verdict": {"passed": serial}, "missed_countdowns": 0}
         ledger.write(line({"given": [chip, serial]}) + line({"finished": outcome}))
 
-with open("today", "w") as today:
-    today.writelines(f"LE-{n}\n" for n in range(EARLIER + SLOTS))
-
-rack = subprocess.Popen(
-    [PROGRAM, "rack", "rack", "--seed", "1", *["healthy"] * SLOTS], stdout=subprocess.PIPE
-)
-try:
-    assert rack.stdout.readline().startswith(b"The rack is on")
-    consoles = [f"rack/slot{n + 1}" for n in range(SLOTS)]
-    station = [PROGRAM, "station", "--ledger", "ledger", "--serials", "today", "--once", *consoles]
-    began = time.monotonic()
-    output = subprocess.run(station, stdout=subprocess.PIPE, text=True, timeout=120, check=True).stdout
-    print(f"{time.monotonic() - began:.1f} s, with {output.count('so far')} missed countdowns")
-finally:
-    rack.terminate()
-    rack.communicate()
+command = prepare_station("ledger", "--once", numbers=EARLIER + SLOTS)
+rack = Rack("rack", ["healthy"] * SLOTS, seed=1, noise=None)
+began = time.monotonic()
+code, output, errors = run(*command, *rack.consoles, timeout=120)
+assert code == 0, output + errors
+print(f"{time.monotonic() - began:.1f} s, with {output.count('so far')} missed countdowns")
 
 given = sorted(int(n) for n in re.findall(r"PASS unit \w+ is LE-(\d+)", output))
-assert given == list(range(EARLIER, EARLIER + SLOTS)), given
-report = subprocess.run([PROGRAM, "report", "ledger"], stdout=subprocess.PIPE, text=True, check=True)
-assert report.stdout.startswith(f"Passed: {EARLIER + SLOTS}\n") and "Numbers" not in report.stdout
+expect(given, list(range(EARLIER + 1, EARLIER + SLOTS + 1)))
+code, report, _ = run("report", "ledger")
+assert code == 0 and report.startswith(f"Passed: {EARLIER + SLOTS}\n") and "Numbers" not in report

@@ -24,19 +24,18 @@ def expect_all_pass(station, ledger, units):
     assert "missed" not in output, output
 
 
-def start_with_rack(ledger, units, **options):
+def start_ahead_of(rack, ledger, **options):
     """The rack is frozen until the station is ready, so that any miss is the station's."""
-    rack = start(["rack", f"{ledger}-rack", "--noise", "0", *["healthy"] * units], "rack.out")
-    wait_until(lambda: "rack is on" in open("rack.out").read())
-    rack.send_signal(signal.SIGSTOP)
-    station = start_station(ledger, *[f"{ledger}-rack/slot{n + 1}" for n in range(units)], **options)
-    rack.send_signal(signal.SIGCONT)
+    rack.process.send_signal(signal.SIGSTOP)
+    station = start_station(ledger, *rack.consoles, **options)
+    rack.process.send_signal(signal.SIGCONT)
     return station
 
 
 def a_full_rack_misses_no_countdown():
     write_list("more", range(201, 100_201))
-    station = start_with_rack("full", 128, numbers=200)
+    rack = Rack("full-rack", ["healthy"] * 128, seed=None)
+    station = start_ahead_of(rack, "full", numbers=200)
     half_sent = connect("full", b'{"numbers":["HALF-1"]}\n{"request":{"top')
     connect("full", b'{"numbers":["CUT-1"]}\n').close()
     connect("full", b'{"numbers":["BAD-1","bad 2"]}\n{"request":{"top_up":[]}}\n')
@@ -53,7 +52,8 @@ def a_full_rack_misses_no_countdown():
 def filling_the_list_costs_no_countdown():
     too_many = refused("the station can't hold more than 5,000,000 numbers")
     write_list("more", range(101, 1_000_101))
-    station = start_with_rack("largest", 8)
+    rack = Rack("largest-rack", ["healthy"] * 8, seed=None)
+    station = start_ahead_of(rack, "largest")
     assert b"refused" in connect("largest", (b'{"numbers":[' + b'"A",' * 9999 + b'"A"]}\n') * 600).recv(100)
     for letter in "ABCDE":
         open("part", "w").write(open("more").read().replace("LE", letter))
@@ -64,7 +64,8 @@ def filling_the_list_costs_no_countdown():
 
 def idle_callers_leave_descriptors_for_the_ledger():
     limit = lambda: resource.setrlimit(resource.RLIMIT_NOFILE, (64, 64))
-    station = start_with_rack("tight", 8, preexec_fn=limit)
+    rack = Rack("tight-rack", ["healthy"] * 8, seed=None)
+    station = start_ahead_of(rack, "tight", preexec_fn=limit)
     callers = [connect("tight", b"{") for _ in range(100)]
     expect_all_pass(station, "tight", 8)
 

@@ -9,10 +9,8 @@ start_rack() {
   timeout 20 sh -c 'until grep -q "rack is on" rack.out; do sleep 0.05; done'
 }
 
-timeout 60 "$PROGRAM" rack rack healthy --noise 0 > rack.out &
-rack=$!
 trap 'kill $rack 2> /dev/null || true' EXIT
-timeout 20 sh -c 'until [ -e rack/slot1 ]; do sleep 0.05; done'
+start_rack healthy --noise 0
 timeout 20 grep -q 'Starting the main application' rack/slot1
 
 if "$PROGRAM" rack rack healthy 2> second.err; then exit 1; fi

@@ -5,7 +5,7 @@ from bench import *
 
 
 def status_shows_each_console():
-    consoles = start_rack("rack", ["healthy", "fails:fan", "hangs:memory", "deaf:1000"])
+    consoles = Rack("rack", ["healthy", "fails:fan", "hangs:memory", "deaf:1000"]).consoles
     station = start_station("mixed", *consoles, silent_console("spare"))
     states = done(
         "rack/slot1: PASS unit b358faf7 is LE-0001",
@@ -32,7 +32,7 @@ def status_shows_each_console():
 
 
 def a_top_up_frees_the_held_units():
-    station = start_station("short", *start_rack("three", ["healthy"] * 3), numbers=1)
+    station = start_station("short", *Rack("three", ["healthy"] * 3).consoles, numbers=1)
     wait_until(lambda: run("status", "short")[1].count("HOLD") == 2)
     write_list("more", [1, 2, 2, 3])
     expect(run("top-up", "short", "more"), done("Added: 2", "Numbers left: 2"))
@@ -48,7 +48,7 @@ def expect_no_station(ledger):
 
 def a_station_is_frozen_and_killed():
     expect_no_station("killed")
-    [console] = start_rack("deaf", ["deaf:1"])
+    [console] = Rack("deaf", ["deaf:1"]).consoles
     station = start_station("killed", console)
     expect(run("pause", "killed", console), done(f"{console}: paused"))
     station.send_signal(signal.SIGSTOP)
@@ -66,7 +66,7 @@ def a_station_is_frozen_and_killed():
 
 
 def pausing_the_last_console_ends_a_station_with_once():
-    station = start_station("once", "--once", *start_rack("one", ["healthy"]), silent_console("unused"))
+    station = start_station("once", "--once", *Rack("one", ["healthy"]).consoles, silent_console("unused"))
     wait_until(lambda: "PASS" in run("status", "once")[1])
     expect(run("pause", "once", "unused"), done("unused: paused"))
     expect(station.wait(60), 1)
@@ -89,7 +89,7 @@ def each_station_answers_for_its_own_ledger():
 def a_station_with_no_socket_still_tests_its_units():
     run("init", "blocked")
     os.makedirs("blocked/station.sock/in-the-way")
-    consoles = start_rack("alone", ["healthy"])
+    consoles = Rack("alone", ["healthy"]).consoles
     code, _, errors = run("station", "--ledger", "blocked", "--serials", "today", "--once", *consoles)
     assert code == 0 and "can't be reached from another terminal" in errors, errors
 

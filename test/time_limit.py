@@ -44,7 +44,7 @@ class Console:
 
 
 def a_generous_limit_changes_no_verdict():
-    consoles = start_rack("rack", ["healthy", "fails:fan", "hangs:memory", "loops:loader"])
+    consoles = Rack("rack", ["healthy", "fails:fan", "hangs:memory", "loops:loader"]).consoles
     expect(start_station("mixed", "--once", "--time-limit", "60s", *consoles).wait(60), 1)
     summary = [
         "Passed: 1",
