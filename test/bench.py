@@ -1,5 +1,5 @@
 """What the Python scripts share. Whatever they start is killed when they end."""
-import atexit, os, subprocess, time
+import atexit, os, select, subprocess, time, tty, zlib
 
 PROGRAM = os.environ["PROGRAM"]
 
@@ -59,6 +59,45 @@ class Rack:
     def stop(self):
         self.process.terminate()
         self.process.wait(60)
+
+
+class Console:
+    """A pseudo-terminal on which a script plays a unit."""
+
+    def __init__(self, name, chip="0000000a"):
+        self.name, self.chip, self.boots = name, chip, 0
+        self.line, device = os.openpty()
+        tty.setraw(device)
+        os.symlink(os.ttyname(device), name)
+
+    def print(self, text):
+        os.write(self.line, text.encode())
+
+    def say(self, words):
+        body = f"{self.chip} {self.boots} {words}"
+        self.print(f"${body}*{zlib.crc32(body.encode()):08x}\r\n")
+
+    def read(self, wait):
+        return os.read(self.line, 4096).decode() if select.select([self.line], [], [], wait)[0] else ""
+
+    def await_text(self, text):
+        received, deadline = "", time.monotonic() + 60
+        while text not in received:
+            assert time.monotonic() < deadline, f"never sent {text!r}"
+            received += self.read(1)
+
+    def boot_to_memory(self):
+        self.boots += 1
+        self.print("Laser engraver boot ROM\r\n")
+        if self.chip != "unknown":
+            self.say("rom")
+        self.print("Checking memory banks\r\n")
+
+    def boot_to_menu(self, words):
+        self.boot_to_memory()
+        self.print("Loading firmware image\r\nPress ESC for the service menu\r\n")
+        self.await_text("\x1b")
+        self.say(words)
 
 
 def silent_console(name):
