@@ -1,4 +1,4 @@
-// Where each console's task shows its state to the operator, and picks up the operator's orders.
+// Where each console's task shows its state, and picks up the operator's instructions.
 import tasks
 import ./outcome { Outcome }
 import ./protocol { Chip }
@@ -27,26 +27,40 @@ pub fn State.description(self) -> Text {
 // A unit that has gone silent may have been taken out.
 pub fn State.is_held(self) -> Bool { self is :judged(Outcome { verdict: :unnumbered, .. }, false) }
 
-pub type Order = pause | retest | retest_if_held
+pub type Instruction = pause | retest | retest_if_held
 
 // `left` means that the console's task has ended.
-pub type Answer = paused | retesting | declined | left
+pub type Acknowledgment = paused | retesting | declined | left
 
 // The consoles are numbered in the order of `Station.consoles`.
-pub shared port Board = Rows { show, state, post, next_order, answer, leave, is_answered, collect }
+pub shared port Board = Rows {
+  show,
+  state,
+  post,
+  next_instruction,
+  acknowledge,
+  leave,
+  is_acknowledged,
+  collect,
+}
 
-// `awaited` has the ticket of each order that hasn't been collected, and any answer to it.
-pub type Rows { rows: List<Row>, last_ticket: Int = 0, awaited: Map<Int, Answer?> = Map() }
+// `awaited` has the ticket of each instruction that hasn't been collected, and any acknowledgment
+// of it.
+pub type Rows { rows: List<Row>, last_ticket: Int = 0, awaited: Map<Int, Acknowledgment?> = Map() }
 
-data Row { state: State = :empty, orders: Deque<(Int, Order)> = Deque(), is_left: Bool = false }
+data Row {
+  state: State = :empty,
+  instructions: Deque<(Int, Instruction)> = Deque(),
+  is_left: Bool = false,
+}
 
-// A console's task holds this, so that it leaves no order unanswered, however it ends.
+// A console's task holds this, so that it leaves no instruction unacknowledged, however it ends.
 pub unique type Duty { console: Size } cleanup Board.leave(console)
 
 pub fn Duty.new(console: Size) -> Duty { Duty { console } }
 
 const posted = tasks.Notify.new()
-const answered = tasks.Notify.new()
+const acknowledged = tasks.Notify.new()
 
 pub fn Rows.new(consoles: Size) -> Rows { Rows { rows: List.filled(consoles, Row {}) } }
 
@@ -54,45 +68,47 @@ fn Rows.show(edit self, console: Size, state: State) { @rows[console].state = st
 
 fn Rows.state(self, console: Size) -> State { @rows[console].state }
 
-// Returns the order's ticket.
-fn Rows.post(edit self, console: Size, order: Order) -> Int {
+// Returns the instruction's ticket.
+fn Rows.post(edit self, console: Size, instruction: Instruction) -> Int {
   @last_ticket += 1
   if @rows[console].is_left {
     @awaited[@last_ticket] = :left
   } else {
     @awaited[@last_ticket] = none
-    @rows[console].orders.push_back((@last_ticket, order))
+    @rows[console].instructions.push_back((@last_ticket, instruction))
     posted.derive(console).wake_all()
   }
 
   @last_ticket
 }
 
-fn Rows.next_order(edit self, console: Size) -> (Int, Order)? { @rows[console].orders.pop_front() }
-
-fn Rows.answer(edit self, ticket: Int, answer: Answer) {
-  if @awaited.has(ticket) { @awaited[ticket] = answer }
-  answered.wake_all()
+fn Rows.next_instruction(edit self, console: Size) -> (Int, Instruction)? {
+  @rows[console].instructions.pop_front()
 }
 
-// The console keeps its state, and takes no more orders.
+fn Rows.acknowledge(edit self, ticket: Int, acknowledgment: Acknowledgment) {
+  if @awaited.has(ticket) { @awaited[ticket] = acknowledgment }
+  acknowledged.wake_all()
+}
+
+// The console keeps its state, and takes no more instructions.
 fn Rows.leave(edit self, console: Size) {
   @rows[console].is_left = true
-  while @next_order(console) is some((ticket, _)) { @answer(ticket, :left) }
+  while @next_instruction(console) is some((ticket, _)) { @acknowledge(ticket, :left) }
 }
 
-fn Rows.is_answered(self, ticket: Int) -> Bool { @awaited.get(ticket) is some(some(_)) }
+fn Rows.is_acknowledged(self, ticket: Int) -> Bool { @awaited.get(ticket) is some(some(_)) }
 
-fn Rows.collect(edit self, ticket: Int) -> Answer? { try @awaited.swap_remove(ticket) }
+fn Rows.collect(edit self, ticket: Int) -> Acknowledgment? { try @awaited.swap_remove(ticket) }
 
-// Every order is answered, at the latest when its console's task ends. So this outlasts a cancel,
-// and never takes an order that's still to be carried out for one that wasn't.
-pub fn await_answer(ticket: Int) -> Answer {
-  _ = tasks.uncanceled(forever, () => answered.wait_until(() => Board.is_answered(ticket)))
-  Board.collect(ticket) else panic("only its answer ends the wait")
+// Every instruction is acknowledged, at the latest when its console's task ends. So this outlasts a
+// cancel, and never takes an instruction that's still to be carried out for one that wasn't.
+pub fn await_acknowledgment(ticket: Int) -> Acknowledgment {
+  _ = tasks.uncanceled(forever, () => acknowledged.wait_until(() => Board.is_acknowledged(ticket)))
+  Board.collect(ticket) else panic("only its acknowledgment ends the wait")
 }
 
-// Runs `wait`, and cancels it if the console gets a new order.
-pub fn until_order<R: Any>(console: Size, wait: fn() -> R) -> R {
+// Runs `wait`, and cancels it if the console gets a new instruction.
+pub fn until_instruction<R: Any>(console: Size, wait: fn() -> R) -> R {
   tasks.cancel_on_wake(posted.derive(console), wait)
 }

@@ -12,7 +12,7 @@ import unix
 import ./protocol { Serial }
 import ./requests { Request, Response }
 
-const time_limit = 5s
+const request_timeout = 5s
 const max_line_bytes = 1 << 16  // The longest path that can name a console fits, even escaped.
 const numbers_in_a_line = 1000
 const max_callers = 128
@@ -75,7 +75,7 @@ fn callers_at_once(consoles: Size) -> Int {
 fn serve_caller(caller: net.Conn, answer: fn(take Request) -> Response) {
   var counted = 0
   response: Response = if is_trusted(caller) {
-    answer(tasks.limit_waits(time_limit, () => read_request(caller, edit counted))) catch e {
+    answer(tasks.limit_waits(request_timeout, () => read_request(caller, edit counted))) catch e {
       if e is TooMany(_) {
         requests.too_many_numbers()
       } else {
@@ -89,7 +89,7 @@ fn serve_caller(caller: net.Conn, answer: fn(take Request) -> Response) {
   _ = Intake.add(-counted)
 
   // The request may be what ended the station. If the caller has gone, there's nobody to tell.
-  tasks.uncanceled(time_limit, () => caller.add("{json.encode(response)}\n")) catch _ {}
+  tasks.uncanceled(request_timeout, () => caller.add("{json.encode(response)}\n")) catch _ {}
   Net.close(caller)
 }
 
@@ -131,7 +131,7 @@ fn send_line(station: net.Conn, line: Line) { station.add("{json.encode(line)}\n
 
 // Returns what the command is to print, once the request has taken effect.
 pub fn ask(folder: Path, request: Request) -> Text {
-  response = tasks.limit_waits(time_limit, () => {
+  response = tasks.limit_waits(request_timeout, () => {
     station = try connect(folder)
     exchange(station, request) catch _ { none }
   }) else fail error.other("the station didn't answer; the request may still be carried out")

@@ -2,7 +2,7 @@
 import json { Json }
 import semaphore
 import tasks
-import ./board { Board, Order }
+import ./board { Board, Instruction }
 import ./ledger { Book }
 import ./protocol { Serial }
 
@@ -31,10 +31,10 @@ pub fn answer(consoles: [Text], take request: Request) -> Response {
   }
 }
 
-// Returns once the console's own task has carried out the order, or turned it down.
-fn steer(consoles: [Text], name: Text, order: Order) -> Response {
+// Returns once the console's own task has carried out the instruction, or turned it down.
+fn steer(consoles: [Text], name: Text, instruction: Instruction) -> Response {
   index = consoles.find(name) else return :refused("{name} isn't one of the station's consoles")
-  match board.await_answer(Board.post(index, order)) {
+  match board.await_acknowledgment(Board.post(index, instruction)) {
     :paused => :done("{name}: paused")
     :retesting => :done("{name}: retesting")
     :declined => :refused("the station is working on a unit at {name}; pause it first")
@@ -61,8 +61,8 @@ fn top_up(consoles: Size, list: [Serial]) -> Response {
   :done(text)
 }
 
-// Every console gets the order, since one may be saving a hold that it doesn't show yet. Only those
-// that show one are waited for, since the others may be in a long queue for the ledger.
+// Every console gets the instruction, since one may be saving a hold that it doesn't show yet. Only
+// those that show one are waited for, since the others may be in a long queue for the ledger.
 fn retest_held(consoles: Size) {
   var tickets = List<Int>()
   for index in 0..consoles {
@@ -70,7 +70,7 @@ fn retest_held(consoles: Size) {
     if Board.state(index).is_held() { tickets.push(ticket) } else { _ = Board.collect(ticket) }
   }
 
-  for ticket in tickets { _ = board.await_answer(ticket) }
+  for ticket in tickets { _ = board.await_acknowledgment(ticket) }
 }
 
 fn status(consoles: [Text]) -> Text {

@@ -1,7 +1,7 @@
 // Watches the consoles, each in a task of its own, so that none waits on another's countdown.
 import semaphore
 import tasks
-import ./board { Answer, Board, Order, Rows, State }
+import ./board { Acknowledgment, Board, Instruction, Rows, State }
 import ./entries { Entry }
 import ./ledger { Book }
 import ./numbers { Refusal }
@@ -235,7 +235,7 @@ fn Station.respond(self, index: Size, edit watch: Watch, edit progress: Progress
     return []
   }
 
-  @obey_orders(index, edit watch, edit progress)
+  @obey_instructions(index, edit watch, edit progress)
   if @is_leaving(watch, progress) { return [] }
 
   withdraw_shared_number(name, edit watch.slot)
@@ -254,13 +254,13 @@ fn Station.number_unit(self, console: Str, edit slot: Slot) {
   }
 }
 
-// Call this with no other wait before `receive`, which only a later order interrupts.
-fn Station.obey_orders(self, index: Size, edit watch: Watch, edit progress: Progress) {
-  // An order is only answered once it has been carried out.
-  claim before Board.answer(answered, given) {
-    last Board.next_order(console) returned some((posted, asked))
+// Call this with no other wait before `receive`, which only a later instruction interrupts.
+fn Station.obey_instructions(self, index: Size, edit watch: Watch, edit progress: Progress) {
+  // An instruction is only acknowledged once it has been carried out.
+  claim before Board.acknowledge(acknowledged, given) {
+    last Board.next_instruction(console) returned some((posted, asked))
       and last Station.obey(_, _, obeyed, _, _) returned outcome
-      and (console, posted, asked, outcome) == (index, answered, obeyed, given)
+      and (console, posted, asked, outcome) == (index, acknowledged, obeyed, given)
   }
 
   claim watch.slot.number_to_write() is none
@@ -272,26 +272,29 @@ fn Station.obey_orders(self, index: Size, edit watch: Watch, edit progress: Prog
     was_retested_since_any_pause() and (not old watch.is_paused or Station.obey returned :retesting)
   }
 
-  while not (@once and watch.is_paused) and Board.next_order(index) is some((ticket, order)) {
-    answer = @obey(index, order, edit watch, edit progress)
+  while not (@once and watch.is_paused)
+      and Board.next_instruction(index) is some((ticket, instruction)) {
+    acknowledgment = @obey(index, instruction, edit watch, edit progress)
     @show(index, watch, progress)
-    Board.answer(ticket, answer)
+    Board.acknowledge(ticket, acknowledgment)
   }
 }
 
 fn Station.obey(
   self,
   index: Size,
-  order: Order,
+  instruction: Instruction,
   edit watch: Watch,
   edit progress: Progress,
-) -> Answer {
+) -> Acknowledgment {
   // A pause is never declined, and a retest only while a unit is being worked on.
-  claim if succeeds { (result is :paused) == (order is :pause) }
-  claim if succeeds and order is :retest { (result is :declined) == (old watch.slot).is_busy() }
+  claim if succeeds { (result is :paused) == (instruction is :pause) }
+  claim if succeeds and instruction is :retest {
+    (result is :declined) == (old watch.slot).is_busy()
+  }
 
   // A top-up retests just a hold that isn't silent, so it can't end a pause.
-  claim if succeeds and order is :retest_if_held {
+  claim if succeeds and instruction is :retest_if_held {
     (result is :retesting)
       == (old progress.verdict is some(Outcome { verdict: :unnumbered, .. })
         and not (old watch.is_paused or old watch.is_silent or (old watch.slot).is_busy()))
@@ -307,7 +310,7 @@ fn Station.obey(
   }
 
   name = @consoles[index]
-  match order {
+  match instruction {
     :pause => {
       if watch.slot.is_busy() { _ = progress.paused_units.push_unique(watch.slot.chip()) }
       watch.pause()
@@ -392,10 +395,11 @@ fn Station.note_all(self, console: Str, notices: [Notice], edit progress: Progre
   for notice in notices { @note(console, notice, edit progress) }
 }
 
-// Returns no bytes if the time runs out or an order comes, and none if the console has closed.
+// Returns no bytes if the time runs out or an instruction comes, and none if the console has
+// closed.
 fn receive(console: Size, until: MonotonicTime) -> List<u8>? {
   outcome = tasks.limit_waits(until - Clock.monotonic(), () => {
-    board.until_order(console, () => Consoles.read(console))
+    board.until_instruction(console, () => Consoles.read(console))
   })
 
   match outcome {

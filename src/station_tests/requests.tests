@@ -77,7 +77,7 @@ test "a state is silent from five seconds of silence until something is recogniz
   })
 }
 
-test "a console that has closed, or that --once has left, keeps its state and takes no orders" {
+test "a console that has closed, or that --once has left, keeps its state and can't be steered" {
   _ = attend(
     [Script { chip: ann }, Script { kind: :loops_in_countdown }, none, none],
     once: true,
@@ -180,7 +180,7 @@ test "with --once, pausing leaves a console as unfinished, and the last one ends
   expect summary.verdicts.size == 1 and summary.unfinished == ["slot2", "slot3"]
 }
 
-test "an order is answered even if a full disk stops the station before it's carried out" {
+test "a pause is answered even if a full disk stops the station before it's carried out" {
   expect attend([Script {}], ask => {
     Fs.free_bytes = 0
     (_, response) = tasks.all(
