@@ -36,7 +36,7 @@ pub type OpenBook {
 
   claim every method {
     every serial: Serial, chip: Chip {
-      if (old @numbers).may_be_on(serial, chip) { @numbers.may_be_on(serial, chip) }
+      if (old @numbers).may_be_on(chip, serial) { @numbers.may_be_on(chip, serial) }
     }
   }
 
@@ -50,27 +50,27 @@ type Choice = chosen(Serial) | refused(Refusal)
 
 fn OpenBook.give(edit self, chip: Chip, own: Serial?) -> Choice {
   claim if result is :chosen(serial) {
-    @numbers.may_be_on(serial, chip)
-      and every other: Chip { other == chip or not (old @numbers).may_be_on(serial, other) }
+    @numbers.may_be_on(chip, serial)
+      and every other: Chip { other == chip or not (old @numbers).may_be_on(other, serial) }
   }
 
   claim if result is :chosen(serial) and own != serial {
-    every any_chip: Chip { not (old @numbers).may_be_on(serial, any_chip) }
+    every any_chip: Chip { not (old @numbers).may_be_on(any_chip, serial) }
   }
 
   claim (result is :refused(:foreign_number))
-    == (own is some(held) and not (old @numbers).was_given(held, chip))
+    == (own is some(held) and not (old @numbers).was_given(chip, held))
 
   claim if own is some(kept)
-      and (old @numbers).was_given(kept, chip)
-      and not (old @numbers).is_on_another(kept, chip) {
+      and (old @numbers).was_given(chip, kept)
+      and not (old @numbers).is_on_another(chip, kept) {
     result == :chosen(kept)
   }
 
   // Only the number that's chosen becomes this ID's own, so asking again can't change a refusal.
   claim every number: Serial, holder: Chip {
-    @numbers.was_given(number, holder)
-      == ((old @numbers).was_given(number, holder)
+    @numbers.was_given(holder, number)
+      == ((old @numbers).was_given(holder, number)
         or (result == :chosen(number) and holder == chip))
   }
 
@@ -80,26 +80,26 @@ fn OpenBook.give(edit self, chip: Chip, own: Serial?) -> Choice {
 }
 
 fn OpenBook.note_seen(edit self, chip: Chip, serial: Serial) -> Bool {
-  claim @numbers.may_be_on(serial, chip)
-  claim result == not (old @numbers).may_be_on(serial, chip)
+  claim @numbers.may_be_on(chip, serial)
+  claim result == not (old @numbers).may_be_on(chip, serial)
 
   // Being seen on a unit doesn't make a number its own.
   claim every number: Serial, holder: Chip {
-    @numbers.was_given(number, holder) == (old @numbers).was_given(number, holder)
+    @numbers.was_given(holder, number) == (old @numbers).was_given(holder, number)
   }
 
   @unspent.swap_remove(serial)
-  @numbers.note_seen(serial, chip)
+  @numbers.note_seen(chip, serial)
 }
 
 fn OpenBook.is_on_another(self, chip: Chip, serial: Serial) -> Bool {
-  claim result == any other: Chip { other != chip and @numbers.may_be_on(serial, other) }
+  claim result == any other: Chip { other != chip and @numbers.may_be_on(other, serial) }
 
-  @numbers.is_on_another(serial, chip)
+  @numbers.is_on_another(chip, serial)
 }
 
 fn OpenBook.is_first_given(self, chip: Chip, serial: Serial) -> Bool {
-  @numbers.is_first_given(serial, chip)
+  @numbers.is_first_given(chip, serial)
 }
 
 // A later verdict doesn't change this, since it may be that of another unit with the same ID.
@@ -187,13 +187,13 @@ pub fn open(folder: Path, take list: List<Serial>) -> OpenBook {
 
 spec fn has_just(numbers: Numbers, saved: [Entry]) -> Bool {
   every serial: Serial, chip: Chip {
-    numbers.may_be_on(serial, chip) == (any entry in saved { spends(entry.fact, serial, chip) })
-      and numbers.was_given(serial, chip)
+    numbers.may_be_on(chip, serial) == (any entry in saved { spends(entry.fact, chip, serial) })
+      and numbers.was_given(chip, serial)
         == any entry in saved { entry.fact == :given(chip, serial) }
   }
 }
 
-spec fn spends(fact: Fact, serial: Serial, chip: Chip) -> Bool {
+spec fn spends(fact: Fact, chip: Chip, serial: Serial) -> Bool {
   fact is :given(holder, spent) | :seen(holder, spent) and holder == chip and spent == serial
 }
 
@@ -201,7 +201,7 @@ fn replay(saved: [Entry]) -> Numbers {
   // Every number in the ledger is still spent after the station restarts.
   claim every entry in saved {
     match entry.fact {
-      :given(chip, serial) | :seen(chip, serial) => result.may_be_on(serial, chip)
+      :given(chip, serial) | :seen(chip, serial) => result.may_be_on(chip, serial)
       :finished(_) => true
     }
   }
@@ -211,8 +211,8 @@ fn replay(saved: [Entry]) -> Numbers {
   var numbers = Numbers.new()
   for entry in saved {
     match entry.fact {
-      :given(chip, serial) => numbers.note_given(serial, chip)
-      :seen(chip, serial) => _ = numbers.note_seen(serial, chip)
+      :given(chip, serial) => numbers.note_given(chip, serial)
+      :seen(chip, serial) => _ = numbers.note_seen(chip, serial)
       :finished(_) => {}
     }
   }

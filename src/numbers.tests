@@ -19,8 +19,8 @@ test "a blank unit gets a new number, and one that has any of its ID's keeps it 
 
 test "a unit that arrives with a number keeps it from the others" {
   var numbers = Numbers.new()
-  expect numbers.note_seen("LE-1", ann)
-  expect not numbers.note_seen("LE-1", ann)
+  expect numbers.note_seen(ann, "LE-1")
+  expect not numbers.note_seen(ann, "LE-1")
   expect numbers.give(ann, "LE-1", list) fails Refusal.foreign_number
   expect numbers.give(bo, none, list) == "LE-2"
 }
@@ -28,7 +28,7 @@ test "a unit that arrives with a number keeps it from the others" {
 test "a number that turns up on a second unit isn't given again, even to the first" {
   var numbers = Numbers.new()
   _ = numbers.give(ann, none, list)
-  expect numbers.note_seen("LE-1", bo)
+  expect numbers.note_seen(bo, "LE-1")
   expect numbers.give(ann, each(none, Serial.of("LE-1")), list) == "LE-2"
 }
 
@@ -45,7 +45,7 @@ test "a line that isn't a serial number is refused" {
 test "a unit whose number was replaced keeps the new one" {
   var numbers = Numbers.new()
   _ = numbers.give(ann, none, list)
-  _ = numbers.note_seen("LE-1", bo)
+  _ = numbers.note_seen(bo, "LE-1")
   for own in list[..2] {
     expect numbers.give(ann, own, ["LE-1", "LE-2", "LE-3"]) == "LE-2"
   }
