@@ -138,7 +138,7 @@ fn run(command: Command) -> u8 {
     :report(folder) => {
       entries = ledger.read(folder.path())
       latest = report.latest_verdicts(entries)
-      io.write_stdout(report.verdicts(latest) + report.stray_numbers(entries))
+      io.write_stdout(report.verdicts(latest) + report.loose_ends(entries))
       0
     }
     :rack(folder, slots, options) => run_rack(folder.path(), slots, options)

@@ -4,6 +4,8 @@ import ./entries { Entry }
 import ./outcome { Outcome, Stage, Verdict }
 import ./protocol { Chip, Serial }
 
+type Row = List<Text>
+
 // Lists every verdict in these entries, with the failures sorted by the last stage reached.
 pub fn verdicts(entries: [Entry]) -> Text {
   rows = entries.filter_map(entry => {
@@ -20,46 +22,69 @@ pub fn verdicts(entries: [Entry]) -> Text {
   if rows.is_empty() { "No unit has a verdict.\n" } else { text }
 }
 
-// Lists the spent numbers that need explaining: all but those on exactly one unit that passed, and
-// whose ID was given no other.
-pub fn stray_numbers(entries: [Entry]) -> Text {
-  var holders = Map<Serial, List<Chip>>(), passes = Set<(Serial, Chip)>()
-  var given = Map<Chip, Set<Serial>>()
+// Lists the spent numbers and the chip IDs that need explaining. A number doesn't if it's on
+// exactly one unit, which passed with it, and whose ID was given no other.
+pub fn loose_ends(entries: [Entry]) -> Text {
+  spent = Spent.from_entries(entries)
+  section("Numbers spent on a unit that hasn't passed with them", spent.unconfirmed_numbers())
+    + section("Numbers that may be on more than one unit", spent.shared_numbers())
+    + section("Chip IDs given more than one number", spent.repeated_ids())
+}
+
+// Where the numbers went, in the order that the ledger first names them.
+type Spent {
+  holders: Map<Serial, List<Chip>> = Map(),
+  given: Map<Chip, Set<Serial>> = Map(),
+  passes: Set<(Chip, Serial)> = Set(),  // only those that are an ID's latest verdict
+}
+
+fn Spent.from_entries(entries: [Entry]) -> Spent {
+  var spent = Spent {}
   for entry in entries {
     if entry.fact is :given(chip, serial) | :seen(chip, serial) {
-      _ = holders.get_or_insert(serial, []).push_unique(chip)
+      _ = spent.holders.get_or_insert(serial, []).push_unique(chip)
     }
 
-    if entry.fact is :given(chip, serial) { given.get_or_insert(chip, Set()).add(serial) }
+    if entry.fact is :given(chip, serial) { spent.given.get_or_insert(chip, Set()).add(serial) }
   }
 
   for entry in latest_verdicts(entries) {
     if entry.fact is :finished(Outcome { chip: some(chip), verdict: :passed(serial), .. }) {
-      passes.add((serial, chip))
+      spent.passes.add((chip, serial))
     }
   }
 
-  var repeated = List<List<Text>>(), listed = Set<Serial>()
-  for chip, serials in given {
-    if serials.size == 1 { continue }
-    repeated.push([chip, serials.keys().join(", ")])
-    listed.add_all(serials)
-  }
-
-  var unconfirmed = List<List<Text>>(), shared = List<List<Text>>()
-  for serial, chips in holders {
-    row: List<Text> = [serial, chips.join(", ")]
-    if chips.size > 1 {
-      shared.push(row)
-    } else if not passes.has((serial, chips[0])) and not listed.has(serial) {
-      unconfirmed.push(row)
-    }
-  }
-
-  section("Numbers spent on a unit that hasn't passed with them", unconfirmed)
-    + section("Numbers that may be on more than one unit", shared)
-    + section("Chip IDs given more than one number", repeated)
+  spent
 }
+
+// This leaves out the numbers that either of the other lists has.
+fn Spent.unconfirmed_numbers(self) -> List<Row> {
+  var of_repeated_ids = Set<Serial>()
+  for _, serials in @given {
+    if serials.size > 1 { of_repeated_ids.add_all(serials) }
+  }
+
+  @holders.filter_map((serial, chips) => {
+    [chip] = chips else return none
+    if @passes.has((chip, serial)) or of_repeated_ids.has(serial) { return none }
+    listing(serial, chips)
+  })
+}
+
+fn Spent.shared_numbers(self) -> List<Row> {
+  @holders.filter_map((serial, chips) => if chips.size > 1 { listing(serial, chips) } else { none })
+}
+
+fn Spent.repeated_ids(self) -> List<Row> {
+  var rows = List<Row>()
+  for chip, serials in @given {
+    if serials.size > 1 { rows.push([chip, serials.keys().join(", ")]) }
+  }
+
+  rows
+}
+
+fn listing(serial: Serial, chips: [Chip]) -> Row { [serial, chips.join(", ")] }
 
 // Units with no ID can't be told apart, so each of their verdicts is kept.
 pub fn latest_verdicts(entries: [Entry]) -> List<Entry> {
@@ -86,8 +111,8 @@ fn heading_of(verdict: Verdict) -> Text {
   }
 }
 
-fn row_of(console: Str, outcome: Outcome) -> List<Text> {
-  var row: List<Text> = [outcome.chip else "unknown", console]
+fn row_of(console: Str, outcome: Outcome) -> Row {
+  var row: Row = [outcome.chip else "unknown", console]
   match outcome.verdict {
     :passed(serial) => row.push(serial)
     :failed(_, fault) => row.push(fault.description())
@@ -102,7 +127,7 @@ fn row_of(console: Str, outcome: Outcome) -> List<Text> {
   row
 }
 
-fn section(heading: Str, rows: [List<Text>]) -> Text {
+fn section(heading: Str, rows: [Row]) -> Text {
   if rows.is_empty() { return "" }
   var text = "{heading}: {rows.size}\n"
   for line in unicode.format_table(rows, []).lines() { text.add("  {line}\n") }

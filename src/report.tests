@@ -44,7 +44,7 @@ test "spent numbers are listed unless they're on one unit that passed" {
     entry(:seen("0000000d", "LE-3")),
   ]
 
-  expect stray_numbers(entries) == """
+  expect loose_ends(entries) == """
     Numbers spent on a unit that hasn't passed with them: 1
       LE-2  0000000b
     Numbers that may be on more than one unit: 1
@@ -67,7 +67,7 @@ test "an ID's numbers are listed once each and in the order first given, if it w
     judged("0000000b", :passed("LE-5")),
   ]
 
-  expect stray_numbers(entries) == """
+  expect loose_ends(entries) == """
     Numbers spent on a unit that hasn't passed with them: 2
       ZZ-9  0000000a
       LE-3  0000000c

@@ -288,5 +288,5 @@ pub fn printed(words: Str) -> List<Text> {
 // Returns what the `report` command would print.
 pub fn ledger_report() -> Text {
   saved = ledger.read("books")
-  report.verdicts(report.latest_verdicts(saved)) + report.stray_numbers(saved)
+  report.verdicts(report.latest_verdicts(saved)) + report.loose_ends(saved)
 }

@@ -120,7 +120,7 @@ test "a unit that writes the wrong number fails after three writes, and that num
   expect not summary.is_all_passed() and summary.unfinished.is_empty()
   expect Stock.unit(0).sent == ["LE-0001", "LE-0001", "LE-0001"]
   expect Stock.unit(0).controller.address.boot == 4
-  expect report.stray_numbers(ledger.read("books")) == """
+  expect report.loose_ends(ledger.read("books")) == """
     Numbers spent on a unit that hasn't passed with them: 2
       LE-0001  0000000a
       LE-0003  0000000a
@@ -180,7 +180,7 @@ test "if a unit writes the number of one that has passed, the report lists both"
   expect printed("FAIL")
     == ["slot1: FAIL unit 0000000b at the serial number check: the number didn't stick"]
 
-  expect report.stray_numbers(ledger.read("books"))
+  expect report.loose_ends(ledger.read("books"))
     .ends_with("Numbers that may be on more than one unit: 1\n  LE-0001  0000000a, 0000000b\n")
 }
 

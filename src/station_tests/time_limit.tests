@@ -192,7 +192,7 @@ test "a unit's time runs on through its restarts" {
 test "the number of a unit that sticks in its write stays spent" {
   _ = run_timed(Script { chip: ann, stall: Stall { cue: :write } })
   expect printed("FAIL") == ["slot1: FAIL unit 0000000a at the serial number write: too slow"]
-  expect report.stray_numbers(ledger.read("books"))
+  expect report.loose_ends(ledger.read("books"))
     == "Numbers spent on a unit that hasn't passed with them: 1\n  LE-0001  0000000a\n"
 
   _ = run_timed(Script {})
