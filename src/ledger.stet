@@ -198,14 +198,7 @@ spec fn spends(fact: Fact, chip: Chip, serial: Serial) -> Bool {
 }
 
 fn replay(saved: [Entry]) -> Numbers {
-  // Every number in the ledger is still spent after the station restarts.
-  claim every entry in saved {
-    match entry.fact {
-      :given(chip, serial) | :seen(chip, serial) => result.may_be_on(chip, serial)
-      :finished(_) => true
-    }
-  }
-
+  // Every number in the ledger is still spent after the station restarts, and no other is.
   claim has_just(result, saved)
 
   var numbers = Numbers.new()

@@ -1,6 +1,6 @@
 // Takes a slot through any mix of restarts, misses, lost or wrong writes, failed tests, delays and
-// hangs, and compares it with a model of the rules in NOTES.md. The model shares no code or
-// constant with the slot.
+// hangs, and compares it with a model of the rules in README.md and NOTES.md. The model shares no
+// code or constant with the slot.
 import ./outcome { Outcome, Stage, Verdict }
 import ./protocol { Address, Answer, Banner, Chip, Reply, SelfTest, Serial }
 import ./slot { Notice, Slot }

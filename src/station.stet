@@ -23,8 +23,9 @@ pub port Consoles {
   write(console: Size, bytes: [u8])
 }
 
-// With `once`, each console is left alone after its first verdict, or once its unit keeps
-// restarting during the countdown. `time_limit` is how long each unit has to get its verdict.
+// With `once`, each console is left for good at its first verdict, when it's paused, or when its
+// unit keeps restarting during the countdown. `time_limit` is how long each unit has to get its
+// verdict.
 pub data Station { ledger: Path, consoles: List<Text>, once: Bool, time_limit: Duration? = none }
 
 // `verdicts` has each ID's latest on each console, sorted by console.

@@ -13,9 +13,10 @@ const look_interval = 50ms
 const max_look_gap = 150ms
 const terminal_buffer_size = 4095  // A terminal keeps at least this much, and may drop the rest.
 
-// `unanswered` and `unchanged` grow by one interval for each repeat, and not by the clock. So time
-// in which the station itself was held up, and asked nothing, isn't counted against the unit.
-// That would drift too far over a long time limit, so a unit's time goes by the clock.
+// `unanswered` and `unchanged` grow by one interval for each repeat, so time in which the station
+// itself was held up, and asked nothing, isn't counted against the unit. The clock only caps
+// `unanswered`, at the time since the last byte. Counting repeats would drift too far over a long
+// time limit, so a unit's time goes by the clock alone.
 pub type Watch {
   pub slot: Slot = Slot.new(),
   repeat_at: MonotonicTime = MonotonicTime.distant_past(),
@@ -33,7 +34,7 @@ pub type Watch {
 pub fn Watch.new(time_limit: Duration? = none) -> Watch { Watch { time_limit } }
 
 // Takes in what was printed before the station started. Only its last boot counts, since the unit
-// of any other may be long gone, but every number that it shows is reported.
+// of any other may be long gone, but every number that's shown or written there is reported.
 pub fn Watch.catch_up(edit self, backlog: [u8], now: MonotonicTime) -> List<Notice> {
   claim @slot.number_to_write() is none or @slot.number_to_write() == (old @slot).number_to_write()
   claim last Recognizer.read(_, given) returned recognized
@@ -68,7 +69,8 @@ fn Watch.forget_unit(edit self, edit notices: List<Notice>) {
   notices.retain(notice => notice is :holds(_, _))
 }
 
-// Drops any unit. From now on nothing is sent, and only the numbers that are shown are reported.
+// Drops any unit. From now on nothing is sent, and only the numbers that a unit shows, or says it
+// has written, are reported.
 pub fn Watch.pause(edit self) {
   claim @is_paused and identical(@slot, Slot.new())
 
