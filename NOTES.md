@@ -29,15 +29,18 @@ README.md gives the limits of rules 1, 3, 10 and 11.
 
 ### Restarts and countdowns
 - The restarts toward a loop are counted from none again after a missed countdown, the last test,
-  the write, or a check that finds the number lost.
+  the write, or a check that finds the number lost. A loop is filed under the furthest stage that
+  its five boots reached.
 - A swap looks like a restart until the next unit gives its ID. So it can be a loop's fifth, which
   fails the unit that left after four of its own, or the tenth during a countdown.
-- Restarts at earlier stages leave the count of restarts during the countdown as it is. The warning
-  at ten comes again only if that count starts again and reaches ten.
+- Restarts during the countdown are counted until a boot reaches the menu or the application, or
+  another unit gives its ID. Those at earlier stages leave the count as it is. The warning at ten
+  comes again only if the count starts again and reaches ten.
 
 ### Silence and warnings
-- A hang takes five seconds of being asked, so time before the station started doesn't count. A unit
-  that's pulled out partway, or whose watchdog takes longer than that, looks the same.
+- A hang takes five seconds of being asked, and is called within the next second. Time in which the
+  station was held up, or hadn't started, doesn't count. A unit that's pulled out partway, or whose
+  watchdog takes longer than that, looks the same.
 - A hang in a boot that gave no ID is filed under an unknown unit. A known unit that was partway
   then gets no verdict, and nor does one that's swapped for another. The station names it, and lists
   its console as unfinished.
@@ -52,9 +55,8 @@ README.md gives the limits of rules 1, 3, 10 and 11.
   write. One late answer for a withdrawn number isn't such a write.
 - A unit that has shown a number isn't taken for blank if it loses that before its verdict. A wrong
   number that it shows after it's been given one is a lost write, and is written over.
-- A unit that comes back with its own number gets a new one if that has been seen under another ID.
-- When a number is withdrawn, the restart that was to check it counts as the unit's own, if it
-  hadn't begun.
+- A unit whose own number has been seen under another ID gets a new one. If the old one is withdrawn
+  after its write, the restart that was to check it counts as the unit's own, if it hadn't begun.
 - The line that two units may share an ID comes only with a blank unit's first number, and not with
   one that replaces a withdrawn number.
 
@@ -63,8 +65,11 @@ README.md gives the limits of rules 1, 3, 10 and 11.
   its ID, is taken for the last one.
 - A unit that has restarted, and whose ID only gets through after its verdict, gets a second one.
   But a first ID that comes later in the boot that was too slow gets it none.
-- If a boot that was too slow speaks again after a silence, it takes another five silent seconds
-  before a restart makes the unit a new arrival.
+- A unit that was too slow is a new arrival if it boots after five seconds of silence. If its slow
+  boot speaks again first, that takes another five.
+- A slow boot may be found anew by the next station, on another console, or after another unit has
+  had its place. So a unit whose ID has ever been too slow is restarted before its tests, unless it
+  gave that ID from its boot ROM as it arrived.
 
 ### The time limit
 - A unit's time is looked at whenever it speaks, and at least every 50 ms. What it has said by then
@@ -72,11 +77,12 @@ README.md gives the limits of rules 1, 3, 10 and 11.
 - If the time runs out during a countdown that's then caught, the unit fails at its menu, unless it
   passes by the number that it shows there.
 - The boot in which a retested unit is found in its application costs it no time.
-- If all that was heard of a slow unit's latest boot is the result of a test or a write, it's taken
-  to be at its menu.
+- A slow unit is filed under the last ID that was given, even in an earlier boot. If all that was
+  heard of its latest boot is the result of a test or a write, it's taken to be at its menu.
 
 ### The operator's requests
-- Any byte puts off `silent` in `status`, as it does a hang.
+- `status` shows a verdict until a unit is next taken up there, and `empty` until something is
+  recognized after the start or a retest. Any byte puts off `silent`, as it does a hang.
 - A console that has closed, or that `--once` has left, keeps its state, and its verdict doesn't
   turn silent. It can't be paused or retested, even if it was left because of a pause.
 - If a unit that was paused partway had given no ID, any later verdict on its console counts as its
@@ -84,7 +90,8 @@ README.md gives the limits of rules 1, 3, 10 and 11.
 - A retest is refused even if the unit that's being worked on is silent. Of what the console printed
   before a retest, only the numbers named count.
 - A retested unit is restarted from its menu or its application however much later it's first heard.
-  If it goes silent at that menu instead, it has hung at the self-test.
+  That's neither a missed countdown nor a step toward a loop. If it goes silent at that menu
+  instead, it has hung at the self-test.
 - A top-up also retests a unit whose hold was just being saved.
 - The station listens at `station.sock` in the ledger's folder. If it can't make that socket, it
   says so, and runs without it. A request that hasn't all arrived in five seconds is dropped.

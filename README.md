@@ -110,14 +110,8 @@ given it. They reach the station by a Unix socket in the ledger's folder.
 - **`top-up LEDGER LIST`** adds LIST's new numbers to the end of the station's list, for this run.
   If there were any, each unit that's on hold, and not silent, is retested.
 
-| State | What it means |
-|-|-|
-| `empty` | Nothing has been recognized since the start or a retest |
-| `working on unit CHIP` | The unit has no verdict yet. CHIP is `unknown` until it gives its ID |
-| `PASS …`, `FAIL …`, `HOLD …` | The last verdict, until another unit is taken up |
-| `silent, was …` | Nothing has been recognized since five seconds of silence |
-| `paused`, `closed` | The console is paused, or its terminal has closed |
-| `unfinished` | `--once` has left it with no verdict |
+A console's state is `empty`, `working on unit CHIP`, its last verdict, `paused`, `closed` or
+`unfinished`. After five seconds of silence it's `silent, was …`, until something is recognized.
 
 These commands exit with 0 once the request has taken effect. If it's refused, or there's no
 station, they give the reason and exit with 2, and nothing has changed. They also exit with 2 after
@@ -134,11 +128,8 @@ spent.
 Time in which the station was held up doesn't count. Nor does a boot whose countdown was missed, or
 any boot before the one in which the unit first gives its ID. Time that's lost to noise does count.
 
-A slow unit gets no further order or verdict in that boot, however long it's silent, unless it's
-retested. If it boots after five seconds of silence, it's a new arrival. It may also be found again
-in its slow boot: by the next station, on another console, or after another unit has had its place.
-So a unit whose ID has ever been too slow is restarted before its tests, unless it gave that ID from
-its boot ROM as it arrived. It can then pass in its next boot.
+A slow unit is left alone for the rest of that boot, however long it's silent, unless it's retested
+or found anew, as on another console. It's then restarted, and can pass in its next boot.
 
 ### Simulating a rack
 
@@ -248,105 +239,59 @@ consoles for about a tenth of a second. Up to 128 requests are served at once, a
 ## What's proved
 
 `stet prove --thorough` proves these rules for every input. The proofs start from the banners and
-replies that were recognized, and end at the bytes that are handed to a console or to the ledger's
-file. Of what a console printed before the station started, they cover only the numbers that it
-names. A unit is *being worked on* while `status` shows it as working.
+replies that were recognized, and end at the bytes that go to a console or the ledger's file. Of
+what a console printed before the start, they cover only the numbers that it names.
 
-### Numbers
-
-- A unit gets either its own number, or one that the ledger has never known under any ID. Its own is
-  the last that it was given since it was taken up, or else the last that it showed. It keeps that
-  if the ledger gave it to its ID, and hasn't seen it under another. No number is chosen to go over
-  one from elsewhere, and none is ever freed.
-- If a number turns up under another ID before its unit has passed, it's withdrawn. That's checked
-  after each wait for the console or the ledger, before anything more is sent or heard.
-- A console is sent only the key, and the command that was chosen for it. If that writes a number,
-  the number was chosen for the unit that it names, and was added to the ledger and synced first.
-- Each number that a unit is heard to show at its menu, or to say that it has written, is spent from
-  then on, even on a paused console. If the ledger didn't have it under that ID, it's added and
-  synced, or the station stops.
-- The numbers that are counted as left are exactly the listed ones that aren't spent. A top-up's
-  number goes on the list's end unless it's spent or listed.
-- The numbers that a station starts with as spent, and as given to each ID, are exactly those in the
-  ledger's entries. Every line that can be read is an entry, and only the last is ever left out.
-
-### Restarts and verdicts
-
-- A banner, or a reply from another boot, voids the tests so far. A unit only goes on to be numbered
-  when one of its boots has passed all four. A test that fails in the boot that's at the menu fails
-  the unit, unless it's being restarted for a retest or because it was once too slow.
-- A unit passes only by showing its number in another boot than the one that answered its write. One
-  that does so passes, unless its time ran out first, its number was withdrawn, or that restart was
-  the fifth of a loop.
-- While a unit is being worked on, the key is part of every message from the loader's banner to the
-  end of the countdown. Once the countdown or the application has been recognized, neither a restart
-  nor silence gives the unit a verdict or counts toward a loop, until it has been heard at another
-  stage. A unit that has given its ID and is in its application is always told to restart.
-- Restarts during the countdown are counted until a boot reaches the menu or the application, or
-  another unit gives its ID. The tenth raises the warning, and nothing else does.
-- A unit's fifth restart of its own is a loop, and nothing else is. The count starts again at a
-  missed countdown, a finished step or another unit.
-- No hang is called until five seconds by the clock after the last byte was read. A time in which
-  the station is held up counts as at most 250 ms of those. A message is due again after 100 ms
-  while the key is being pressed, and otherwise after 250 ms.
-- A loop is filed under the furthest stage that its five boots were heard to reach, and a hang under
-  the stage that its boot had reached. A failed test, a number from elsewhere and a number that
-  didn't stick are filed under the self-test, the write and the check.
-
-### Pauses and retests
-
-- From when a console answers a pause until it answers a retest, it's sent nothing and gets no
-  verdict. A top-up retests a console only if it's on hold, and neither paused nor silent.
-- A console that's still watched declines a retest only while it's working on a unit. A retest
-  starts with no test and no number. A unit that's found at its menu is told to restart, and nothing
-  that it says ends its tests or gives it a verdict until another boot is heard. The end of the boot
-  in which it's found, there or in its application, is no miss and no step toward a loop.
-
-### Time limits
-
-- Each look at the clock adds the time since the last look to the unit's, unless that's over 150 ms.
-  A boot whose countdown was missed is taken off again. Other restarts take nothing off, but a
-  unit's first ID leaves it with at most the time of one boot. Another ID or a retest starts from
-  nothing.
-- When its time is checked, a unit that's being worked on fails as too slow exactly if it has used
-  its whole limit, and isn't in its countdown or its application. The failure is filed under the
-  last ID that was heard, and the stage of the latest boot, if that's known. Otherwise, or with no
-  limit, the check changes nothing.
-- No silence ends the wait after that verdict, and while the wait lasts, no reply from the slow boot
-  gets the unit an order or another verdict.
+- **Numbers.** A unit gets either its own number, or one that the ledger has never known. None is
+  ever freed, and none is chosen to go over a number from elsewhere. One that turns up under another
+  ID before its unit has passed is withdrawn before anything more is sent.
+- **The ledger.** A number is saved and synced for a unit before it's sent. Each number that a unit
+  names is spent and saved too, or the station stops. A station starts with just the ledger's
+  numbers as spent, and leaves out no line but an unreadable last one.
+- **The list.** The numbers left are exactly the listed ones that aren't spent. A top-up's number
+  goes on the end unless it's spent or listed.
+- **Self-tests.** Any sign of a restart voids the tests in progress, and a unit is only numbered
+  after one boot has passed all four. A failed test at the menu fails it, unless it's being
+  restarted ahead of its tests.
+- **Passes.** A unit passes only by showing its number in another boot than the one that wrote it.
+  One that does so passes, unless it was too slow, looped or had its number withdrawn.
+- **Countdowns.** While the station works on a unit, it presses the key from the loader's banner to
+  the end of the countdown. A miss that's recognized is retried, and gives no verdict and no step
+  toward a loop. The tenth restart during a countdown raises the warning.
+- **Loops and hangs.** A unit's fifth restart in a row is a loop, and nothing else is. No hang is
+  called until five seconds after the last byte. Each failure is filed under the stage reached.
+- **Pauses and retests.** A paused console is sent nothing and gets no verdict until a retest, which
+  starts with no test, number or time. A watched console only refuses one while it's working on a
+  unit. A top-up retests only a hold that's neither paused nor silent.
+- **Time limits.** A unit's time leaves out missed boots and gaps of over 150 ms. When it's checked,
+  a unit that's being worked on fails exactly if it has used its whole limit, and isn't in its
+  countdown or its application. No silence ends the wait after that, and while the wait lasts, no
+  reply from that boot gets it an order or a verdict.
 
 ## What's only tested
 
-`stet test --thorough --scripts` tests the rest. No proof covers these:
+`stet test --thorough --scripts` tests these, and no proof covers them:
 
-- **Reading a console.** Banners and frames are recognized amid noise, and a frame reads back as it
-  was meant. The right boot counts, if any, of those from before the start. A missed countdown that
-  couldn't be read is handled as the limits above say.
-- **Knowing when to work.** The station can tell when a unit is being worked on, and leaves it alone
-  after its verdict. Only a pause, a retest, another unit or a restart ends the wait after
-  `too slow`, and a unit that's found again in its slow boot is restarted.
-- **Writing a number.** It's written three times at most, and a wrong write is checked like any
-  other.
-- **Keeping the ledger.** A line reads back as it was meant, and survives a power cut once it's
-  synced. A last line that a crash tore is told from one that was damaged later. Every verdict
-  reaches the ledger and the report, and the ledger's lock keeps out a second station.
-- **Timing.** The looks at the clock come often enough, and a unit's time is checked promptly,
-  against the limit that was asked for. A hang is called within a second of being due.
-- **Requests.** They and their answers are carried between the command and the console. A top-up
-  adds all of its file's new numbers, or none. Another user is turned away, which is tested only
-  with simulated credentials.
-- **Output.** The warnings, the states in `status`, the summary, the report and the exit codes are
-  right, and `--once` leaves a console at the tenth restart during its countdown.
-- **The surroundings.** The simulator, the terminals and the socket work.
+- Banners and frames are recognized amid noise, and a missed countdown that couldn't be read is
+  handled as above. The right boot counts, if any, of those from before the start.
+- The station knows when it's working on a unit, and leaves it alone after its verdict. Only a
+  pause, a retest, another unit or a restart ends a slow unit's wait, and one that's found anew is
+  restarted.
+- A number is written three times at most, and a wrong write is checked like any other.
+- A frame or a ledger line reads back as it was meant, and a synced line survives a power cut. A
+  torn last line is told from a damaged one, and the ledger's lock keeps out a second station.
+- Hangs and time limits are checked promptly, and with the limit that was asked for.
+- Requests reach their console and are answered, and a top-up adds all of its new numbers or none.
+  Another user is turned away, which is tested only with simulated credentials.
+- Every verdict reaches the ledger. The warnings, `status`, the summary, the report and the exit
+  codes are right, and `--once` leaves a console when it should.
+- The simulator, the terminals and the socket work.
 
-The tests run every kind of unit with noise, and the station through crashes, power cuts, a failing
-disk and generated mixes of units and requests. They also compare one console's rules with a
-separate model. The scripts freeze and kill the built program on real pseudo-terminals. They run 128
-consoles against a ledger of 100,000 units, and again under slow, large and malformed requests.
+The tests include noise, crashes, power cuts and generated mixes of units and requests. Scripts
+freeze and kill the built program, and run 128 consoles against a ledger of 100,000 units.
 
-Three things are checked as the program runs. It checks each ledger line's checksum as it's read,
-and each frame's as it arrives. Before it adds an entry, it checks that the ledger's size and time
-are as it left them.
+As it runs, the station checks the checksum of each frame and ledger line that it reads. Before it
+adds a line, it checks that the ledger's size and time are as it left them.
 
 ## Where the code is
 
