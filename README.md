@@ -256,10 +256,12 @@ what a console printed before the start, they cover only the numbers that it nam
 - **Passes.** A unit passes only by showing its number in another boot than the one that wrote it.
   One that does so passes, unless it was too slow, looped or had its number withdrawn.
 - **Countdowns.** While the station works on a unit, it presses the key from the loader's banner to
-  the end of the countdown. A miss that's recognized is retried, and gives no verdict and no step
-  toward a loop. The tenth restart during a countdown raises the warning.
-- **Loops and hangs.** A unit's fifth restart in a row is a loop, and nothing else is. No hang is
-  called until five seconds after the last byte. Each failure is filed under the stage reached.
+  the end of the countdown. A miss that's recognized gives no verdict and no step toward a loop, and
+  a unit that answers from its application is told to restart. The tenth restart during a countdown
+  raises the warning.
+- **Loops and hangs.** A unit's fifth restart of its own in a row is a loop, and nothing else is. No
+  hang is called until five seconds after the last byte. Each failure is filed under the stage that
+  the unit was heard to reach, if there's one.
 - **Pauses and retests.** A paused console is sent nothing and gets no verdict until a retest, which
   starts with no test, number or time. A watched console only refuses one while it's working on a
   unit. A top-up retests only a hold that's neither paused nor silent.
